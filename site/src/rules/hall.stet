@@ -1,0 +1,102 @@
+// The hall as it's seen from the side: what's solid in it, and how its air moves. Lengths are in
+// meters, with x running from the left wall and y up from the floor.
+import ./vector { Vector, heading }
+
+pub const hall_width = 14.0
+pub const hall_height = 7.0
+
+pub data Block { left: F64, right: F64, bottom: F64 = 0.0, top: F64 }
+
+pub fn Block.holds(self, point: Vector) -> Bool {
+  @left <= point.x <= @right and @bottom <= point.y <= @top
+}
+
+pub fn Block.middle(self) -> F64 { (@left + @right) / 2.0 }
+
+// A bookcase stands on the floor, and a plane can land on its top.
+pub data Shelf { name: Text, block: Block }
+
+// A radiator stands at this x. So does an open door, whose draft blows this many degrees up from
+// the rightward direction.
+pub type Vent = radiator(x: F64) | door(x: F64, degrees: F64)
+
+// A stream of air that widens as it goes. It's fastest along its middle, and fades to nothing at
+// its sides and its ends.
+pub data Current { source: Vector, direction: Vector, length: F64, half_width: F64, speed: F64 }
+
+pub fn Vent.current(self) -> Current {
+  match self {
+    :radiator(x) => Current {
+      source: Vector { x, y: 0.6 },
+      direction: Vector { y: 1.0 },
+      length: 6.4,
+      half_width: 0.9,
+      speed: 2.0,
+    }
+    :door(x, degrees) => Current {
+      source: Vector { x, y: 1.0 },
+      direction: heading(degrees.to_radians()),
+      length: 6.5,
+      half_width: 1.0,
+      speed: 2.0,
+    }
+  }
+}
+
+pub fn Current.half_width_at(self, along: F64) -> F64 { @half_width + 0.09 * along }
+
+// How far a point is along the current, from 0 to 1, and across it, from -1 to 1.
+fn Current.locate(self, point: Vector) -> (F64, F64) {
+  offset = point - @source
+  along = offset.dot(@direction)
+  (along / @length, @direction.cross(offset) / @half_width_at(along))
+}
+
+pub fn Current.reaches(self, point: Vector) -> Bool {
+  (along, across) = @locate(point)
+  0.0 < along < 1.0 and across.abs() < 1.0
+}
+
+fn Current.wind(self, point: Vector) -> Vector {
+  (along, across) = @locate(point)
+  fade = min(min(along / 0.05, (1.0 - along) / 0.3), 1.0)
+  @direction * (@speed * fade * (1.0 - across * across))
+}
+
+pub data Hall {
+  // Where the plane leaves the thrower's hand.
+  hand: Vector,
+  shelves: List<Shelf> = [],
+  banners: List<Block> = [],
+  vents: List<Vent> = [],
+}
+
+pub fn Hall.wind(self, point: Vector) -> Vector {
+  // Away from the radiators and the open doors, the air is still.
+  claim if every vent in @vents { not vent.current().reaches(point) } { result == Vector {} }
+
+  var wind = Vector {}
+  for vent in @vents {
+    current = vent.current()
+    if current.reaches(point) { wind += current.wind(point) }
+  }
+
+  wind
+}
+
+// What a flight ends on. A shelf is named by its place in the hall's list.
+pub type Contact = shelf_top(Int) | shelf_side(Int) | banner | wall | roof | floor
+
+// What a plane meets in one short move, if anything.
+pub fn Hall.contact(self, from: Vector, to: Vector) -> Contact? {
+  for index, shelf in @shelves {
+    if shelf.block.holds(to) {
+      return if from.y > shelf.block.top { :shelf_top(index) } else { :shelf_side(index) }
+    }
+  }
+
+  if @banners.any(banner => banner.holds(to)) { return :banner }
+  if to.y <= 0.0 { return :floor }
+  if to.y >= hall_height { return :roof }
+  if to.x <= 0.0 or to.x >= hall_width { :wall } else { none }
+}

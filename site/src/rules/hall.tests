@@ -1,0 +1,31 @@
+const hall = Hall {
+  hand: Vector { x: 1.0, y: 4.0 },
+  shelves: [Shelf { name: "Poetry", block: Block { left: 9.0, right: 11.0, top: 2.0 } }],
+  banners: [Block { left: 6.0, right: 6.5, bottom: 5.0, top: 7.0 }],
+  vents: [:radiator(3.0), :door(13.0, 150.0)],
+}
+
+fn at(x: F64, y: F64) -> Vector { Vector { x, y } }
+
+test "air rises straight up from a radiator, fastest over its middle" {
+  expect hall.wind(at(3.0, 3.0)) == at(0.0, 2.0)
+  expect 0.0 < hall.wind(at(3.8, 3.0)).y < 2.0
+  expect hall.wind(at(4.3, 3.0)) == Vector {} and hall.wind(at(3.0, 0.3)) == Vector {}
+}
+
+test "a draft blows away from its door, and not behind it" {
+  expect (hall.wind(at(13.0 - 3.0.sqrt(), 2.0)) - at(-(3.0.sqrt()), 1.0)).length() < 1e-9
+  expect hall.wind(at(13.5, 0.8)) == Vector {}
+}
+
+test "a shelf is landed on from above, and hit from the side" {
+  expect hall.contact(at(10.0, 2.01), at(10.01, 1.99)) == some(:shelf_top(0))
+  expect hall.contact(at(8.99, 1.98), at(9.01, 1.97)) == some(:shelf_side(0))
+  expect hall.contact(at(10.0, 2.02), at(10.01, 2.01)) is none
+}
+
+test "the walls, the roof, the floor and a banner each stop a plane" {
+  ends = [at(14.0, 3.0), at(0.0, 3.0), at(2.0, 7.0), at(2.0, 0.0), at(6.2, 5.1), at(6.2, 4.9)]
+  expected: List<Contact?> = [:wall, :wall, :roof, :floor, :banner, none]
+  expect ends.map(end => hall.contact(end, end)) == expected
+}
