@@ -1,0 +1,121 @@
+// Flies a plane through a hall. There's no chance in it, so the same launch always goes the same
+// way.
+import math { pi, tau }
+import ./airframe { Airframe, air_density, gravity }
+import ./hall { Contact, Hall }
+import ./vector { Vector, heading }
+
+pub const steps_a_second = 200
+pub const longest_seconds = 20
+const step_seconds = 1.0 / F64(steps_a_second)
+
+// How strongly the air resists a turning nose.
+const pitch_damping = 0.7
+
+// In degrees above level, and in tenths of a meter a second.
+pub type ThrowAngle = Int where -30 <= it <= 80
+pub type ThrowSpeed = Int where 20 <= it <= 80
+
+pub data Throw { angle: ThrowAngle, speed: ThrowSpeed }
+
+pub fn Throw.velocity(self) -> Vector { heading(F64(@angle).to_radians()) * (F64(@speed) / 10.0) }
+
+// The speed that each cause has taken, in meters a second. It's negative where one has given speed,
+// as when a plane dives.
+pub data Losses { climb: F64 = 0.0, drag: F64 = 0.0, stall: F64 = 0.0, wind: F64 = 0.0 }
+pub Losses is vector
+
+// The plane at one instant. Its pitch is in radians, and its losses are counted from the launch.
+pub data Sample {
+  position: Vector,
+  velocity: Vector,
+  pitch: F64,
+  pitch_rate: F64 = 0.0,
+  wind: Vector = Vector {},
+  losses: Losses = Losses {},
+}
+
+pub fn Sample.speed(self) -> F64 { @velocity.length() }
+
+// The degrees between the wing and the air that comes at it, from -180 to 180.
+pub fn Sample.wing_angle(self) -> F64 {
+  ((@pitch - (@velocity - @wind).angle() + pi).floor_mod(tau) - pi).to_degrees()
+}
+
+// There's a sample for every step. The contact is none if the plane was still up when time ran out.
+pub type Flight {
+  pub readonly airframe: Airframe,
+  pub readonly samples: List<Sample>,
+  pub readonly contact: Contact?,
+}
+  claim @samples.size >= 1
+
+pub fn Flight.last(self) -> Sample { @samples[@samples.size - 1] }
+
+pub fn seconds_at(step: Int) -> F64 { F64(step) / F64(steps_a_second) }
+
+pub fn Flight.seconds(self) -> F64 { seconds_at(@samples.size - 1) }
+
+pub fn fly(airframe: Airframe, throw: Throw, hall: Hall) -> Flight {
+  claim terminates
+
+  velocity = throw.velocity()
+  var now = Sample { position: hall.hand, velocity, pitch: velocity.angle() }
+  now.wind = hall.wind(now.position)
+  var samples: List<Sample> = [now]
+  for _ in 0..longest_seconds * steps_a_second {
+    var next = after_gravity(after_air(now, airframe))
+    next.wind = hall.wind(next.position)
+    samples.push(next)
+    contact = hall.contact(now.position, next.position)
+    if contact is not none { return Flight { airframe, samples, contact } }
+    now = next
+  }
+
+  Flight { airframe, samples, contact: none }
+}
+
+// Lift only turns the plane's motion through the air, and drag only shortens it. So however large
+// they are, neither can add energy unless the air itself is moving.
+fn after_air(now: Sample, airframe: Airframe) -> Sample {
+  angle = now.wing_angle()
+  through_air = now.velocity - now.wind
+  airspeed = through_air.length()
+
+  // The mass of air that the wing sweeps in this step, for each kilogram of the plane.
+  swept = 0.5 * air_density * airframe.wing_area * airspeed * step_seconds / airframe.mass
+  kept = 1.0 / (1.0 + swept * airframe.drag(angle))
+  velocity = now.wind + through_air.turned(swept * airframe.lift(angle)) * kept
+
+  // Whatever part of the change in speed isn't drag is the work of the moving air.
+  dragged = airspeed * (1.0 - kept)
+  wind = now.speed() - velocity.length() - dragged
+  losses = if airframe.is_stalled(angle) {
+    Losses { stall: dragged, wind }
+  } else {
+    Losses { drag: dragged, wind }
+  }
+
+  leverage = swept * airframe.mass * airframe.chord / airframe.pitch_inertia
+  pitch_rate = (now.pitch_rate + leverage * airspeed * airframe.moment(angle))
+    / (1.0 + leverage * pitch_damping * airframe.chord / 2.0)
+
+  Sample {
+    ..now,
+    velocity,
+    pitch: now.pitch + pitch_rate * step_seconds,
+    pitch_rate,
+    losses: now.losses + losses,
+  }
+}
+
+// This is exact for a falling body, so it trades height and speed without gaining anything.
+fn after_gravity(now: Sample) -> Sample {
+  velocity = now.velocity - Vector { y: gravity * step_seconds }
+  Sample {
+    ..now,
+    position: now.position + (now.velocity + velocity) * (step_seconds / 2.0),
+    velocity,
+    losses: now.losses + Losses { climb: now.speed() - velocity.length() },
+  }
+}

@@ -1,0 +1,55 @@
+import ./airframe { airframe }
+import ./plane { Design, Shape }
+
+pub const still_hall = Hall { hand: Vector { x: 1.0, y: 4.0 } }
+pub const windy_hall = Hall { ..still_hall, vents: [:radiator(4.0), :door(11.0, 150.0)] }
+
+// The height that the plane would have, if all of its speed were turned into height.
+fn energy(sample: Sample) -> F64 { sample.position.y + sample.speed().powi(2) / (2.0 * gravity) }
+
+test "a plane only gains energy while it's in moving air" (design: Design, throw: Throw) {
+  for hall in [still_hall, windy_hall] {
+    samples = fly(Airframe.of(Shape.of(design)), throw, hall).samples
+    for i in 1..samples.size {
+      is_still = hall.vents.all(vent => not vent.current().reaches(samples[i - 1].position))
+      if is_still { expect energy(samples[i]) <= energy(samples[i - 1]) + 1e-12 }
+    }
+  }
+}
+
+test "the losses account for all of the change in speed" (design: Design, throw: Throw) {
+  for sample in fly(Airframe.of(Shape.of(design)), throw, windy_hall).samples {
+    Losses { climb, drag, stall, wind } = sample.losses
+    expect (climb + drag + stall + wind).is_near(F64(throw.speed) / 10.0 - sample.speed(), 1e-9)
+  }
+}
+
+test "in still air every flight comes down, and blames no wind" (design: Design, throw: Throw) {
+  flight = fly(Airframe.of(Shape.of(design)), throw, still_hall)
+  expect flight.contact is not none and flight.last().losses.wind.abs() < 1e-9
+}
+
+test "a gentle throw settles into the glide that the plane's habit foretold" {
+  wing = airframe([:corners, :tuck, :ears], 8)
+  :glides(speed, reach) = wing.habit() else panic("it doesn't glide")
+  flight = fly(wing, Throw { angle: -10, speed: 30 }, still_hall)
+  (first, last) = (flight.samples[0], flight.last())
+  expect last.speed().is_near(speed, 0.05)
+
+  // The path still waves a little at the far wall, so its slope is taken over the whole flight.
+  expect ((last.position.x - 1.0) / (energy(first) - energy(last))).is_near(reach, 0.1)
+}
+
+test "a plane with no lift falls nearly as a stone would" {
+  // A stone would take 0.903 seconds to fall four meters, and go 3.61 meters.
+  flight = fly(airframe([:corners, :corners], 0), Throw { angle: 0, speed: 40 }, still_hall)
+  expect flight.contact == some(:floor)
+  expect 0.9 < flight.seconds() < 1.15 and 3.5 < flight.last().position.x - 1.0 < 4.5
+}
+
+test "a radiator carries the same launch further" {
+  (wing, throw) = (airframe([:corners, :tuck, :ears], 8), Throw { angle: -10, speed: 30 })
+  low = Hall { hand: Vector { x: 1.0, y: 2.0 } }
+  warm = Hall { ..low, vents: [:radiator(4.0)] }
+  expect fly(wing, throw, warm).last().position.x > fly(wing, throw, low).last().position.x + 2.0
+}
