@@ -1,0 +1,93 @@
+// Reads a flight back, to find where the wing stalled and where the plane lost its speed.
+import ./flight { Flight, Losses }
+
+// A dip in speed of fewer meters a second than this isn't worth a note.
+const least_slowdown = 0.3
+
+// The steps of a flight from `from` up to, but not including, `to`.
+pub data Stretch { from: Int, to: Int }
+
+// Each unbroken run of steps that are flagged.
+fn runs(flags: [Bool]) -> List<Stretch> {
+  claim every run in result { 0 <= run.from < run.to <= flags.size }
+  claim every run in result {
+    every step in run.from..run.to { flags[step] }
+  }
+
+  claim every step in 0..flags.size {
+    if flags[step] {
+      any run in result { run.from <= step < run.to }
+    }
+  }
+
+  var found = List<Stretch>(), from = 0
+  for step, flag in flags {
+    if not flag {
+      if from < step { found.push(Stretch { from, to: step }) }
+      from = step + 1
+    }
+  }
+
+  if from < flags.size { found.push(Stretch { from, to: flags.size }) }
+  found
+}
+
+// The stretches that the page marks as stalls.
+pub fn stalls(flight: Flight) -> List<Stretch> {
+  claim every stall in result { 0 <= stall.from < stall.to <= flight.samples.size }
+
+  // A stall is marked only where the wing was past its limiting angle.
+  claim every stall in result {
+    every step in stall.from..stall.to {
+      flight.samples[step].wing_angle().abs() > flight.airframe.limiting_angle
+    }
+  }
+
+  // And none is missed.
+  claim every step in 0..flight.samples.size {
+    if flight.samples[step].wing_angle().abs() > flight.airframe.limiting_angle {
+      any stall in result { stall.from <= step < stall.to }
+    }
+  }
+
+  runs(flight.samples.map(sample => flight.airframe.is_stalled(sample.wing_angle())))
+}
+
+// The most degrees that there were between the wing and the air, from above or below.
+pub fn steepest_angle(flight: Flight, stretch: Stretch) -> F64 {
+  flight.samples[stretch.from..stretch.to].map(sample => sample.wing_angle().abs()).max() else 0.0
+}
+
+pub table Cause | label: Str {
+  climb         | "climbing"
+  drag          | "drag"
+  stall         | "stalled drag"
+  wind          | "moving air"
+}
+
+pub fn Cause.share_of(self, losses: Losses) -> F64 {
+  match self {
+    :climb => losses.climb
+    :drag => losses.drag
+    :stall => losses.stall
+    :wind => losses.wind
+  }
+}
+
+// The plane slowed at every step from the sample `from` to the sample `to`.
+pub data Slowdown { from: Int, to: Int, losses: Losses }
+
+pub fn Slowdown.main_cause(self) -> Cause {
+  Cause.all.max_by(cause => cause.share_of(@losses)) else :drag
+}
+
+pub fn slowdowns(flight: Flight) -> List<Slowdown> {
+  samples = flight.samples
+  runs(List.filled_by(samples.size - 1, step => samples[step + 1].speed() < samples[step].speed()))
+    .filter(run => samples[run.from].speed() - samples[run.to].speed() >= least_slowdown)
+    .map(run => Slowdown {
+      from: run.from,
+      to: run.to,
+      losses: samples[run.to].losses - samples[run.from].losses,
+    })
+}
