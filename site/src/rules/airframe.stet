@@ -19,6 +19,7 @@ pub type Airframe {
   pub readonly limiting_angle: F64,
   aspect_ratio: F64,
   least_drag: F64,
+  drag_of_lift: F64,
   tail_moment: F64,
 }
 
@@ -37,6 +38,8 @@ pub fn Airframe.of(shape: Shape) -> Airframe {
     limiting_angle: (17.0 + 9.0 * shape.sweep() - 2.0 * aspect_ratio).round(),
     aspect_ratio,
     least_drag: least_drag(shape) + 0.3 * tail_share * shape.bend.to_radians().powi(2),
+    // A long, straight wing pays the least for its lift.
+    drag_of_lift: 1.0 / (pi * aspect_ratio * (1.05 - 0.5 * shape.sweep())),
     tail_moment: 0.6 * tail_share.sqrt() * shape.bend.to_radians(),
   }
 }
@@ -68,7 +71,7 @@ pub fn Airframe.lift(self, angle: F64) -> F64 {
 
 pub fn Airframe.drag(self, angle: F64) -> F64 {
   attached_angle = min(angle.abs(), @limiting_angle)
-  attached = @least_drag + @lift(attached_angle).powi(2) / (pi * @aspect_ratio)
+  attached = @least_drag + @drag_of_lift * @lift(attached_angle).powi(2)
   if @is_stalled(angle) { attached + 1.1 * angle.to_radians().sin().powi(2) } else { attached }
 }
 

@@ -1,0 +1,56 @@
+import ./hall { Hall }
+import ./plane { Folds }
+
+fn launch(folds: Folds, keel: Int, bend: Int, clip: Int, angle: Int, speed: Int) -> Launch {
+  Launch { design: Design { folds, keel, bend, clip }, throw: Throw { angle, speed } }
+}
+
+pub fn winning_launch(challenge: Challenge) -> Launch {
+  glider: Folds = [:corners, :tuck, :ears]
+  match challenge {
+    :poetry => launch(glider, 14, 9, 13, 26, 68)
+    :atlases => launch(glider, 25, 11, 11, 18, 72)
+    :periodicals => launch([:corners, :corners], 24, 17, 5, -4, 80)
+    :astronomy => launch([:corners, :tuck, :corners], 11, 35, 11, 0, 46)
+    :fables => launch(glider, 10, 24, 14, -9, 68)
+    :returns => launch(glider, 23, 18, 13, 71, 78)
+    :rare_books => launch([:tuck, :tuck, :ears], 11, 15, 24, -15, 80)
+  }
+}
+
+test "every challenge can be won with three stars" {
+  for challenge in Challenge.all {
+    expect stars(winning_launch(challenge).flight(challenge), challenge) == 3
+  }
+}
+
+test "a small slip in a winning throw still lands on the shelf" {
+  for challenge in Challenge.all {
+    Launch { design, throw } = winning_launch(challenge)
+    for slip in [-2, 2] {
+      slipped = Launch {
+        design,
+        throw: Throw { angle: throw.angle + slip, speed: throw.speed - 2 },
+      }
+
+      expect stars(slipped.flight(challenge), challenge) > 0
+    }
+  }
+}
+
+test "the top shelf is out of reach without the hall's air" (attempt: Launch) {
+  still = Hall { ..Challenge.rare_books.hall(), vents: [] }
+  flight = fly(Airframe.of(Shape.of(attempt.design)), attempt.throw, still)
+  expect stars(flight, :rare_books) == 0
+}
+
+test "a landing on the wrong shelf scores nothing" {
+  flight = launch([:corners, :corners], 20, 3, 0, 0, 75).flight(:fables)
+  expect flight.contact == some(:shelf_top(1)) and stars(flight, :fables) == 0
+}
+
+test "every flight ends, within a step of the hall" (attempt: Launch, challenge: Challenge) {
+  flight = attempt.flight(challenge)
+  end = flight.last().position
+  expect -0.05 < end.x < 14.05 and -0.05 < end.y < 7.05
+}
