@@ -1,0 +1,41 @@
+/* These are the morning's colors. The later hours change some of them. */
+.atrium {
+  --wall: #efe3cb;
+  --trim: #dfcdab;
+  --alcove: #e9dbbf;
+  --sky-top: #b5dbea;
+  --sky-bottom: #fbf2da;
+  --beam: #fffbe9;
+  --night: 0;
+  --line: #23303d;
+  --hall-text: 19px;
+  display: block;
+  width: 100%;
+  user-select: none;
+}
+
+.noon { --wall: #e7e9dc; --trim: #cfd5c0; --alcove: #dee2d0; --sky-top: #92cbee; --sky-bottom: #e3f3f8 }
+
+.evening {
+  --wall: #ecd0b4;
+  --trim: #d8b393;
+  --alcove: #e4c4a6;
+  --sky-top: #b7a3d0;
+  --sky-bottom: #ffc88a;
+  --beam: #ffe6b3;
+}
+
+.night {
+  --wall: #2b3550;
+  --trim: #3a4666;
+  --alcove: #273049;
+  --sky-top: #0f1630;
+  --sky-bottom: #2f4478;
+  --beam: #b9ccff;
+  --night: 1;
+  --line: #f6efdf;
+  --warm: #ffa45c;
+  --cool: #7cc7f2;
+}
+
+@media (max-width: 40rem) { .atrium { --hall-text: 30px } }
