@@ -10,6 +10,8 @@
   --rule: #e0d4bb;
   --ink: #23303d;
   --faded: #675e50;
+  --paper: #fffefa;
+  --paper-back: #f59e83;
   --ribbon: #d6336c;
   --gold: #b97d06;
   --warm: #e8742c;
@@ -42,7 +44,16 @@ h1, h2, h3 { font-family: var(--font-heading) }
 
 .challenges [role=tab][aria-selected=true] { background: var(--ink); color: var(--sheet); box-shadow: none }
 
-.play { padding: 0 }
+.play {
+  display: grid;
+  grid-template: "bench stage" auto "bench trace" 1fr / 20.5rem minmax(0, 1fr);
+  align-items: start;
+  gap: 1rem;
+  padding: 0;
+}
+
+.bench { grid-area: bench }
+.stage { grid-area: stage }
 
 /* Each part of the page is a sheet of paper on the desk. */
 .stage, .sheet {

@@ -1,7 +1,9 @@
 import widgets/tabs
+import widgets/tooltips
 import ./game
 import ./rules/challenges { Challenge, briefing }
 import ./views/atrium { Atrium }
+import ./views/bench { Bench }
 
 view Page() {
   <div class="page light">
@@ -15,8 +17,10 @@ view Page() {
           <Briefing/>
           <Atrium/>
         </section>
+        <Bench/>
       </tabs.Panel>
     </main>
+    <tooltips.Tooltips/>
   </div>
 }
 

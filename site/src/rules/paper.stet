@@ -13,7 +13,7 @@ pub const sheet_length = 297.0
 pub const sheet_micrograms = 210 * 297 * 80
 
 // A flap of fewer square millimeters than this is too small for fingers.
-const smallest_flap = 200.0
+const smallest_flap = 100.0
 
 pub table Fold | label: Str   | description: Str {
   corners      | "Corners in" | "Fold the leading edges onto the center crease."

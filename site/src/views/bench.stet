@@ -1,0 +1,157 @@
+// The controls for folding and trimming, and what the page works out from them.
+import icons { Icon }
+import ../rules/airframe { Airframe }
+import ../rules/paper { Fold, Paper }
+import ../rules/patterns { Pattern, design_of }
+import ../rules/plane { Shape, clip_micrograms, most_folds }
+import ../workbench
+import ./drawing { points }
+import ./mat { Mat, half }
+import ./slider { Slider }
+
+pub view Bench() {
+  <section class="sheet bench" aria-label="Your plane">
+    <Patterns/>
+    <div class="drawing"><Mat shape={workbench.shape}/></div>
+    <div class="controls">
+      <Folds/>
+      <Trim/>
+      <Figures shape={workbench.shape} airframe={workbench.airframe}/>
+    </div>
+  </section>
+}
+
+view Patterns() {
+  <div class="patterns" role="group" aria-label="Patterns">
+    <h2>"Fold"</h2>
+    for pattern in Pattern.all {
+      <button
+        class="small ghost"
+        aria-pressed={workbench.design.folds == design_of(pattern).folds}
+        on.click={workbench.put(design_of(pattern))}
+      >
+        {pattern.label}
+      </button>
+    }
+  </div>
+}
+
+view Folds() {
+  folds = workbench.design.folds
+
+  <div class="made">
+    <p>
+      <b>"{folds.size} of {most_folds} folds "</b>
+      {if folds.is_empty() { "A flat sheet" } else { folds.map(fold => fold.label).join(", ") }}
+    </p>
+    <button class="small" disabled={folds.is_empty()} on.click={workbench.unfold()}>
+      <Icon name={icons.undo_2}/>"Unfold"
+    </button>
+  </div>
+  <div class="folds" role="group" aria-label="Add a fold">
+    for fold in Fold.all {
+      can_add = workbench.design.can_add(fold)
+      <button
+        data-tip={fold.description}
+        disabled={not can_add}
+        on.click={workbench.add_fold(fold)}
+      >
+        <FoldDiagram paper={workbench.shape.paper} fold={if can_add { some(fold) } else { none }}/>
+        {fold.label}
+      </button>
+    }
+  </div>
+}
+
+// The paper as it is now, with the flap that a fold would turn over picked out.
+view FoldDiagram(paper: Paper, fold: Fold?) {
+  flap = fold.map(it => paper.crease(it))
+
+  <svg viewBox="{(paper.length() - 310.0) / 2.0} -112 310 224" aria-hidden="true">
+    for side in [-1, 1] {
+      <g transform={half(side)}>
+        <polygon points={points(paper.outline.corners)}/>
+        if flap is some(crease) and paper.outline.cut(crease.reversed()) is some(part) {
+          <polygon class="flap" points={points(part.corners)}/>
+        }
+      </g>
+    }
+  </svg>
+}
+
+fn bend_words(bend: Int) -> Text {
+  if bend == 0 { "flat" } else if bend > 0 { "{bend}° up" } else { "{-bend}° down" }
+}
+
+view Trim() {
+  design = workbench.design
+  clip = workbench.shape.clip - workbench.shape.paper.nose()
+
+  <div class="trim">
+    <Slider
+      label="Keel"
+      reading="{design.keel} mm deep"
+      least={10}
+      most={50}
+      amount={design.keel}
+      on.slide={workbench.set_keel(value)}
+    />
+    <Slider
+      label="Tail"
+      reading={bend_words(design.bend)}
+      least={-10}
+      most={40}
+      amount={design.bend}
+      on.slide={workbench.set_bend(value)}
+    />
+    // The slider runs backward, so that it moves the same way as the clip in the drawing.
+    <Slider
+      label="Paper clip"
+      reading="{clip.to_fixed(0)} mm back"
+      least={-50}
+      most={0}
+      amount={-design.clip}
+      on.slide={workbench.set_clip(-value)}
+    />
+  </div>
+}
+
+fn grams(micrograms: Int) -> Text { "{(F64(micrograms) / 1e6).to_fixed(2)} g" }
+
+fn balance_words(airframe: Airframe) -> Text {
+  ahead = (airframe.margin * airframe.chord * 1000.0).round().to_int_clamped(-999, 999)
+  if ahead == 0 { return "at the lift" }
+  if ahead > 0 { "{ahead} mm before lift" } else { "{-ahead} mm behind lift" }
+}
+
+view Figures(shape: Shape, airframe: Airframe) {
+  <dl class="figures">
+    <div>
+      <dt>"Wing area"</dt>
+      <dd>"{(shape.wing_area() / 100.0).to_fixed(0)} cm²"</dd>
+      <dd class="detail">"stalls past {airframe.limiting_angle.to_fixed(0)}°"</dd>
+    </div>
+    <div>
+      <dt>"Balance"</dt>
+      <dd>"{(shape.balance_point() - shape.paper.nose()).to_fixed(0)} mm back"</dd>
+      <dd class="detail">{balance_words(airframe)}</dd>
+    </div>
+    <div>
+      <dt>"Paper"</dt>
+      <dd>{grams(shape.paper.micrograms())}</dd>
+      <dd class="detail">"clip {grams(clip_micrograms)}"</dd>
+    </div>
+  </dl>
+  match airframe.habit() {
+    :glides(speed, reach) => <p class="habit good">
+      <b>"Glides "</b>
+      "at {speed.to_fixed(1)} m/s in still air, and goes {reach.to_fixed(1)} m for each meter that it sinks."
+    </p>
+    :dives => <p class="habit">
+      <b>"Dives. "</b>"For a glide, bend the tail up or slide the clip back."
+    </p>
+    :stalls => <p class="habit">
+      <b>"Stalls. "</b>"For a glide, flatten the tail, or fold or clip more weight into the nose."
+    </p>
+  }
+}

@@ -1,0 +1,78 @@
+import test_tabs { BrowserTab, css, open_tab }
+import ../rules/polygon { Polygon }
+import ./drawing { drawn_points }
+
+with test_tabs
+
+fn figures(tab: BrowserTab) -> List<Text> { tab.texts(css(".figures dd")) }
+
+fn open_flat_sheet() -> BrowserTab {
+  tab = open_tab("/")
+  for _ in 0..3 { tab.click("Unfold") }
+  tab
+}
+
+test "a flat sheet's figures are those worked out by hand" {
+  tab = open_flat_sheet()
+  tab.type("Keel", "25")
+  tab.type("Paper clip", "0")
+
+  // The wings are 160 by 297 mm. The balance is 148.5 × 4.9896 / 6.1896, and the lift 0.33 × 297.
+  expect figures(tab)
+    == ["475 cm²", "stalls past 16°", "120 mm back", "22 mm behind lift", "4.99 g", "clip 1.20 g"]
+  expect tab.is_disabled("Unfold") and tab.has_text(css(".made"), "A flat sheet")
+
+  tab.type("Paper clip", "-50")
+  expect figures(tab)[2] == "149 mm back" and tab.texts(css(".trim .reading"))[2] == "149 mm back"
+}
+
+test "each fold changes the wing, as drawn and as measured, and never the paper's weight" {
+  tab = open_flat_sheet()
+
+  // These are 170 × 198, 170 × 173, and that less two corners of 55 × 55 / 2.
+  for (fold, area) in [("Nose back", 337), ("Hem", 294), ("Dog-ears", 264)] {
+    tab.click(fold)
+    wing = Polygon { corners: drawn_points(tab, ".mat .right .wing") }
+    expect (wing.area() / 50.0).is_near(F64(area), 0.5)
+    expect figures(tab)[0] == "{area} cm²" and figures(tab)[4] == "4.99 g"
+  }
+}
+
+test "a fold that the paper won't take is disabled, and so is a fifth" {
+  tab = open_tab("/")
+  tab.click("Dart")
+  expect tab.is_disabled("Corners in") and tab.is_enabled("Hem")
+  tab.click("Hem")
+  tab.click("Hem")
+  expect tab.texts(css(".made p")) == ["4 of 4 folds Corners in, Corners in, Hem, Hem"]
+  expect tab.is_disabled("Hem")
+  tab.click("Unfold")
+  expect tab.is_enabled("Hem")
+}
+
+test "the drawing shows the clip, the tail and the balance where the figures put them" {
+  tab = open_flat_sheet()
+  tab.type("Paper clip", "-50")
+  tab.type("Tail", "30")
+  expect tab.attribute(css(".mat > .clip"), "transform") == "translate(148.5,0.0)"
+  expect tab.attribute(css(".mat .balance"), "transform") == "translate(148.5,0.0)"
+  expect tab.attribute(css(".mat .lift"), "transform") == "translate(199.0,0.0)"
+  expect tab.attribute(css(".tail-edge"), "points") == "20.0,0.0 2.7,-10.0"
+}
+
+test "the bench says whether the plane dives, glides or stalls" {
+  tab = open_tab("/")
+  for (bend, habit) in [("-5", "Dives."), ("10", "Glides"), ("40", "Stalls.")] {
+    tab.type("Tail", bend)
+    expect tab.texts(css(".habit b")) == [habit]
+  }
+}
+
+test "the plane is still on the bench after a reload" {
+  tab = open_tab("/")
+  tab.click("Moth")
+  tab.type("Tail", "-4")
+  before = figures(tab)
+  tab.reload()
+  expect figures(tab) == before and tab.is_visible("4° down")
+}
