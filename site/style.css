@@ -42,7 +42,7 @@ h1, h2, h3 { font-family: var(--font-heading) }
   white-space: nowrap;
 }
 
-.challenges [role=tab][aria-selected=true] { background: var(--ink); color: var(--sheet); box-shadow: none }
+.challenges [role=tab][aria-selected=true] { background: var(--ink); color: var(--sheet); box-shadow: none; --gold: #f5c24d }
 
 .play {
   display: grid;

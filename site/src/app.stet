@@ -1,9 +1,12 @@
+import widgets/dialog
 import widgets/tabs
 import widgets/tooltips
 import ./game
 import ./rules/challenges { Challenge, briefing }
 import ./views/atrium { Atrium }
 import ./views/bench { Bench }
+import ./views/launcher { LaunchCount, Launcher, Outcome }
+import ./views/rating { Stars }
 
 view Page() {
   <div class="page light">
@@ -16,10 +19,13 @@ view Page() {
         <section class="stage" aria-label="The challenge">
           <Briefing/>
           <Atrium/>
+          <Launcher/>
+          <Outcome/>
         </section>
         <Bench/>
       </tabs.Panel>
     </main>
+    <dialog.ConfirmDialog/>
     <tooltips.Tooltips/>
   </div>
 }
@@ -35,6 +41,7 @@ view ChallengeTabs() {
   >
     view label(challenge) {
       <span>{challenge.target().name}</span>
+      <Stars count={game.scores[Int(challenge)]}/>
     }
   </tabs.Tabs>
 }
@@ -48,5 +55,6 @@ view Briefing() {
       </h2>
       <p>{briefing(game.challenge)}</p>
     </hgroup>
+    <LaunchCount/>
   </header>
 }

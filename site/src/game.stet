@@ -1,6 +1,93 @@
-// What the page knows, and all the ways in which that can change.
+// The challenge that's open, its launches, and the flight that's on show.
+import json { Json }
+import storage
 import ./rules/challenges { Challenge }
+import ./rules/flight { Flight, Throw, steps_a_second }
+import ./rules/launch { Launch, stars }
+import ./rules/logbook { Logbook }
+import ./workbench
 
-pub var challenge = Challenge.poetry
+// Flights play a little slowly, so that the eye can follow a stall.
+const playback_rate = 0.8
 
-pub fn open(next: Challenge) { @challenge = next }
+data Stance { challenge: Challenge = :poetry, throw: Throw = Throw { angle: 45, speed: 40 } }
+Stance is Json
+
+live stance = storage.slot("stance", Stance {}, on.outside_change: show_latest())
+live logbook = storage.slot("logbook", Logbook(), on.outside_change: show_latest())
+
+pub live challenge = @stance.value.challenge
+pub live throw = @stance.value.throw
+
+// A launch is logged as it leaves the hand, so that a reload can't win it back. But its result is
+// kept off the page while this is true.
+pub var is_airborne = false
+
+// The launch that the player asked to see, and the step of it. Otherwise it's the latest, at its
+// end.
+var chosen_index: Int? = none
+var chosen_step: Int? = none
+
+pub live launches = @logbook.value.launches(@challenge)
+pub live launches_left = @logbook.value.launches_left(@challenge)
+pub live can_launch = @launches_left > 0 and not @is_airborne
+
+pub live flights = @launches.map(launch => launch.flight(@challenge))
+pub live finished_count = @launches.size - (if @is_airborne { 1 } else { 0 })
+pub live shown_index = @chosen_index else (@launches.size - 1)
+pub live last_step = (@flights.get(@shown_index)?.samples.size else 1) - 1
+pub live step = min(@chosen_step else @last_step, @last_step)
+
+// Each challenge's best result among its launches that have come down.
+pub live scores = Challenge.all.map(each => {
+  all = @logbook.value.launches(each)
+  count = if @is_airborne and each == @challenge { max(all.size - 1, 0) } else { all.size }
+  all[..count].map(launch => stars(launch.flight(each), each)).max() else 0
+})
+
+pub fn open(next: Challenge) {
+  if next == @challenge { return }
+  @stance.set(Stance { challenge: next, throw: @throw })
+  show_latest()
+}
+
+pub fn aim(next: Throw) { @stance.set(Stance { challenge: @challenge, throw: next }) }
+
+pub fn launch() {
+  if not @can_launch { return }
+  (place, made) = (@challenge, Launch { design: workbench.design, throw: @throw })
+  @logbook.change(it => _ = it.record(place, made))
+  show_latest()
+  @is_airborne = true
+  play()
+}
+
+pub fn start_over(finished: Challenge) {
+  @logbook.change(it => it.start_over(finished))
+  show_latest()
+}
+
+fn show_latest() {
+  play.stop()
+  @is_airborne = false
+  @chosen_index = none
+  @chosen_step = none
+}
+
+pub action play() {
+  restart if running
+
+  @chosen_step = 0
+  var seconds = 0.0, last_frame = await Window.next_frame()
+  while @step < @last_step {
+    now = await Window.next_frame()
+
+    // A hidden tab gets no frames, so a long gap counts as a short one.
+    seconds += min(now - last_frame, 250.0) / 1000.0 * playback_rate
+    last_frame = now
+    @chosen_step = (seconds * F64(steps_a_second)).to_int_clamped(0, @last_step)
+  }
+
+  @chosen_step = none
+  @is_airborne = false
+}

@@ -1,9 +1,12 @@
 // The picture of the hall.
 import ../game
 import ../rules/challenges { Challenge }
+import ../workbench
 import ./air { Fixture, Stream }
 import ./backdrop { Backdrop, Shell }
+import ./flight_path { FlightPaths }
 import ./furniture { Banner, Bookcase, Thrower }
+import ./paper_plane { PaperPlane }
 
 pub view Atrium() {
   <svg
@@ -15,6 +18,14 @@ pub view Atrium() {
     <Backdrop/>
     <Setting challenge={game.challenge}/>
     <Shell/>
+    <FlightPaths/>
+    if game.can_launch {
+      <PaperPlane
+        shape={workbench.shape}
+        position={game.challenge.hall().hand}
+        pitch={game.throw.velocity().angle()}
+      />
+    }
   </svg>
 }
 

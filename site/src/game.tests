@@ -1,0 +1,141 @@
+import test_tabs { BrowserTab, css, open_blank_tab, open_tab, role, wait }
+import ./views/drawing { drawn_points }
+
+with test_tabs
+
+// A low frame rate makes whole flights quick to test.
+pub fn open_game() -> BrowserTab {
+  tab = open_tab("/")
+  tab.set_frame_rate(4)
+  tab
+}
+
+pub fn throw_plane(tab: BrowserTab, angle: Int, speed: Int) {
+  tab.type("Angle", "{angle}")
+  tab.type("Speed", "{speed}")
+  tab.click("Launch")
+  wait(12s)
+}
+
+pub fn open_challenge(tab: BrowserTab, shelf: Str) { tab.click(css("[role=tab]", showing: shelf)) }
+
+pub fn launches_left_on(tab: BrowserTab) -> Text { tab.texts(css(".count")).join("") }
+pub fn verdict_on(tab: BrowserTab) -> Text { tab.texts(css(".verdict > :first-child")).join("") }
+
+fn stars_on(tab: BrowserTab) -> Text {
+  tab.attribute(css("[role=tab][aria-selected=true] .stars"), "aria-label") else ""
+}
+
+test "a launch flies from the hand to the shelf, and scores only once it's down" {
+  tab = open_game()
+  tab.type("Angle", "15")
+  tab.type("Speed", "60")
+  tab.click("Launch")
+  wait(2s)
+  expect tab.is_visible("Launch 1 is in the air…") and launches_left_on(tab) == "4 launches left"
+  expect stars_on(tab) == "0 of 3 stars" and not tab.is_visible("Next shelf")
+
+  wait(10s)
+  expect verdict_on(tab) == "Launch 1: Landed on Poetry, 45 cm past the ribbon."
+  expect stars_on(tab) == "2 of 3 stars" and tab.is_visible("Next shelf")
+
+  // The ribbon is 1080 cm from the wall, and the shelf's top is 510 cm below the roof.
+  trail = drawn_points(tab, ".trail")
+  (start, end) = (trail[0], trail[trail.size - 1])
+  expect (start.x, start.y) == (130.0, 340.0)
+  expect end.x.is_near(1125.0, 0.6) and end.y.is_near(510.0, 2.0)
+}
+
+test "there are exactly five launches, with free refolding between them" {
+  tab = open_game()
+  for used, pattern in ["Dart", "Moth", "Arrow", "Glider", "Dart"] {
+    tab.click(pattern)
+    tab.click("Unfold")
+    tab.click("Hem")
+    expect tab.count(css(".pip.spent")) == used and not tab.is_visible("Start over")
+    throw_plane(tab, 0, 50)
+  }
+
+  expect launches_left_on(tab) == "0 launches left" and tab.is_visible("Start over")
+  expect tab.attribute("Launch", "aria-disabled") == "true"
+  tab.press_in("Launch", "enter")
+  wait(12s)
+  expect verdict_on(tab).starts_with("Launch 5:") and tab.count(css(".other")) == 4
+
+  open_challenge(tab, "Atlases")
+  expect launches_left_on(tab) == "5 launches left" and tab.count(css(".trail, .other")) == 0
+}
+
+test "pressing Launch again in mid-flight doesn't spend another" {
+  tab = open_game()
+  tab.click("Launch")
+  tab.press_in("Launch", "enter")
+  wait(12s)
+  expect launches_left_on(tab) == "4 launches left"
+}
+
+test "a reload or another challenge in mid-flight neither loses the launch nor gives it back" {
+  tab = open_game()
+  tab.click("Launch")
+  wait(1s)
+  tab.reload()
+  expect launches_left_on(tab) == "4 launches left"
+  expect verdict_on(tab) == "Launch 1: Hit Poetry, 10 cm below the top."
+
+  tab.click("Launch")
+  open_challenge(tab, "Fables")
+  expect launches_left_on(tab) == "5 launches left"
+  expect tab.is_visible("Fold a plane, aim it, and launch.")
+  open_challenge(tab, "Poetry")
+  expect verdict_on(tab) == "Launch 2: Hit Poetry, 10 cm below the top."
+}
+
+test "refolding in mid-flight changes neither the plane in the air nor where it goes" {
+  tab = open_game()
+  tab.click("Launch")
+  wing = drawn_points(tab, ".flying .near")
+  tab.click("Dart")
+  tab.type("Angle", "0")
+  wait(12s)
+  expect drawn_points(tab, ".flying .near") == wing
+  expect drawn_points(tab, ".atrium > .paper-plane .near") != wing
+  expect verdict_on(tab) == "Launch 1: Hit Poetry, 10 cm below the top."
+}
+
+test "two tabs share one set of five launches" {
+  (first, second) = (open_game(), open_game())
+  for _ in 0..3 {
+    first.press_in("Launch", "enter")
+    second.press_in("Launch", "enter")
+    wait(12s)
+  }
+
+  for tab in [first, second] {
+    expect launches_left_on(tab) == "0 launches left" and verdict_on(tab).starts_with("Launch 5:")
+  }
+}
+
+test "starting over asks before it erases any stars" {
+  tab = open_game()
+  throw_plane(tab, 15, 60)
+  for _ in 0..4 { throw_plane(tab, -30, 20) }
+  tab.click("Start over")
+  tab.press("escape")
+  expect stars_on(tab) == "2 of 3 stars" and launches_left_on(tab) == "0 launches left"
+
+  tab.click("Start over")
+  tab.click("Erase and start over")
+  expect stars_on(tab) == "0 of 3 stars" and launches_left_on(tab) == "5 launches left"
+
+  for _ in 0..5 { throw_plane(tab, 45, 40) }
+  tab.click("Start over")
+  expect launches_left_on(tab) == "5 launches left"
+}
+
+test "the game can be played when the browser won't save it" {
+  tab = open_game()
+  tab.set_storage_full(true)
+  tab.click("Dart")
+  throw_plane(tab, 0, 80)
+  expect verdict_on(tab) == "Launch 1: Landed on Poetry, 55 cm short of the ribbon."
+}

@@ -1,0 +1,64 @@
+// Says how a flight ended, and what might do better.
+import ./challenges { Challenge }
+import ./flight { Flight, longest_seconds }
+import ./launch { centimeters_from_ribbon, stars }
+import ./trace { stalls }
+
+fn distance(meters: F64) -> Text {
+  if meters < 0.995 { "{(meters * 100.0).to_fixed(0)} cm" } else { "{meters.to_fixed(1)} m" }
+}
+
+fn is_shelf_behind(challenge: Challenge) -> Bool {
+  challenge.target().block.middle() < challenge.hall().hand.x
+}
+
+// Whether the flight ended beyond the ribbon, as the thrower sees it.
+fn is_long(flight: Flight, challenge: Challenge) -> Bool {
+  (centimeters_from_ribbon(flight, challenge) > 0) != is_shelf_behind(challenge)
+}
+
+pub fn verdict(flight: Flight, challenge: Challenge) -> Text {
+  target = challenge.target()
+  end = flight.last().position
+  side = if is_long(flight, challenge) { "past" } else { "short of" }
+  gap = max(target.block.left - end.x, end.x - target.block.right)
+  miss = if gap > 0.0 { "{distance(gap)} {side} {target.name}" } else { "above {target.name}" }
+  contact = flight.contact else return "Still aloft after {longest_seconds} seconds, {miss}"
+
+  match contact {
+    :shelf_top(0) => {
+      off = centimeters_from_ribbon(flight, challenge).abs()
+      if off == 0 { return "Landed on {target.name}, right on the ribbon" }
+      "Landed on {target.name}, {distance(F64(off) / 100.0)} {side} the ribbon"
+    }
+    :shelf_side(0) => "Hit {target.name}, {distance(target.block.top - end.y)} below the top"
+    :shelf_top(index) => "Landed on {challenge.hall().shelves[index].name}, {miss}"
+    :shelf_side(index) => "Hit {challenge.hall().shelves[index].name}, {miss}"
+    :banner => "Hit the banner, {miss}"
+    :wall => "Hit the wall, {miss}"
+    :roof => "Hit the roof, {miss}"
+    :floor => "Came down on the floor, {miss}"
+  }
+}
+
+pub fn advice(flight: Flight, challenge: Challenge) -> Str {
+  if stars(flight, challenge) == 3 { return "It couldn't be shelved more neatly." }
+  if stars(flight, challenge) > 0 { return "Land nearer the ribbon for more stars." }
+  if flight.contact == some(:roof) { return "Throw lower or more gently." }
+  if flight.contact == some(:banner) { return "Throw lower, so that the plane passes under it." }
+  if is_shelf_behind(challenge) {
+    return "A steep, hard throw with the tail well up carries a plane backward."
+  }
+
+  if is_long(flight, challenge) {
+    return "Too far. Throw more gently, or bend the tail up until the plane sheds some speed."
+  }
+
+  if flight.airframe.habit() == :dives { return "This plane dives. Bend its tail up." }
+  if flight.last().velocity.x < -1.0 { return "It went over backward. Throw lower." }
+  if stalls(flight).is_empty() {
+    return "It ran out of height. Throw harder, or fold a plane that sinks more slowly."
+  }
+
+  "It stalled on the way. Throw lower, or flatten the tail a little."
+}

@@ -1,0 +1,44 @@
+import ./flight { Throw }
+import ./launch { Launch }
+import ./patterns { design_of }
+import ./plane { Design }
+
+fn dart_flight(challenge: Challenge, bend: Int, angle: Int, speed: Int) -> Flight {
+  Launch { design: Design { ..design_of(:dart), bend }, throw: Throw { angle, speed } }.flight(
+    challenge
+  )
+}
+
+expect [0.004, 0.5, 0.994, 0.996, 2.44].map(distance)
+  == ["0 cm", "50 cm", "99 cm", "1.0 m", "2.4 m"]
+
+fn words(challenge: Challenge, bend: Int, angle: Int, speed: Int) -> (Text, Text) {
+  flight = dart_flight(challenge, bend, angle, speed)
+  (verdict(flight, challenge), advice(flight, challenge).cut('.').0)
+}
+
+// Poetry runs from 9.2 to 12.4 m, and is 1.9 m tall. These flights end at the x that's beside them.
+test "a verdict measures a miss from the shelf's edge, and a landing from the ribbon" {
+  expect words(:poetry, 0, 0, 40)  // 5.57
+    == ("Came down on the floor, 3.6 m short of Poetry", "This plane dives")
+  expect words(:poetry, 24, 0, 80)  // 10.25
+    == ("Landed on Poetry, 55 cm short of the ribbon", "Land nearer the ribbon for more stars")
+  expect words(:poetry, 24, 0, 40).0 == "Landed on Poetry, 1.0 m past the ribbon"  // 11.84
+  expect words(:poetry, 24, 80, 40)  // 9.21, at a height of 0.85
+    == ("Hit Poetry, 1.1 m below the top", "It stalled on the way")
+  expect words(:poetry, 24, 80, 80)  // 0.00
+    == ("Hit the wall, 9.2 m short of Poetry", "It went over backward")
+}
+
+test "a verdict names what was in the way" {
+  expect words(:fables, 0, 0, 40).0 == "Hit Law, 2.9 m short of Fables"
+  expect words(:fables, 24, 0, 40) == ("Hit the wall, 2.6 m past Fables", "Too far")
+  expect words(:fables, 0, 80, 80).0 == "Hit the roof, 6.9 m short of Fables"
+  expect words(:astronomy, 24, 0, 40).0 == "Hit the banner, 6.8 m short of Astronomy"
+  expect words(:astronomy, 24, 30, 40).1 == "It ran out of height"
+}
+
+test "for the shelf behind the thrower, further left is further past" {
+  expect words(:returns, 0, 80, 40).0 == "Came down on the floor, 25 cm short of Returns"  // 6.45
+  expect words(:returns, 24, 80, 80).0 == "Landed on Returns, 5 cm past the ribbon"        // 5.05
+}

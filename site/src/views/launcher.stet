@@ -1,0 +1,98 @@
+// The controls under the hall, and the word on how the last launch went.
+import icons { Icon }
+import widgets/dialog
+import ../game
+import ../rules/flight { Throw }
+import ../rules/launch { stars }
+import ../rules/logbook { launches_allowed }
+import ../rules/verdict { advice, verdict }
+import ./slider { Slider }
+import ./rating { Stars }
+
+pub view LaunchCount() {
+  <p class="count">
+    <span>"{game.launches_left.with_noun("launch", "launches")} left"</span>
+    for index in 0..launches_allowed {
+      <span class="pip" class.spent={index >= game.launches_left}><Icon name={icons.send}/></span>
+    }
+  </p>
+}
+
+action ask_to_start_over() {
+  skip if running
+
+  challenge = game.challenge
+  if game.scores[Int(challenge)] > 0 {
+    is_sure = await dialog.confirm(
+      "Give up your stars on {challenge.target().name}?",
+      detail: "Starting over erases these five launches, and the stars that they won.",
+      accept: "Erase and start over",
+      is_destructive: true,
+    )
+    if not is_sure { return }
+  }
+
+  game.start_over(challenge)
+}
+
+pub view Launcher() {
+  throw = game.throw
+
+  <div class="launcher">
+    <Slider
+      label="Angle"
+      reading="{throw.angle}°"
+      least={-30}
+      most={80}
+      amount={throw.angle}
+      on.slide={game.aim(Throw { ..game.throw, angle: value })}
+    />
+    <Slider
+      label="Speed"
+      reading="{(F64(throw.speed) / 10.0).to_fixed(1)} m/s"
+      least={20}
+      most={80}
+      amount={throw.speed}
+      on.slide={game.aim(Throw { ..game.throw, speed: value })}
+    />
+    // A disabled button would drop the focus at every launch.
+    <button class="primary" aria-disabled={not game.can_launch} on.click={game.launch()}>
+      <Icon name={icons.send}/>"Launch"
+    </button>
+  </div>
+}
+
+pub view Outcome() {
+  <div class="outcome">
+    <div role="status"><Verdict/></div>
+    if not game.is_airborne {
+      if game.launches_left == 0 {
+        <button on.click={ask_to_start_over()}>"Start over"</button>
+      }
+      if game.scores[Int(game.challenge)] > 0 and game.challenge.next() is some(next) {
+        <button on.click={game.open(next)}>"Next shelf"<Icon name={icons.arrow_right}/></button>
+      }
+    }
+  </div>
+}
+
+view Verdict() {
+  if game.is_airborne {
+    <p class="verdict">"Launch {game.launches.size} is in the air…"</p>
+  } else if game.flights.get(game.shown_index) is some(flight) {
+    won = stars(flight, game.challenge)
+    <p class="verdict">
+      <span>"Launch {game.shown_index + 1}: {verdict(flight, game.challenge)}."</span>
+      if won > 0 { " " <Stars count={won}/> }
+    </p>
+    <p class="advice">
+      if game.launches_left == 0 { "That's all five launches. " }
+      {advice(flight, game.challenge)}
+    </p>
+  } else {
+    <p class="verdict">"Fold a plane, aim it, and launch."</p>
+    <p class="advice">
+      "Land on top of the shelf, as near the ribbon as you can. Refolding between launches is free."
+    </p>
+  }
+}
