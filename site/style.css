@@ -16,6 +16,7 @@
   --gold: #b97d06;
   --warm: #e8742c;
   --cool: #2d8bc4;
+  --slowing: #7048c8;
   --stall: #d92d20;
 }
 
@@ -54,6 +55,7 @@ h1, h2, h3 { font-family: var(--font-heading) }
 
 .bench { grid-area: bench }
 .stage { grid-area: stage }
+.records { grid-area: trace; display: grid; gap: 1rem }
 
 /* Each part of the page is a sheet of paper on the desk. */
 .stage, .sheet {
@@ -66,5 +68,5 @@ h1, h2, h3 { font-family: var(--font-heading) }
 
 .briefing { display: flex; flex-wrap: wrap; justify-content: space-between; align-items: center; gap: 0.5rem 1rem; padding: 0.65rem 1rem }
 .briefing h2 { margin: 0; font-size: 1.35rem }
-.briefing h2 small { margin-left: 0.4rem; color: var(--faded); font-size: 0.95rem; font-style: italic; font-weight: 400 }
+h2 small { margin-left: 0.4rem; color: var(--faded); font-size: 0.95rem; font-style: italic; font-weight: 400 }
 .briefing p { margin: 0; color: var(--faded) }

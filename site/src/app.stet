@@ -7,6 +7,7 @@ import ./views/atrium { Atrium }
 import ./views/bench { Bench }
 import ./views/launcher { LaunchCount, Launcher, Outcome }
 import ./views/rating { Stars }
+import ./views/trace_panel { TracePanel }
 
 view Page() {
   <div class="page light">
@@ -23,6 +24,7 @@ view Page() {
           <Outcome/>
         </section>
         <Bench/>
+        <div class="records"><TracePanel/></div>
       </tabs.Panel>
     </main>
     <dialog.ConfirmDialog/>

@@ -5,6 +5,7 @@ import ./rules/challenges { Challenge }
 import ./rules/flight { Flight, Throw, steps_a_second }
 import ./rules/launch { Launch, stars }
 import ./rules/logbook { Logbook }
+import ./rules/notes { notes }
 import ./workbench
 
 // Flights play a little slowly, so that the eye can follow a stall.
@@ -33,10 +34,14 @@ pub live launches_left = @logbook.value.launches_left(@challenge)
 pub live can_launch = @launches_left > 0 and not @is_airborne
 
 pub live flights = @launches.map(launch => launch.flight(@challenge))
-pub live finished_count = @launches.size - (if @is_airborne { 1 } else { 0 })
 pub live shown_index = @chosen_index else (@launches.size - 1)
 pub live last_step = (@flights.get(@shown_index)?.samples.size else 1) - 1
 pub live step = min(@chosen_step else @last_step, @last_step)
+
+// While a flight plays, its trace only goes as far as the plane has.
+pub live known_step = if play.running { @step } else { @last_step }
+live shown_notes = @flights.get(@shown_index).map(notes) else []
+pub live known_notes = @shown_notes.filter(note => note.last <= @known_step)
 
 // Each challenge's best result among its launches that have come down.
 pub live scores = Challenge.all.map(each => {
@@ -67,6 +72,16 @@ pub fn start_over(finished: Challenge) {
   show_latest()
 }
 
+pub fn replay() {
+  if not @is_airborne { play() }
+}
+
+pub fn scrub_to(step: Int) {
+  if @is_airborne { return }
+  play.stop()
+  @chosen_step = step
+}
+
 fn show_latest() {
   play.stop()
   @is_airborne = false
@@ -74,7 +89,7 @@ fn show_latest() {
   @chosen_step = none
 }
 
-pub action play() {
+action play() {
   restart if running
 
   @chosen_step = 0

@@ -1,4 +1,7 @@
 import test_tabs { BrowserTab, css, open_blank_tab, open_tab, role, wait }
+import ./rules/patterns { design_of }
+import ./rules/plane { Design }
+import ./rules/verdict { advice, verdict }
 import ./views/drawing { drawn_points }
 
 with test_tabs
@@ -130,6 +133,25 @@ test "starting over asks before it erases any stars" {
   for _ in 0..5 { throw_plane(tab, 45, 40) }
   tab.click("Start over")
   expect launches_left_on(tab) == "5 launches left"
+}
+
+// The tests run natively and the page doesn't, and the two have disagreed about comparing contacts.
+test "the page gives the verdict and the advice that the rules do, whatever was hit" {
+  tab = open_game()
+  tab.click("Dart")
+  attempts: List<(Challenge, Int, Int, Int)> = [
+    (:poetry, 24, 80, 40), (:poetry, 0, 0, 40), (:fables, 0, 80, 80), (:fables, 24, 0, 40),
+    (:astronomy, 24, 0, 40),
+  ]
+  for (place, bend, angle, speed) in attempts {
+    open_challenge(tab, place.target().name)
+    tab.type("Tail", "{bend}")
+    throw_plane(tab, angle, speed)
+    design = Design { ..design_of(:dart), bend }
+    flight = Launch { design, throw: Throw { angle, speed } }.flight(place)
+    expect verdict_on(tab).ends_with(": {verdict(flight, place)}.")
+    expect tab.texts(css(".advice")) == [advice(flight, place)]
+  }
 }
 
 test "the game can be played when the browser won't save it" {

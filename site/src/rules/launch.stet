@@ -25,9 +25,9 @@ pub fn stars(flight: Flight, challenge: Challenge) -> Int {
   claim 0 <= result <= 3
 
   // Only a landing on top of the challenge's own shelf scores, and every such landing does.
-  claim (result > 0) == (flight.contact == some(:shelf_top(0)))
+  claim (result > 0) == (flight.contact is some(:shelf_top(0)))
 
-  if flight.contact != some(:shelf_top(0)) { return 0 }
+  if flight.contact is not some(:shelf_top(0)) { return 0 }
   stars_at(centimeters_from_ribbon(flight, challenge).abs())
 }
 

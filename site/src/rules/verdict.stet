@@ -44,8 +44,8 @@ pub fn verdict(flight: Flight, challenge: Challenge) -> Text {
 pub fn advice(flight: Flight, challenge: Challenge) -> Str {
   if stars(flight, challenge) == 3 { return "It couldn't be shelved more neatly." }
   if stars(flight, challenge) > 0 { return "Land nearer the ribbon for more stars." }
-  if flight.contact == some(:roof) { return "Throw lower or more gently." }
-  if flight.contact == some(:banner) { return "Throw lower, so that the plane passes under it." }
+  if flight.contact is some(:roof) { return "Throw lower or more gently." }
+  if flight.contact is some(:banner) { return "Throw lower, so that the plane passes under it." }
   if is_shelf_behind(challenge) {
     return "A steep, hard throw with the tail well up carries a plane backward."
   }
@@ -54,7 +54,7 @@ pub fn advice(flight: Flight, challenge: Challenge) -> Str {
     return "Too far. Throw more gently, or bend the tail up until the plane sheds some speed."
   }
 
-  if flight.airframe.habit() == :dives { return "This plane dives. Bend its tail up." }
+  if flight.airframe.habit() is :dives { return "This plane dives. Bend its tail up." }
   if flight.last().velocity.x < -1.0 { return "It went over backward. Throw lower." }
   if stalls(flight).is_empty() {
     return "It ran out of height. Throw harder, or fold a plane that sinks more slowly."

@@ -36,6 +36,8 @@
   --line: #f6efdf;
   --warm: #ffa45c;
   --cool: #7cc7f2;
+  --slowing: #9775fa;
+  --stall: #ff6b5e;
 }
 
 @media (max-width: 40rem) { .atrium { --hall-text: 30px } }

@@ -12,3 +12,8 @@ pub fn pair(point: Vector) -> Text { "{point.x.to_fixed(1)},{point.y.to_fixed(1)
 pub fn points(corners: [Vector]) -> Text { corners.map(pair).join(" ") }
 
 pub fn moved_to(point: Vector) -> Text { "translate({pair(point)})" }
+
+// The steps of a flight to draw a line through. Every few are enough, but both ends are exact.
+pub fn steps_between(from: Int, to: Int) -> List<Int> {
+  List.filled_by((to - from).ceil_div(4), i => from + 4 * i) + [to]
+}

@@ -6,3 +6,9 @@ polyline { fill: none; stroke-linecap: round; stroke-linejoin: round }
 .other { opacity: 0.42 }
 .other polyline { stroke: var(--line); stroke-width: 2.5; stroke-dasharray: 1 8 }
 .other circle { fill: var(--line) }
+
+.slowing { stroke: var(--slowing); stroke-width: 6 }
+text { font-size: var(--hall-text); font-weight: 700; text-anchor: middle; dominant-baseline: central }
+.pin circle { r: calc(var(--hall-text) * 0.75); fill: var(--slowing) }
+.pin text { fill: #fff }
+.stall-label { fill: var(--stall); stroke: var(--wall); stroke-width: 5; paint-order: stroke }

@@ -3,13 +3,18 @@ import ../game
 import ../rules/flight { Flight }
 import ../rules/plane { Shape }
 import ../rules/trace { stalls }
-import ./drawing { in_hall, moved_to, points }
+import ../rules/vector { Vector }
+import ./drawing { in_hall, moved_to, points, steps_between }
 import ./paper_plane { PaperPlane }
 
-// Every few steps are enough for a smooth line, but both of its ends are exact.
 fn line(flight: Flight, from: Int, to: Int) -> Text {
-  steps = List.filled_by((to - from) / 4 + 1, i => from + 4 * i) + [to]
-  points(steps.map(step => in_hall(flight.samples[step].position)))
+  points(steps_between(from, to).map(step => in_hall(flight.samples[step].position)))
+}
+
+// A spot for a label, this many centimeters above the flight at some step and clear of the roof.
+fn above(flight: Flight, step: Int, rise: F64) -> Text {
+  point = in_hall(flight.samples[step].position)
+  moved_to(Vector { x: point.x.clamp(30.0, 1370.0), y: max(point.y - rise, 20.0) })
 }
 
 pub view FlightPaths() {
@@ -17,7 +22,8 @@ pub view FlightPaths() {
     if index != game.shown_index { <OtherFlight flight={flight}/> }
   }
   if game.flights.get(game.shown_index) is some(flight) {
-    <ShownFlight flight={flight} shape={Shape.of(game.launches[game.shown_index].design)}/>
+    <Trail flight={flight} to={min(game.known_step, flight.samples.size - 1)}/>
+    <FlyingPlane flight={flight} shape={Shape.of(game.launches[game.shown_index].design)}/>
   }
 }
 
@@ -28,28 +34,39 @@ view OtherFlight(flight: Flight) {
   </g>
 }
 
-view ShownFlight(flight: Flight, shape: Shape) {
+view Trail(flight: Flight, to: Int) {
   live marks = stalls(flight)
-  live end = flight.samples.size - 1
-  live now = min(game.step, @end)
-  live drawn_to = if game.play.running { @now } else { @end }
-  live trail = line(flight, 0, @drawn_to)
-
-  // A plane that has come down on something lies flat on it.
-  live is_resting = @now == @end and flight.contact is some(:floor | :shelf_top(_))
+  live trail = line(flight, 0, to)
 
   <polyline class="halo" points={@trail}/>
   <polyline class="trail" points={@trail}/>
+  for index, note in game.known_notes key index {
+    :slowdown(number) = note.topic else continue
+    <polyline class="slowing" points={line(flight, note.first, note.last)}/>
+    <g class="pin" transform={above(flight, note.middle(), -30.0)}>
+      <circle/>
+      <text>"{number}"</text>
+    </g>
+  }
   for stall in @marks key stall.from {
-    if stall.from <= @drawn_to {
-      <polyline class="stall" points={line(flight, stall.from, min(stall.to - 1, @drawn_to))}/>
+    if stall.from <= to {
+      <polyline class="stall" points={line(flight, stall.from, min(stall.to - 1, to))}/>
+      <text class="stall-label" transform={above(flight, stall.from, 22.0)}>"stall"</text>
     }
   }
+}
+
+view FlyingPlane(flight: Flight, shape: Shape) {
+  live sample = flight.samples.get(game.step) else flight.last()
+
+  // A plane that has come down on something lies flat on it.
+  live is_resting = game.step == game.last_step and flight.contact is some(:floor | :shelf_top(_))
+
   <g class="flying">
     <PaperPlane
       shape={shape}
-      position={flight.samples[@now].position}
-      pitch={if @is_resting { 0.0 } else { flight.samples[@now].pitch }}
+      position={@sample.position}
+      pitch={if @is_resting { 0.0 } else { @sample.pitch }}
     />
   </g>
 }

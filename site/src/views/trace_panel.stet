@@ -1,0 +1,85 @@
+// Explains the flight that's on show.
+import icons { Icon }
+import ../game
+import ../rules/flight { Flight, seconds_at }
+import ../rules/notes { Note }
+import ./chart { Chart }
+import ./slider { Slider }
+
+pub view TracePanel() {
+  <section class="sheet trace" aria-label="Flight trace">
+    <header>
+      <h2>
+        "Flight trace " if game.shown_index >= 0 { <small>"Launch {game.shown_index + 1}"</small> }
+      </h2>
+      if game.shown_index >= 0 {
+        <button class="small" disabled={game.is_airborne} on.click={game.replay()}>
+          <Icon name={icons.play}/>"Replay"
+        </button>
+      }
+    </header>
+    if game.flights.get(game.shown_index) is some(flight) {
+      <div class="panes">
+        <div><Chart flight={flight}/><Scrubber flight={flight}/></div>
+        <Notes/>
+      </div>
+    } else {
+      <p class="quiet">"After a launch, this shows where the plane lost its speed, and why."</p>
+    }
+  </section>
+}
+
+// The angle is rounded away from zero, so that it reads as past the limit just when it is.
+fn angle_words(angle: F64) -> Text {
+  tenths = (angle.abs() * 10.0 - 1e-9).ceil()
+  if tenths < 1.0 { "0.0°" } else { "{(tenths / 10.0).copysign(angle).to_fixed(1)}°" }
+}
+
+view Scrubber(flight: Flight) {
+  sample = flight.samples.get(game.step) else return
+  angle = sample.wing_angle()
+
+  <fieldset disabled={game.is_airborne}>
+    <Slider
+      label="Time"
+      reading="{seconds_at(game.step).to_fixed(2)} s"
+      least={0}
+      most={game.last_step}
+      amount={game.step}
+      on.slide={game.scrub_to(value)}
+    />
+  </fieldset>
+  <p class="readout">
+    <span>"Speed " <b>"{sample.speed().to_fixed(1)} m/s"</b></span>
+    <span>"Height " <b>"{max(sample.position.y, 0.0).to_fixed(1)} m"</b></span>
+    <span>"Wing " <b>{angle_words(angle)}</b></span>
+    if flight.airframe.is_stalled(angle) { <b class="stalled">"Stalled"</b> }
+  </p>
+}
+
+view Notes() {
+  if game.known_notes.is_empty() and not game.is_airborne {
+    <p class="quiet">"The plane never stalled, and lost no speed to speak of before it stopped."</p>
+  } else {
+    <ol class="notes">
+      for index, note in game.known_notes key index { <NoteRow note={note}/> }
+    </ol>
+  }
+}
+
+view NoteRow(note: Note) {
+  <li>
+    <button
+      class="plain"
+      class.current={note.first <= game.step <= note.last}
+      on.click={game.scrub_to(note.middle())}
+    >
+      match note.topic {
+        :slowdown(number) => <span class="mark">"{number}"</span>
+        :stall => <span class="mark stall">"!"</span>
+      }
+      <b>{note.headline}</b>
+      <span class="detail">"{note.times()}. {note.detail}"</span>
+    </button>
+  </li>
+}

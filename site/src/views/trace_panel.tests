@@ -1,0 +1,87 @@
+import test_tabs { BrowserTab, css, wait }
+import ../game { open_game, throw_plane }
+import ../rules/vector { Vector }
+import ./drawing { drawn_points, moved_to }
+
+with test_tabs
+
+fn readout(tab: BrowserTab) -> List<Text> { tab.texts(css(".readout b")) }
+
+test "the trace lists each slowdown and stall, and marks them in the hall and on the chart" {
+  tab = open_game()
+  expect tab.is_visible("After a launch, this shows where the plane lost its speed, and why.")
+  throw_plane(tab, 45, 40)
+  expect tab.texts(css(".notes b")) == [
+    "4.0 → 1.0 m/s, mainly from climbing",
+    "Stalled, 1.9 m along the hall",
+    "5.5 → 1.4 m/s, mainly from climbing",
+    "Stalled, 8.1 m along the hall",
+  ]
+  expect tab.texts(css(".notes .detail"))[..2] == [
+    "0.00–0.43 s. Lost 2.3 to climbing, 0.4 to drag, 0.3 to stalled drag.",
+    "0.29–0.69 s. The wing met the air at up to 65°, past its limit of 17°.",
+  ]
+  expect tab.texts(css(".atrium .pin")) == ["1", "2"]
+    and tab.texts(css(".chart .pin")) == ["1", "2"]
+  expect tab.count(css(".atrium .stall")) == 2 and tab.count(css(".stall-band")) == 2
+}
+
+test "a stall's mark begins and ends just where the wing passes its limit" {
+  tab = open_game()
+  throw_plane(tab, 45, 40)
+  mark = drawn_points(tab, ".atrium .stall:nth-last-of-type(2)")
+
+  // At these steps the wing is at 16.55°, 17.03°, 17.87° and 16.99°, and its limit is 17°.
+  for (step, is_stalled) in [(58, false), (59, true), (138, true), (139, false)] {
+    tab.type("Time", "{step}")
+    angle = readout(tab)[2].strip_suffix("°")?.to_float() else panic("the angle isn't a number")
+    expect (angle > 17.0) == is_stalled and tab.is_visible(css(".stalled")) == is_stalled
+
+    place = tab.attribute(css(".flying .paper-plane"), "transform") else ""
+    ends = [mark[0], mark[mark.size - 1]]
+    expect ends.any(end => place.starts_with(moved_to(end))) == is_stalled
+  }
+}
+
+test "the chart starts at the throw's speed, and draws the limit at the wing's angle" {
+  tab = open_game()
+  tab.click("Dart")
+  throw_plane(tab, 0, 80)
+
+  // Ten meters a second are 100 high, from 124. Forty-five degrees are 72 high, from 228.
+  expect drawn_points(tab, ".chart .speed")[0] == Vector { x: 40.0, y: 44.0 }
+  expect drawn_points(tab, ".chart .angle")[0] == Vector { x: 40.0, y: 228.0 }
+  expect tab.attribute(css(".limit"), "d") == "M 40 192.8 H 510"
+  tab.type("Time", "0")
+  expect readout(tab) == ["8.0 m/s", "3.6 m", "0.0°"]
+}
+
+test "a gentle glide has no stall marked anywhere" {
+  tab = open_game()
+  tab.click("Dart")
+  throw_plane(tab, -15, 35)
+  expect tab.count(css(".atrium .stall, .stall-band, .mark.stall")) == 0
+}
+
+test "the trace doesn't run ahead of the plane, and can't be scrubbed until it's down" {
+  tab = open_game()
+  tab.click("Launch")
+  wait(1.5s)
+  expect tab.count(css(".notes li")) == 2 and tab.count(css(".atrium .stall")) == 1
+  expect tab.is_disabled("Time") and tab.is_disabled("Replay")
+  tab.click(css(".notes button", showing: "Stalled"))
+  wait(5s)
+  expect tab.count(css(".notes li")) == 4 and tab.is_visible("3.04 s")
+}
+
+test "a note moves the plane to its moment, and a replay costs no launch" {
+  tab = open_game()
+  throw_plane(tab, 45, 40)
+  tab.click(css(".notes button", showing: "8.1 m along"))
+  expect tab.is_visible(css(".stalled")) and tab.is_visible("2.54 s")
+
+  tab.click("Replay")
+  expect tab.is_visible("0.00 s")
+  wait(6s)
+  expect tab.is_visible("3.04 s") and tab.is_visible("4 launches left")
+}
