@@ -5,6 +5,7 @@ import ./game
 import ./rules/challenges { Challenge, briefing }
 import ./views/atrium { Atrium }
 import ./views/bench { Bench }
+import ./views/launch_table { LaunchTable }
 import ./views/launcher { LaunchCount, Launcher, Outcome }
 import ./views/rating { Stars }
 import ./views/trace_panel { TracePanel }
@@ -24,7 +25,7 @@ view Page() {
           <Outcome/>
         </section>
         <Bench/>
-        <div class="records"><TracePanel/></div>
+        <div class="records"><TracePanel/><LaunchTable/></div>
       </tabs.Panel>
     </main>
     <dialog.ConfirmDialog/>

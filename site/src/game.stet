@@ -72,6 +72,19 @@ pub fn start_over(finished: Challenge) {
   show_latest()
 }
 
+pub fn show(index: Int) {
+  if @is_airborne { return }
+  show_latest()
+  @chosen_index = index
+}
+
+// Sets up an earlier launch again, to change it or to repeat it.
+pub fn reuse(index: Int) {
+  earlier = @launches.get(index) else return
+  workbench.put(earlier.design)
+  aim(earlier.throw)
+}
+
 pub fn replay() {
   if not @is_airborne { play() }
 }

@@ -8,6 +8,7 @@ import ../workbench
 import ./drawing { points }
 import ./mat { Mat, half }
 import ./slider { Slider }
+import ./words { bend_words, clip_words, fold_words }
 
 pub view Bench() {
   <section class="sheet bench" aria-label="Your plane">
@@ -42,7 +43,7 @@ view Folds() {
   <div class="made">
     <p>
       <b>"{folds.size} of {most_folds} folds "</b>
-      {if folds.is_empty() { "A flat sheet" } else { folds.map(fold => fold.label).join(", ") }}
+      {fold_words(workbench.design)}
     </p>
     <button class="small" disabled={folds.is_empty()} on.click={workbench.unfold()}>
       <Icon name={icons.undo_2}/>"Unfold"
@@ -79,13 +80,8 @@ view FoldDiagram(paper: Paper, fold: Fold?) {
   </svg>
 }
 
-fn bend_words(bend: Int) -> Text {
-  if bend == 0 { "flat" } else if bend > 0 { "{bend}° up" } else { "{-bend}° down" }
-}
-
 view Trim() {
   design = workbench.design
-  clip = workbench.shape.clip - workbench.shape.paper.nose()
 
   <div class="trim">
     <Slider
@@ -98,7 +94,7 @@ view Trim() {
     />
     <Slider
       label="Tail"
-      reading={bend_words(design.bend)}
+      reading={bend_words(design)}
       least={-10}
       most={40}
       amount={design.bend}
@@ -107,7 +103,7 @@ view Trim() {
     // The slider runs backward, so that it moves the same way as the clip in the drawing.
     <Slider
       label="Paper clip"
-      reading="{clip.to_fixed(0)} mm back"
+      reading={clip_words(design)}
       least={-50}
       most={0}
       amount={-design.clip}

@@ -8,6 +8,7 @@ import ../rules/logbook { launches_allowed }
 import ../rules/verdict { advice, verdict }
 import ./slider { Slider }
 import ./rating { Stars }
+import ./words { speed_words }
 
 pub view LaunchCount() {
   <p class="count">
@@ -49,7 +50,7 @@ pub view Launcher() {
     />
     <Slider
       label="Speed"
-      reading="{(F64(throw.speed) / 10.0).to_fixed(1)} m/s"
+      reading={speed_words(throw)}
       least={20}
       most={80}
       amount={throw.speed}

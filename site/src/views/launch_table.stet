@@ -1,0 +1,81 @@
+// This challenge's launches side by side, to compare them or to go back to one.
+import fields
+import extra/data_table
+import ../game
+import ../rules/launch { stars }
+import ../rules/verdict { verdict }
+import ./rating { Stars }
+import ./words { bend_words, clip_words, fold_words, speed_words }
+
+data Entry { number: Int, folds: Text, trim: Text, throw: Text, result: Text, won: Int }
+Entry is fields.Fields
+
+// A launch that's still in the air has no entry yet.
+fn entries() -> List<Entry> {
+  count = game.launches.size - (if game.is_airborne { 1 } else { 0 })
+  List.filled_by(max(count, 0), index => {
+    (launch, flight) = (game.launches[index], game.flights[index])
+    design = launch.design
+    Entry {
+      number: index + 1,
+      folds: fold_words(design),
+      trim: "Keel {design.keel} mm, tail {bend_words(design)}, clip {clip_words(design)}",
+      throw: "{launch.throw.angle}° at {speed_words(launch.throw)}",
+      result: verdict(flight, game.challenge),
+      won: stars(flight, game.challenge),
+    }
+  })
+}
+
+pub view LaunchTable() {
+  live rows = entries()
+  live columns = [
+    data_table.column("number", "Launch", sortable: false),
+    data_table.column("folds", "Plane", sortable: false),
+    data_table.column("throw", "Throw", sortable: false),
+    data_table.column("result", "Result", sortable: false),
+    data_table.actions_column("Actions", width: 150),
+  ]
+  live table = data_table.table(@rows, entry => "{entry.number}", @columns)
+
+  if not @rows.is_empty() {
+    <section class="sheet logbook" aria-label="Logbook">
+      <h2>"Logbook"</h2>
+      <data_table.Table table={@table} label="Launches" class="in-pane">
+        view cell(entry, field) {
+          match field {
+            "folds" => <span class="plane">{entry.folds}<small>{entry.trim}</small></span>
+            "result" => <span class="result">
+              {entry.result}
+              if entry.won > 0 { " " <Stars count={entry.won}/> }
+            </span>
+            "actions" => <Actions number={entry.number}/>
+            else => "{@table.cell_text(entry, field)}"
+          }
+        }
+      </data_table.Table>
+    </section>
+  }
+}
+
+view Actions(number: Int) {
+  <span class="actions">
+    <button
+      class="small"
+      aria-label="Trace launch {number}"
+      aria-pressed={game.shown_index == number - 1}
+      disabled={game.is_airborne}
+      on.click={game.show(number - 1)}
+    >
+      "Trace"
+    </button>
+    <button
+      class="small"
+      aria-label="Reuse launch {number}"
+      data-tip="Put this plane on the bench, and aim as you did then."
+      on.click={game.reuse(number - 1)}
+    >
+      "Reuse"
+    </button>
+  </span>
+}

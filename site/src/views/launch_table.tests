@@ -1,0 +1,39 @@
+import test_tabs { css, wait }
+import ../game { open_game, throw_plane, verdict_on }
+
+with test_tabs
+
+test "the logbook has each launch that has come down, as it was made" {
+  tab = open_game()
+  throw_plane(tab, 45, 40)
+  tab.click("Dart")
+  tab.type("Angle", "0")
+  tab.type("Speed", "80")
+  tab.click("Launch")
+  expect tab.count(css(".logbook .result")) == 1
+  wait(12s)
+
+  expect tab.texts(css(".logbook .plane small"))
+    == ["Keel 20 mm, tail 10° up, clip 20 mm back", "Keel 20 mm, tail 24° up, clip 74 mm back"]
+  expect tab.texts(css(".logbook .result"))
+    == ["Hit Poetry, 10 cm below the top", "Landed on Poetry, 55 cm short of the ribbon ★★☆"]
+  expect tab.is_visible("45° at 4.0 m/s") and tab.is_visible("0° at 8.0 m/s")
+}
+
+test "an earlier launch can be traced, and reused to fly the same way" {
+  tab = open_game()
+  throw_plane(tab, 45, 40)
+  tab.click("Dart")
+  throw_plane(tab, 0, 80)
+  expect tab.texts(css(".limit-label")) == ["22°"]
+
+  tab.click("Trace launch 1")
+  expect verdict_on(tab) == "Launch 1: Hit Poetry, 10 cm below the top."
+  expect tab.texts(css(".limit-label")) == ["17°"] and tab.count(css(".notes li")) == 4
+
+  tab.click("Reuse launch 1")
+  expect tab.is_visible("3 launches left") and tab.is_visible("306 cm²")
+  tab.click("Launch")
+  wait(12s)
+  expect verdict_on(tab) == "Launch 3: Hit Poetry, 10 cm below the top."
+}
