@@ -88,7 +88,7 @@ test "a reload or another challenge in mid-flight neither loses the launch nor g
   tab.click("Launch")
   open_challenge(tab, "Fables")
   expect launches_left_on(tab) == "5 launches left"
-  expect tab.is_visible("Fold a plane, aim it, and launch.")
+  expect tab.is_visible("Fold a plane, drag the arrow to aim, and launch.")
   open_challenge(tab, "Poetry")
   expect verdict_on(tab) == "Launch 2: Hit Poetry, 10 cm below the top."
 }

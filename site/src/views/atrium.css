@@ -11,6 +11,7 @@
   --hall-text: 19px;
   display: block;
   width: 100%;
+  touch-action: pinch-zoom;
   user-select: none;
 }
 

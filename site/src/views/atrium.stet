@@ -1,31 +1,60 @@
 // The picture of the hall.
 import ../game
 import ../rules/challenges { Challenge }
-import ../workbench
+import ../rules/flight { Throw }
+import ../rules/hall { hall_height, hall_width }
+import ../rules/vector { Vector }
+import ./aim { Aim, arrow_tip, throw_toward }
 import ./air { Fixture, Stream }
 import ./backdrop { Backdrop, Shell }
 import ./flight_path { FlightPaths }
 import ./furniture { Banner, Bookcase, Thrower }
-import ./paper_plane { PaperPlane }
+
+// The picture shows this many centimeters of wall around the hall.
+const margin = 12.0
+const width = hall_width * 100.0 + 2.0 * margin
+
+// A press within this many pixels of the arrow's tip takes hold of it.
+const grip = 32.0
+
+fn pointed_at(event: PointerEvent) -> Vector {
+  centimeters = Vector { x: event.x, y: event.y } * (width / event.width)
+  Vector { x: (centimeters.x - margin) / 100.0, y: hall_height - (centimeters.y - margin) / 100.0 }
+}
 
 pub view Atrium() {
+  // While the arrow is held, this is the throw to go back to if the gesture is canceled.
+  var throw_before: Throw? = none
+  live hand = game.challenge.hall().hand
+
+  fn grab(event: PointerEvent) {
+    meters = (pointed_at(event) - arrow_tip(@hand, game.throw)).length()
+    is_near = meters * 100.0 * event.width / width <= grip
+    if is_near and event.button == 0 and game.can_launch { @throw_before = game.throw }
+  }
+
+  fn drag(event: PointerEvent) {
+    if @throw_before is not none and game.can_launch {
+      game.aim(throw_toward(@hand, pointed_at(event)))
+    }
+  }
+
   <svg
+    id="atrium"
     class="atrium {game.challenge.light}"
-    viewBox="-12 -12 1424 756"
+    viewBox="{-margin} {-margin} {width} 756"
     role="img"
     aria-label="The atrium"
+    on.pointerdown={grab(event)}
+    on.pointermove={drag(event)}
+    on.pointerup={@throw_before = none}
+    on.pointercancel={if @throw_before.take() is some(throw) { game.aim(throw) }}
   >
     <Backdrop/>
     <Setting challenge={game.challenge}/>
     <Shell/>
     <FlightPaths/>
-    if game.can_launch {
-      <PaperPlane
-        shape={workbench.shape}
-        position={game.challenge.hall().hand}
-        pitch={game.throw.velocity().angle()}
-      />
-    }
+    if game.can_launch { <Aim hand={@hand}/> }
   </svg>
 }
 

@@ -13,7 +13,9 @@ import ./words { bend_words, clip_words, fold_words }
 pub view Bench() {
   <section class="sheet bench" aria-label="Your plane">
     <Patterns/>
-    <div class="drawing"><Mat shape={workbench.shape}/></div>
+    <div class="drawing">
+      <Mat shape={workbench.shape} on.slide_clip={workbench.set_clip(value)}/>
+    </div>
     <div class="controls">
       <Folds/>
       <Trim/>

@@ -76,3 +76,18 @@ test "the plane is still on the bench after a reload" {
   tab.reload()
   expect figures(tab) == before and tab.is_visible("4° down")
 }
+
+test "the clip can be dragged along the nose, as far as the middle" {
+  tab = open_flat_sheet()
+  mat = css(".mat")
+
+  // The sheet's nose is at 297, and the clip begins a tenth of the way back.
+  tab.point_at(mat, 267.0, 0.0)
+  tab.pointer_down()
+  tab.point_at(mat, 208.0, 0.0)
+  expect tab.value("Paper clip") == "-30"
+  tab.point_at(mat, 5.0, 0.0)
+  tab.pointer_up()
+  tab.point_at(mat, 280.0, 0.0)
+  expect tab.value("Paper clip") == "-50"
+}

@@ -74,9 +74,11 @@ pub view Banner(block: Block) {
 
 // Someone on a library ladder, which stands behind the flight and so is never hit.
 pub view Thrower(hand: Vector) {
-  drop = hall_y(0.0) - hall_y(hand.y)
+  // The figure stands back from its hand, to leave room for the plane.
+  origin = in_hall(hand) + Vector { x: -20.0, y: 16.0 }
+  drop = hall_y(0.0) - origin.y
 
-  <g transform={moved_to(in_hall(hand))}>
+  <g transform={moved_to(origin)}>
     <path class="ladder" d="M -78 140 L -104 {drop} M -22 140 L 4 {drop} M -86 140 H -14"/>
     for rung in 1..=((drop - 160.0) / 36.0).to_int_clamped(0, 20) {
       spread = 26.0 * F64(rung * 36) / (drop - 140.0)
@@ -84,9 +86,9 @@ pub view Thrower(hand: Vector) {
     }
     <path class="trousers" d="M -54 80 L -62 131 M -46 80 L -38 105 L -38 131"/>
     <path class="shoes" d="M -64 134 h 10 M -40 134 h 10"/>
-    <path class="sleeve" d="M -44 40 L -18 36 L -4 14 M -56 40 L -70 58 L -62 74"/>
+    <path class="sleeve" d="M -44 40 L -10 28 L 15 -2 M -56 40 L -70 58 L -62 74"/>
     <rect class="sweater" x="-65" y="30" width="29" height="54" rx="11"/>
-    <circle class="skin" cx="-2" cy="10" r="5.5"/>
+    <circle class="skin" cx="18" cy="-8" r="5.5"/>
     <circle class="skin" cx="-49" cy="14" r="13"/>
     <path class="hair" d="M -37 8 A 14 14 0 1 0 -59 25 Q -52 18 -52 9 Z"/>
     <circle class="hair" cx="-64" cy="2" r="7"/>

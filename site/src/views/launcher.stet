@@ -91,7 +91,7 @@ view Verdict() {
       {advice(flight, game.challenge)}
     </p>
   } else {
-    <p class="verdict">"Fold a plane, aim it, and launch."</p>
+    <p class="verdict">"Fold a plane, drag the arrow to aim, and launch."</p>
     <p class="advice">
       "Land on top of the shelf, as near the ribbon as you can. Refolding between launches is free."
     </p>

@@ -1,4 +1,4 @@
-.mat { display: block; width: 100%; background: #24584c; user-select: none }
+.mat { display: block; width: 100%; background: #24584c; touch-action: pan-y; user-select: none }
 .grid { fill: none; stroke: #ffffff1f }
 .flat-sheet { fill: none; stroke: #ffffff66; stroke-dasharray: 4 4 }
 
@@ -11,6 +11,8 @@
 .wing-edge, .tail-edge { fill: none; stroke: var(--paper-back); stroke-width: 3.5; stroke-linecap: round }
 .tail-edge { stroke: #f0b429 }
 
+.clip { cursor: ew-resize }
+.clip rect { fill: transparent }
 .clip path { fill: none; stroke-linecap: round }
 .shade { stroke: #1b2630; stroke-width: 3 }
 .wire { stroke: #dfe8ef; stroke-width: 1.4 }

@@ -1,7 +1,7 @@
 // The plane on its cutting mat, opened out and seen from above, and then from the side. One unit is
 // one millimeter, and the nose points right, as it does in the hall.
 import ../rules/paper { Facet, half_width, sheet_length }
-import ../rules/plane { Shape, tail_depth }
+import ../rules/plane { ClipPlace, Shape, tail_depth }
 import ../rules/vector { Vector, heading }
 import ./drawing { moved_to, points }
 
@@ -13,8 +13,28 @@ pub fn half(side: Int) -> Text { "matrix(0 {side} -1 0 {sheet_length} 0)" }
 
 fn along(y: F64) -> F64 { sheet_length - y }
 
-pub view Mat(shape: Shape) {
-  <svg class="mat" viewBox="-22 -116 341 296" role="img" aria-label="Your plane">
+// The paper's y under the pointer.
+fn pointed_y(event: PointerEvent) -> F64 { along(event.x * 341.0 / event.width - 22.0) }
+
+pub view Mat(shape: Shape, on.slide_clip: ClipPlace) {
+  var holds_clip = false
+
+  fn drag(event: PointerEvent) {
+    if not @holds_clip { return }
+    share = (pointed_y(event) - shape.paper.nose()) / shape.paper.length()
+    on.slide_clip((share * 100.0).round().to_int_clamped(0, 50))
+  }
+
+  <svg
+    class="mat"
+    viewBox="-22 -116 341 296"
+    role="img"
+    aria-label="Your plane"
+    on.pointerdown={@holds_clip = (pointed_y(event) - shape.clip).abs() < 24.0}
+    on.pointermove={drag(event)}
+    on.pointerup={@holds_clip = false}
+    on.pointercancel={@holds_clip = false}
+  >
     <pattern id="mat-grid" width="20" height="20" patternUnits="userSpaceOnUse">
       <path class="grid" d="M 0 20 V 0 H 20"/>
     </pattern>
@@ -42,6 +62,7 @@ view Facets(facets: [Facet]) {
 
 view Clip(x: F64, y: F64) {
   <g class="clip" transform={moved_to(Vector { x, y })}>
+    <rect x="-22" y="-14" width="44" height="28"/>
     <path class="shade" d={clip_wire}/>
     <path class="wire" d={clip_wire}/>
   </g>

@@ -85,3 +85,16 @@ test "a note moves the plane to its moment, and a replay costs no launch" {
   wait(6s)
   expect tab.is_visible("3.04 s") and tab.is_visible("4 launches left")
 }
+
+test "dragging across the chart moves through the flight, and letting go stops there" {
+  tab = open_game()
+  throw_plane(tab, 45, 40)
+  chart = css(".chart")
+  tab.point_at(chart, 40.0, 100.0)
+  tab.pointer_down()
+  expect readout(tab) == ["4.0 m/s", "3.6 m", "0.0°"]
+  tab.point_at(chart, 275.0, 100.0)
+  tab.pointer_up()
+  tab.point_at(chart, 400.0, 100.0)
+  expect tab.is_visible("1.52 s")
+}
