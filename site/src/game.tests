@@ -41,6 +41,7 @@ test "a launch flies from the hand to the shelf, and scores only once it's down"
   wait(10s)
   expect verdict_on(tab) == "Launch 1: Landed on Poetry, 45 cm past the ribbon."
   expect stars_on(tab) == "2 of 3 stars" and tab.is_visible("Next shelf")
+  expect tab.count(css(".atrium .star")) == 2 and tab.count(css(".bump")) == 0
 
   // The ribbon is 1080 cm from the wall, and the shelf's top is 510 cm below the roof.
   trail = drawn_points(tab, ".trail")

@@ -2,9 +2,10 @@
 import json { Json }
 import storage
 import ./rules/airframe { Airframe }
-import ./rules/paper { Fold }
+import ./rules/paper { Fold, Paper }
 import ./rules/patterns { design_of }
 import ./rules/plane { Bend, ClipPlace, Design, Keel, Shape }
+import ./rules/polygon { Line }
 
 data Bench { design: Design }
 Bench is Json
@@ -15,10 +16,28 @@ pub live design = @saved.value.design
 pub live shape = Shape.of(@design)
 pub live airframe = Airframe.of(@shape)
 
-pub fn put(next: Design) { @saved.set(Bench { design: next }) }
+// For a moment after a fold, this is the paper as it was and the crease, so that the flap can be
+// seen to turn.
+pub var turning: (Paper, Line)? = none
+
+action show_turning(before: Paper, crease: Line) {
+  restart if running
+
+  @turning = (before, crease)
+  await sleep(500ms)
+  @turning = none
+}
+
+pub fn put(next: Design) {
+  @turning = none
+  @saved.set(Bench { design: next })
+}
 
 pub fn add_fold(fold: Fold) {
-  if @design.can_add(fold) { put(Design { ..@design, folds: @design.folds + [fold] }) }
+  if not @design.can_add(fold) { return }
+  before = copy @shape.paper
+  put(Design { ..@design, folds: @design.folds + [fold] })
+  show_turning(before, before.crease(fold))
 }
 
 pub fn unfold() {

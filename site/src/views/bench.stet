@@ -14,7 +14,11 @@ pub view Bench() {
   <section class="sheet bench" aria-label="Your plane">
     <Patterns/>
     <div class="drawing">
-      <Mat shape={workbench.shape} on.slide_clip={workbench.set_clip(value)}/>
+      <Mat
+        shape={workbench.shape}
+        turning={workbench.turning}
+        on.slide_clip={workbench.set_clip(value)}
+      />
     </div>
     <div class="controls">
       <Folds/>

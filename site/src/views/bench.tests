@@ -1,4 +1,4 @@
-import test_tabs { BrowserTab, css, open_tab }
+import test_tabs { BrowserTab, css, open_tab, wait }
 import ../rules/polygon { Polygon }
 import ./drawing { drawn_points }
 
@@ -90,4 +90,16 @@ test "the clip can be dragged along the nose, as far as the middle" {
   tab.pointer_up()
   tab.point_at(mat, 280.0, 0.0)
   expect tab.value("Paper clip") == "-50"
+}
+
+test "a flap is seen to turn, and unfolding in the middle of that leaves the right paper" {
+  tab = open_flat_sheet()
+  tab.click("Corners in")
+  expect tab.count(css(".right .falling .facet.back")) == 1
+  wait(600ms)
+  expect tab.count(css(".falling")) == 0 and tab.count(css(".mat .right .facet")) == 2
+
+  tab.click("Nose back")
+  tab.click("Unfold")
+  expect tab.count(css(".falling")) == 0 and tab.count(css(".mat .right .facet")) == 2
 }

@@ -1,6 +1,7 @@
 // The flights, as they're drawn in the hall.
 import ../game
 import ../rules/flight { Flight }
+import ../rules/launch { stars }
 import ../rules/plane { Shape }
 import ../rules/trace { stalls }
 import ../rules/vector { Vector }
@@ -24,6 +25,7 @@ pub view FlightPaths() {
   if game.flights.get(game.shown_index) is some(flight) {
     <Trail flight={flight} to={min(game.known_step, flight.samples.size - 1)}/>
     <FlyingPlane flight={flight} shape={Shape.of(game.launches[game.shown_index].design)}/>
+    if game.step == game.last_step { <Ending flight={flight}/> }
   }
 }
 
@@ -53,6 +55,27 @@ view Trail(flight: Flight, to: Int) {
       <polyline class="stall" points={line(flight, stall.from, min(stall.to - 1, to))}/>
       <text class="stall-label" transform={above(flight, stall.from, 22.0)}>"stall"</text>
     }
+  }
+}
+
+// A landing throws up its stars, and a collision leaves a mark.
+view Ending(flight: Flight) {
+  won = stars(flight, game.challenge)
+
+  if won > 0 {
+    <g transform={above(flight, flight.samples.size - 1, 95.0)}>
+      for star in 0..won {
+        <g transform="translate({(2 * star - won + 1) * 25})">
+          <text class="star" style.animation-delay="{star * 140}ms">"★"</text>
+        </g>
+      }
+    </g>
+  } else if flight.contact is some(:shelf_side(_) | :banner | :wall | :roof) {
+    <g transform={moved_to(in_hall(flight.last().position))}>
+      for ray in 0..8 {
+        <path class="bump" transform="rotate({ray * 45 + 20})" d="M 30 0 H 44"/>
+      }
+    </g>
   }
 }
 

@@ -8,6 +8,12 @@
 .wing { fill: none; stroke: var(--ink); stroke-width: 0.9; stroke-linejoin: round }
 .tail { fill: #f0b42999 }
 
+.rising { scale: 0 1; animation: rise 0.22s ease-in }
+.falling { animation: fall 0.22s 0.22s ease-out backwards }
+@keyframes rise { from { scale: 1 1 } }
+@keyframes fall { from { scale: 0 1 } }
+@media (prefers-reduced-motion: reduce) { .rising, .falling { animation: none } }
+
 .wing-edge, .tail-edge { fill: none; stroke: var(--paper-back); stroke-width: 3.5; stroke-linecap: round }
 .tail-edge { stroke: #f0b429 }
 

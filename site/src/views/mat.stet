@@ -1,7 +1,8 @@
 // The plane on its cutting mat, opened out and seen from above, and then from the side. One unit is
 // one millimeter, and the nose points right, as it does in the hall.
-import ../rules/paper { Facet, half_width, sheet_length }
+import ../rules/paper { Facet, Paper, half_width, sheet_length, split, turned_over }
 import ../rules/plane { ClipPlace, Shape, tail_depth }
+import ../rules/polygon { Line }
 import ../rules/vector { Vector, heading }
 import ./drawing { moved_to, points }
 
@@ -16,7 +17,7 @@ fn along(y: F64) -> F64 { sheet_length - y }
 // The paper's y under the pointer.
 fn pointed_y(event: PointerEvent) -> F64 { along(event.x * 341.0 / event.width - 22.0) }
 
-pub view Mat(shape: Shape, on.slide_clip: ClipPlace) {
+pub view Mat(shape: Shape, turning: (Paper, Line)?, on.slide_clip: ClipPlace) {
   var holds_clip = false
 
   fn drag(event: PointerEvent) {
@@ -42,7 +43,11 @@ pub view Mat(shape: Shape, on.slide_clip: ClipPlace) {
     <rect class="flat-sheet" y={-half_width} width={sheet_length} height={2.0 * half_width}/>
     for side in [-1, 1] {
       <g class.right={side == 1} transform={half(side)}>
-        <Facets facets={shape.paper.facets}/>
+        if turning is some((before, crease)) {
+          <Turning key={shape.paper.facets.size} before={before} crease={crease}/>
+        } else {
+          <Facets facets={shape.paper.facets}/>
+        }
         <polygon class="keel" points={points(shape.body().corners)}/>
         <polygon class="tail" points={points(shape.tail().corners)}/>
         <polygon class="wing" points={points(shape.wing().corners)}/>
@@ -58,6 +63,22 @@ view Facets(facets: [Facet]) {
   for i, facet in facets key i {
     <polygon class="facet" class.back={facet.shows_back} points={points(facet.outline.corners)}/>
   }
+}
+
+// The flap narrows to its crease, and then widens on the other side with its other face up.
+view Turning(before: Paper, crease: Line) {
+  (staying, flap) = split(before.facets, crease)
+  degrees = crease.normal.angle().to_degrees()
+  to_crease = "{moved_to(crease.through)} rotate({degrees})"
+  from_crease = "rotate({-degrees}) {moved_to(crease.through * -1.0)}"
+
+  <Facets facets={staying}/>
+  <g transform={to_crease}>
+    <g class="rising"><g transform={from_crease}><Facets facets={flap}/></g></g>
+    <g class="falling">
+      <g transform={from_crease}><Facets facets={turned_over(flap, crease)}/></g>
+    </g>
+  </g>
 }
 
 view Clip(x: F64, y: F64) {
