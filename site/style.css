@@ -45,6 +45,8 @@ h1, h2, h3 { font-family: var(--font-heading) }
 
 .challenges [role=tab][aria-selected=true] { background: var(--ink); color: var(--sheet); box-shadow: none; --gold: #f5c24d }
 
+.finale { margin: 0 0 0.75rem; padding: 0.55rem 1rem; border-radius: 0.75rem; background: #fbe7a8; text-align: center }
+
 .play {
   display: grid;
   grid-template: "bench stage" auto "bench trace" 1fr / 20.5rem minmax(0, 1fr);

@@ -1,4 +1,8 @@
-import test_tabs { css, open_tab, role }
+import json
+import test_tabs { css, open_tab, role, wait }
+import ./game { launches_left_on, open_game }
+import ./rules/launch { winning_launch }
+import ./rules/logbook { Logbook }
 
 with test_tabs
 
@@ -21,4 +25,53 @@ test "moving air is drawn for each radiator and door, as wide as it blows" {
   tab.click(css("[role=tab]", showing: "Rare Books"))
   expect tab.count(css(".radiator")) == 3 and tab.count(css(".stream.warm")) == 3
   expect tab.count(css(".door")) == 1 and tab.count(css(".stream.cool")) == 1
+}
+
+test "L launches once however long it's held, and not from behind the help" {
+  tab = open_game()
+  tab.press("?")
+  expect tab.is_visible(role(:dialog, "How to play"))
+  tab.press("l")
+  tab.click("Got it")
+  expect launches_left_on(tab) == "5 launches left"
+
+  tab.key_down("l")
+  wait(6s)
+  tab.key_repeat("l")
+  tab.key_up("l")
+  expect launches_left_on(tab) == "4 launches left"
+  tab.press("r")
+  expect tab.is_visible("0.00 s")
+}
+
+test "the last shelf to be won brings the day's total" {
+  var logbook = Logbook()
+  for challenge in Challenge.all[1..] {
+    expect logbook.record(challenge, winning_launch(challenge))
+  }
+
+  tab = open_game()
+  tab.store(:local, "logbook", json.encode(logbook))
+  expect tab.texts(css("[role=tab] .won")).join("") == "★".repeat(18)
+  expect tab.count(css(".finale")) == 0
+
+  tab.type("Angle", "15")
+  tab.type("Speed", "60")
+  tab.click("Launch")
+  wait(6s)
+  expect tab.has_text(css(".finale"), "You have 20 of the 21 stars")
+  tab.click("Next shelf")
+  expect tab.has_text(css(".briefing h2"), "Land on Atlases")
+}
+
+test "saved text that can't be read gives a fresh game" {
+  tab = open_game()
+  for key in ["logbook", "bench", "stance"] { tab.store(:local, key, "nonsense") }
+  tab.reload()
+  expect launches_left_on(tab) == "5 launches left" and tab.is_visible("306 cm²")
+}
+
+test "clicking about at random breaks nothing" {
+  set_time_limit(120s)
+  open_game().run_random_steps(120)
 }

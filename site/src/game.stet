@@ -86,7 +86,7 @@ pub fn reuse(index: Int) {
 }
 
 pub fn replay() {
-  if not @is_airborne { play() }
+  if not @is_airborne and not @launches.is_empty() { play() }
 }
 
 pub fn scrub_to(step: Int) {
