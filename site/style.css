@@ -23,9 +23,14 @@
 html, body, .page { background: var(--desk); color: var(--ink) }
 h1, h2, h3 { font-family: var(--font-heading) }
 
-.page { max-width: 100rem; margin-inline: auto; padding: 0 1.25rem 2rem }
+/* In a short window the page narrows, so that the hall and its Launch button fit on one screen. */
+.page {
+  max-width: clamp(66rem, (100vh - 17rem) * 1.88 + 24rem, 110rem);
+  margin-inline: auto;
+  padding: 0 1.25rem 2rem;
+}
 
-.masthead { display: flex; flex-wrap: wrap; align-items: center; gap: 0.25rem 1.5rem; padding-block: 0.6rem }
+.masthead { display: flex; flex-wrap: wrap; align-items: center; gap: 0.25rem 0.6rem; padding-block: 0.6rem }
 .masthead h1 { margin: 0 auto 0 0; font-size: 1.6rem; white-space: nowrap }
 .masthead h1 em { color: var(--faded); font-weight: 400 }
 
@@ -57,7 +62,9 @@ h1, h2, h3 { font-family: var(--font-heading) }
 
 .bench { grid-area: bench }
 .stage { grid-area: stage }
-.records { grid-area: trace; display: grid; gap: 1rem }
+.records { grid-area: trace; display: grid; grid-template-columns: minmax(0, 1fr); gap: 1rem }
+
+@media (min-width: 60.01rem) and (min-height: 44rem) { .bench { position: sticky; top: 1rem } }
 
 /* Each part of the page is a sheet of paper on the desk. */
 .stage, .sheet {
@@ -72,3 +79,11 @@ h1, h2, h3 { font-family: var(--font-heading) }
 .briefing h2 { margin: 0; font-size: 1.35rem }
 h2 small { margin-left: 0.4rem; color: var(--faded); font-size: 0.95rem; font-style: italic; font-weight: 400 }
 .briefing p { margin: 0; color: var(--faded) }
+
+@media (max-width: 60rem) {
+  .page { padding-inline: 0.5rem }
+  .play { grid-template: "stage" "bench" "trace" / minmax(0, 1fr); gap: 0.75rem }
+  .masthead h1 { font-size: 1.35rem }
+  .challenges { order: 1; flex-wrap: wrap; width: 100% }
+  .challenges [role=tab] { flex: 1 0 5.2rem; padding-inline: 0.5rem }
+}

@@ -75,3 +75,18 @@ test "clicking about at random breaks nothing" {
   set_time_limit(120s)
   open_game().run_random_steps(120)
 }
+
+test "the page fits a phone, and a laptop shows the Launch button without scrolling" {
+  set_time_limit(120s)
+  tab = open_game()
+  tab.resize(1366, 650)
+  button = tab.bounding_box("Launch")
+  expect button.y + button.height <= 650.0
+
+  tab.click("Launch")
+  wait(5s)
+  for width in [340, 390, 768, 1000] {
+    tab.resize(width, 800)
+    expect not tab.overflows_horizontally(css("html"))
+  }
+}

@@ -64,6 +64,7 @@ pub fn launch() {
   @logbook.change(it => _ = it.record(place, made))
   show_latest()
   @is_airborne = true
+  Window.scroll_into_view("atrium")
   play()
 }
 
@@ -76,6 +77,7 @@ pub fn show(index: Int) {
   if @is_airborne { return }
   show_latest()
   @chosen_index = index
+  Window.scroll_into_view("atrium")
 }
 
 // Sets up an earlier launch again, to change it or to repeat it.
@@ -86,7 +88,9 @@ pub fn reuse(index: Int) {
 }
 
 pub fn replay() {
-  if not @is_airborne and not @launches.is_empty() { play() }
+  if @is_airborne or @launches.is_empty() { return }
+  Window.scroll_into_view("atrium")
+  play()
 }
 
 pub fn scrub_to(step: Int) {

@@ -32,3 +32,8 @@ dd { margin: 0; font-weight: 700; font-variant-numeric: tabular-nums; line-heigh
 
 .habit { padding: 0.45rem 0.65rem; border-radius: 0.5rem; background: #fbe9d3; color: #74400b; font-size: 0.82rem; line-height: 1.35 }
 .habit.good { background: #e0efe6; color: #174f40 }
+
+@media (min-width: 40.01rem) and (max-width: 60rem) {
+  .bench { display: grid; grid-template-columns: 1fr 1fr; align-items: start; overflow: hidden }
+  .patterns { grid-column: span 2 }
+}

@@ -3,7 +3,7 @@ import ../game
 import ../rules/flight { Flight }
 import ../rules/launch { stars }
 import ../rules/plane { Shape }
-import ../rules/trace { stalls }
+import ../rules/trace { Stretch, stalls }
 import ../rules/vector { Vector }
 import ./drawing { in_hall, moved_to, points, steps_between }
 import ./paper_plane { PaperPlane }
@@ -16,6 +16,11 @@ fn line(flight: Flight, from: Int, to: Int) -> Text {
 fn above(flight: Flight, step: Int, rise: F64) -> Text {
   point = in_hall(flight.samples[step].position)
   moved_to(Vector { x: point.x.clamp(30.0, 1370.0), y: max(point.y - rise, 20.0) })
+}
+
+fn highest_step(flight: Flight, stretch: Stretch) -> Int {
+  steps = steps_between(stretch.from, stretch.to - 1)
+  steps.max_by(step => flight.samples[step].position.y) else stretch.from
 }
 
 pub view FlightPaths() {
@@ -45,7 +50,7 @@ view Trail(flight: Flight, to: Int) {
   for index, note in game.known_notes key index {
     :slowdown(number) = note.topic else continue
     <polyline class="slowing" points={line(flight, note.first, note.last)}/>
-    <g class="pin" transform={above(flight, note.middle(), -30.0)}>
+    <g class="pin" transform={above(flight, (2 * note.first + note.last) / 3, 36.0)}>
       <circle/>
       <text>"{number}"</text>
     </g>
@@ -53,7 +58,9 @@ view Trail(flight: Flight, to: Int) {
   for stall in @marks key stall.from {
     if stall.from <= to {
       <polyline class="stall" points={line(flight, stall.from, min(stall.to - 1, to))}/>
-      <text class="stall-label" transform={above(flight, stall.from, 22.0)}>"stall"</text>
+      <text class="stall-label" transform={above(flight, highest_step(flight, stall), 22.0)}>
+        "stall"
+      </text>
     }
   }
 }

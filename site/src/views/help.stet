@@ -22,7 +22,7 @@ pub view Help(on.close) {
     <dl class="lessons">
       <dt>"Folds"</dt>
       <dd>
-        "They move the paper's weight forward and shrink the wing. A smaller wing flies faster."
+        "They pile the paper's weight at the nose, and shrink the wing. A smaller wing flies faster."
       </dd>
       <dt>"Keel"</dt>
       <dd>"The gray strip folds down to hold the plane by. A deeper one leaves less wing."</dd>

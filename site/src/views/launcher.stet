@@ -57,7 +57,12 @@ pub view Launcher() {
       on.slide={game.aim(Throw { ..game.throw, speed: value })}
     />
     // A disabled button would drop the focus at every launch.
-    <button class="primary" aria-disabled={not game.can_launch} on.click={game.launch()}>
+    <button
+      class="primary"
+      aria-disabled={not game.can_launch}
+      on.click={game.launch()}
+      on.keydown.enter={if event.repeat { event.prevent_default() }}
+    >
       <Icon name={icons.send}/>"Launch"
     </button>
   </div>

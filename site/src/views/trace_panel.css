@@ -1,4 +1,4 @@
-.trace { padding: 0.7rem 1rem 1rem }
+.trace { container-type: inline-size; padding: 0.7rem 1rem 1rem }
 header { display: flex; justify-content: space-between; align-items: center; min-height: 1.9rem }
 h2 { margin: 0; font-size: 1.2rem }
 p { margin: 0 }
@@ -31,4 +31,4 @@ fieldset { --name-width: 2.2rem; --reading-width: 3rem; display: block; min-widt
 .mark.stall { background: var(--stall) }
 .detail { color: var(--faded); font-size: 0.8rem; line-height: 1.35 }
 
-@media (max-width: 72rem) { .panes { grid-template-columns: minmax(0, 1fr) } }
+@container (max-width: 40rem) { .panes { grid-template-columns: minmax(0, 1fr) } }
