@@ -2,7 +2,7 @@
 import ../game
 import ../rules/flight { Flight }
 import ../rules/launch { stars }
-import ../rules/plane { Shape }
+import ../rules/plane { Design, Shape }
 import ../rules/trace { Stretch, stalls }
 import ../rules/vector { Vector }
 import ./drawing { in_hall, moved_to, points, steps_between }
@@ -29,7 +29,7 @@ pub view FlightPaths() {
   }
   if game.flights.get(game.shown_index) is some(flight) {
     <Trail flight={flight} to={min(game.known_step, flight.samples.size - 1)}/>
-    <FlyingPlane flight={flight} shape={Shape.of(game.launches[game.shown_index].design)}/>
+    <FlyingPlane flight={flight} design={game.launches[game.shown_index].design}/>
     if game.step == game.last_step { <Ending flight={flight}/> }
   }
 }
@@ -86,7 +86,8 @@ view Ending(flight: Flight) {
   }
 }
 
-view FlyingPlane(flight: Flight, shape: Shape) {
+view FlyingPlane(flight: Flight, design: Design) {
+  live shape = Shape.of(design)
   live sample = flight.samples.get(game.step) else flight.last()
 
   // A plane that has come down on something lies flat on it.
@@ -94,7 +95,7 @@ view FlyingPlane(flight: Flight, shape: Shape) {
 
   <g class="flying">
     <PaperPlane
-      shape={shape}
+      shape={@shape}
       position={@sample.position}
       pitch={if @is_resting { 0.0 } else { @sample.pitch }}
     />
