@@ -58,6 +58,7 @@ pub fn Flight.seconds(self) -> F64 { seconds_at(@samples.size - 1) }
 
 pub fn fly(airframe: Airframe, throw: Throw, hall: Hall) -> Flight {
   claim terminates
+  claim identical(result.airframe, airframe)
 
   velocity = throw.velocity()
   var now = Sample { position: hall.hand, velocity, pitch: velocity.angle() }

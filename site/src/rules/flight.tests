@@ -7,6 +7,16 @@ pub const windy_hall = Hall { ..still_hall, vents: [:radiator(4.0), :door(11.0, 
 // The height that the plane would have, if all of its speed were turned into height.
 fn energy(sample: Sample) -> F64 { sample.position.y + sample.speed().powi(2) / (2.0 * gravity) }
 
+test "the wing's angle is taken against the air, and not the ground" {
+  level = Sample { position: Vector {}, velocity: Vector { x: 2.0 }, pitch: 0.0 }
+  expect Sample { ..level, pitch: 10.0.to_radians() }.wing_angle().is_near(10.0, 1e-9)
+  expect Sample { ..level, velocity: Vector { x: 2.0, y: 2.0 } }.wing_angle().is_near(-45.0, 1e-9)
+  expect Sample { ..level, wind: Vector { y: 2.0 } }.wing_angle().is_near(45.0, 1e-9)
+
+  // A plane that has looped the loop is flying level again.
+  expect Sample { ..level, pitch: tau }.wing_angle().is_near(0.0, 1e-9)
+}
+
 test "a plane only gains energy while it's in moving air" (design: Design, throw: Throw) {
   for hall in [still_hall, windy_hall] {
     samples = fly(Airframe.of(Shape.of(design)), throw, hall).samples

@@ -89,6 +89,13 @@ pub type Contact = shelf_top(Int) | shelf_side(Int) | banner | wall | roof | flo
 
 // What a plane meets in one short move, if anything.
 pub fn Hall.contact(self, from: Vector, to: Vector) -> Contact? {
+  // A plane only lands on a shelf by coming down onto it, between its ends.
+  claim if result is some(:shelf_top(index)) {
+    0 <= index < @shelves.size
+      and to.y <= @shelves[index].block.top < from.y
+      and @shelves[index].block.left <= to.x <= @shelves[index].block.right
+  }
+
   for index, shelf in @shelves {
     if shelf.block.holds(to) {
       return if from.y > shelf.block.top { :shelf_top(index) } else { :shelf_side(index) }
