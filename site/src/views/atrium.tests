@@ -1,4 +1,6 @@
 import test_tabs { BrowserTab, css, open_blank_tab, open_tab }
+import ../rules/vector { Vector }
+import ./drawing { drawn_points }
 
 with test_tabs
 
@@ -44,4 +46,29 @@ test "a touch that's canceled puts the aim back" {
   expect readings(tab) == ["0°", "6.0 m/s"]
   tab.cancel_touch()
   expect readings(tab) == ["45°", "4.0 m/s"]
+}
+
+test "the arrow and the plane in the hand point the way of the throw" {
+  tab = open_tab("/")
+  tab.type("Angle", "20")
+  tab.type("Speed", "50")
+  expect tab.attribute(css(".aim"), "transform") == "translate(130.0,340.0) rotate(-20)"
+  expect tab.attribute(css(".handle"), "transform") == "translate(150.0)"
+  expect tab.attribute(css(".paper-plane"), "transform") == "translate(130.0,340.0) rotate(-20.0)"
+}
+
+test "the plane in the hall has the bench's tail" {
+  tab = open_tab("/")
+  tab.type("Tail", "30")
+
+  // The tail's tip is 85 mm out, which puts it 17 back and 46.75 up. The bend adds 20 × sin 30°.
+  tip = Vector { x: -297.0 - 17.0, y: -46.75 - 10.0 }
+  expect drawn_points(tab, ".paper-plane .tail").any(corner => (corner - tip).length() < 0.1)
+}
+
+test "the bands on the shelf are as wide as the scoring" {
+  tab = open_tab("/")
+  for (band, x, size) in [(".target .near", "-60", "120"), (".target rect.ribbon", "-20", "40")] {
+    expect tab.attribute(css(band), "x") == x and tab.attribute(css(band), "width") == size
+  }
 }

@@ -1,4 +1,7 @@
 import test_tabs { BrowserTab, css, open_tab, wait }
+import ../rules/airframe { Airframe }
+import ../rules/patterns { design_of }
+import ../rules/plane { Shape }
 import ../rules/polygon { Polygon }
 import ./drawing { drawn_points }
 
@@ -66,6 +69,15 @@ test "the bench says whether the plane dives, glides or stalls" {
     tab.type("Tail", bend)
     expect tab.texts(css(".habit b")) == [habit]
   }
+}
+
+test "the bench gives the glide that the plane will settle into" {
+  :glides(speed, reach) =
+    Airframe.of(Shape.of(design_of(:dart))).habit() else panic("it doesn't glide")
+  tab = open_tab("/")
+  tab.click("Dart")
+  expect tab.has_text(css(".habit"), "at {speed.to_fixed(1)} m/s")
+  expect tab.has_text(css(".habit"), "goes {reach.to_fixed(1)} m for each meter")
 }
 
 test "the plane is still on the bench after a reload" {

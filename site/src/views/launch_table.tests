@@ -1,5 +1,6 @@
 import test_tabs { css, wait }
 import ../game { open_game, throw_plane, verdict_on }
+import ./drawing { drawn_points }
 
 with test_tabs
 
@@ -26,10 +27,13 @@ test "an earlier launch can be traced, and reused to fly the same way" {
   tab.click("Dart")
   throw_plane(tab, 0, 80)
   expect tab.texts(css(".limit-label")) == ["22°"]
+  dart_wing = drawn_points(tab, ".flying .near")
+  expect dart_wing == drawn_points(tab, ".atrium > .paper-plane .near")
 
   tab.click("Trace launch 1")
   expect verdict_on(tab) == "Launch 1: Hit Poetry, 10 cm below the top."
   expect tab.texts(css(".limit-label")) == ["17°"] and tab.count(css(".notes li")) == 4
+  expect drawn_points(tab, ".flying .near") != dart_wing
 
   tab.click("Reuse launch 1")
   expect tab.is_visible("3 launches left") and tab.is_visible("306 cm²")

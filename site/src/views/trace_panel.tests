@@ -7,6 +7,10 @@ with test_tabs
 
 fn readout(tab: BrowserTab) -> List<Text> { tab.texts(css(".readout b")) }
 
+fn number(tab: BrowserTab, selector: Str, attribute: Str) -> F64 {
+  tab.attribute(css(selector), attribute)?.to_float() else panic("it isn't a number")
+}
+
 test "the trace lists each slowdown and stall, and marks them in the hall and on the chart" {
   tab = open_game()
   expect tab.is_visible("After a launch, this shows where the plane lost its speed, and why.")
@@ -54,6 +58,22 @@ test "the chart starts at the throw's speed, and draws the limit at the wing's a
   expect tab.attribute(css(".limit"), "d") == "M 40 192.8 H 510"
   tab.type("Time", "0")
   expect readout(tab) == ["8.0 m/s", "3.6 m", "0.0°"]
+}
+
+test "the chart's angle is over its limit line inside the stall bands, and nowhere else" {
+  tab = open_game()
+  throw_plane(tab, 45, 40)
+
+  // The flight's 608 steps are 470 wide, from 40, and the first stall is from step 59 to 138.
+  bands = [":first-of-type", ":last-of-type"].map(which => {
+    (number(tab, ".stall-band{which}", "x"), number(tab, ".stall-band{which}", "width"))
+  })
+
+  expect bands[0] == (85.6, 61.1)
+  for point in drawn_points(tab, ".chart .angle") {
+    is_in_band = bands.any(((x, width)) => x - 0.2 <= point.x <= x + width + 0.2)
+    expect if is_in_band { point.y <= 200.8 } else { point.y >= 200.8 }
+  }
 }
 
 test "a gentle glide has no stall marked anywhere" {
