@@ -27,7 +27,7 @@ test "a verdict measures a miss from the shelf's edge, and a landing from the ri
   expect words(:poetry, 24, 80, 40)  // 9.21, at a height of 0.85
     == ("Hit Poetry, 1.1 m below the top", "It stalled on the way")
   expect words(:poetry, 24, 80, 80)  // 0.00
-    == ("Hit the wall, 9.2 m short of Poetry", "It went over backward")
+    == ("Hit the wall, 9.2 m away from Poetry", "It went over backward")
 }
 
 test "a verdict names what was in the way" {
@@ -39,6 +39,7 @@ test "a verdict names what was in the way" {
 }
 
 test "for the shelf behind the thrower, further left is further past" {
+  expect words(:returns, 24, 0, 40).0 == "Hit the wall, 7.8 m away from Returns"           // 14.00
   expect words(:returns, 0, 80, 40).0 == "Came down on the floor, 25 cm short of Returns"  // 6.45
   expect words(:returns, 24, 80, 80).0 == "Landed on Returns, 5 cm past the ribbon"        // 5.05
 }

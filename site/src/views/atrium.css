@@ -42,3 +42,6 @@
 }
 
 @media (max-width: 40rem) { .atrium { --hall-text: 30px } }
+
+/* On a phone that's turned sideways the hall fills the screen, so a swipe on it has to scroll. */
+@media (max-height: 32rem) { .atrium { touch-action: pan-y pinch-zoom } }

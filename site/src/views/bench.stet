@@ -123,7 +123,7 @@ fn grams(micrograms: Int) -> Text { "{(F64(micrograms) / 1e6).to_fixed(2)} g" }
 fn balance_words(airframe: Airframe) -> Text {
   ahead = (airframe.margin * airframe.chord * 1000.0).round().to_int_clamped(-999, 999)
   if ahead == 0 { return "at the lift" }
-  if ahead > 0 { "{ahead} mm before lift" } else { "{-ahead} mm behind lift" }
+  if ahead > 0 { "{ahead} mm ahead of lift" } else { "{-ahead} mm behind lift" }
 }
 
 view Figures(shape: Shape, airframe: Airframe) {

@@ -31,7 +31,7 @@ pub view LaunchTable() {
   live rows = entries()
   live columns = [
     data_table.column("number", "Launch", sortable: false, width: 70),
-    data_table.column("folds", "Plane", sortable: false, width: 270),
+    data_table.column("folds", "Plane", sortable: false, width: 295),
     data_table.column("throw", "Throw", sortable: false, width: 125),
     data_table.column("result", "Result", sortable: false),
     data_table.actions_column("Actions", width: 150),
