@@ -30,7 +30,14 @@ h1, h2, h3 { font-family: var(--font-heading) }
   padding: 0 1.25rem 2rem;
 }
 
-.masthead { display: flex; flex-wrap: wrap; align-items: center; gap: 0.25rem 0.6rem; padding-block: 0.6rem }
+.masthead {
+  display: flex;
+  flex-wrap: wrap;
+  align-items: center;
+  gap: 0.25rem 0.6rem;
+  padding-block: 0.6rem;
+}
+
 .masthead h1 { margin: 0 auto 0 0; font-size: 1.6rem; white-space: nowrap }
 .masthead h1 em { color: var(--faded); font-weight: 400 }
 
@@ -48,9 +55,20 @@ h1, h2, h3 { font-family: var(--font-heading) }
   white-space: nowrap;
 }
 
-.challenges [role=tab][aria-selected=true] { background: var(--ink); color: var(--sheet); box-shadow: none; --gold: #f5c24d }
+.challenges [role=tab][aria-selected=true] {
+  background: var(--ink);
+  color: var(--sheet);
+  box-shadow: none;
+  --gold: #f5c24d;
+}
 
-.finale { margin: 0 0 0.75rem; padding: 0.55rem 1rem; border-radius: 0.75rem; background: #fbe7a8; text-align: center }
+.finale {
+  margin: 0 0 0.75rem;
+  padding: 0.55rem 1rem;
+  border-radius: 0.75rem;
+  background: #fbe7a8;
+  text-align: center;
+}
 
 .play {
   display: grid;
@@ -75,9 +93,25 @@ h1, h2, h3 { font-family: var(--font-heading) }
   box-shadow: 0 1px 3px #4a34161a;
 }
 
-.briefing { display: flex; flex-wrap: wrap; justify-content: space-between; align-items: center; gap: 0.5rem 1rem; padding: 0.65rem 1rem }
+.briefing {
+  display: flex;
+  flex-wrap: wrap;
+  justify-content: space-between;
+  align-items: center;
+  gap: 0.5rem 1rem;
+  padding: 0.65rem 1rem;
+}
+
 .briefing h2 { margin: 0; font-size: 1.35rem }
-h2 small { margin-left: 0.4rem; color: var(--faded); font-size: 0.95rem; font-style: italic; font-weight: 400 }
+
+h2 small {
+  margin-left: 0.4rem;
+  color: var(--faded);
+  font-size: 0.95rem;
+  font-style: italic;
+  font-weight: 400;
+}
+
 .briefing p { margin: 0; color: var(--faded) }
 
 @media (max-width: 60rem) {

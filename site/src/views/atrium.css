@@ -15,7 +15,13 @@
   user-select: none;
 }
 
-.noon { --wall: #e7e9dc; --trim: #cfd5c0; --alcove: #dee2d0; --sky-top: #92cbee; --sky-bottom: #e3f3f8 }
+.noon {
+  --wall: #e7e9dc;
+  --trim: #cfd5c0;
+  --alcove: #dee2d0;
+  --sky-top: #92cbee;
+  --sky-bottom: #e3f3f8;
+}
 
 .evening {
   --wall: #ecd0b4;

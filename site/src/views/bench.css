@@ -1,4 +1,10 @@
-.patterns { display: flex; align-items: center; gap: 0.15rem; padding: 0.45rem 0.6rem 0.45rem 0.9rem }
+.patterns {
+  display: flex;
+  align-items: center;
+  gap: 0.15rem;
+  padding: 0.45rem 0.6rem 0.45rem 0.9rem;
+}
+
 h2 { margin: 0 auto 0 0; font-size: 1.2rem }
 
 .controls { display: grid; gap: 0.55rem; padding: 0.55rem 0.9rem 0.9rem }
@@ -25,12 +31,35 @@ p { margin: 0 }
 .folds polygon { fill: #f4efe2; stroke: var(--faded); stroke-width: 5; stroke-linejoin: round }
 .folds .flap { fill: var(--paper-back) }
 
-.figures { display: flex; justify-content: space-between; gap: 0.5rem; margin: 0; padding-top: 0.55rem; border-top: 1px solid var(--rule) }
+.figures {
+  display: flex;
+  justify-content: space-between;
+  gap: 0.5rem;
+  margin: 0;
+  padding-top: 0.55rem;
+  border-top: 1px solid var(--rule);
+}
+
 .figures div { display: block }
 dt, .detail { color: var(--faded); font-size: 0.75rem; font-weight: 400 }
-dd { margin: 0; font-weight: 700; font-variant-numeric: tabular-nums; line-height: 1.3; white-space: nowrap }
 
-.habit { padding: 0.45rem 0.65rem; border-radius: 0.5rem; background: #fbe9d3; color: #74400b; font-size: 0.82rem; line-height: 1.35 }
+dd {
+  margin: 0;
+  font-weight: 700;
+  font-variant-numeric: tabular-nums;
+  line-height: 1.3;
+  white-space: nowrap;
+}
+
+.habit {
+  padding: 0.45rem 0.65rem;
+  border-radius: 0.5rem;
+  background: #fbe9d3;
+  color: #74400b;
+  font-size: 0.82rem;
+  line-height: 1.35;
+}
+
 .habit.good { background: #e0efe6; color: #174f40 }
 
 @media (min-width: 40.01rem) and (max-width: 60rem) {

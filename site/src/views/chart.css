@@ -8,7 +8,14 @@ text { fill: var(--faded); font-size: 12px }
 .limit { stroke: var(--stall); stroke-dasharray: 5 4 }
 .limit-label { fill: var(--stall); font-weight: 700 }
 
-polyline { fill: none; stroke: var(--ink); stroke-width: 1.8; stroke-linejoin: round; stroke-linecap: round }
+polyline {
+  fill: none;
+  stroke: var(--ink);
+  stroke-width: 1.8;
+  stroke-linejoin: round;
+  stroke-linecap: round;
+}
+
 .slowing { stroke: var(--slowing); stroke-width: 3.5 }
 .stall-band { fill: var(--stall); opacity: 0.15 }
 .cursor { stroke: var(--ink); opacity: 0.6 }

@@ -8,12 +8,28 @@ polyline { fill: none; stroke-linecap: round; stroke-linejoin: round }
 .other circle { fill: var(--line) }
 
 .slowing { stroke: var(--slowing); stroke-width: 6 }
-text { font-size: var(--hall-text); font-weight: 700; text-anchor: middle; dominant-baseline: central }
+
+text {
+  font-size: var(--hall-text);
+  font-weight: 700;
+  text-anchor: middle;
+  dominant-baseline: central;
+}
+
 .pin circle { r: calc(var(--hall-text) * 0.75); fill: var(--slowing) }
 .pin text { fill: #fff }
 .stall-label { fill: var(--stall); stroke: var(--wall); stroke-width: 5; paint-order: stroke }
 
 .bump { stroke: #f0a020; stroke-width: 4; stroke-linecap: round }
-.star { fill: #f7bc2e; stroke: #8a5a00; stroke-width: 3; paint-order: stroke; font-size: 52px; animation: pop 0.5s backwards }
+
+.star {
+  fill: #f7bc2e;
+  stroke: #8a5a00;
+  stroke-width: 3;
+  paint-order: stroke;
+  font-size: 52px;
+  animation: pop 0.5s backwards;
+}
+
 @keyframes pop { from { scale: 0; translate: 0 80px } 70% { scale: 1.25 } }
 @media (prefers-reduced-motion: reduce) { .star { animation: none } }

@@ -20,7 +20,13 @@
 .cloth { fill: #7d2f3a }
 .hem { fill: none; stroke: #e3b85c; stroke-width: 2 }
 .fringe { fill: #e3b85c }
-.banner text { fill: #f3d999; font: 600 36px var(--font-heading); letter-spacing: 16px; text-anchor: middle }
+
+.banner text {
+  fill: #f3d999;
+  font: 600 36px var(--font-heading);
+  letter-spacing: 16px;
+  text-anchor: middle;
+}
 
 .ladder, .trousers, .shoes, .sleeve { fill: none; stroke-linecap: round; stroke-linejoin: round }
 .ladder { stroke: #9a6b41; stroke-width: 7 }

@@ -20,7 +20,16 @@ p { margin: 0 }
 .launcher button { min-height: 2.6rem; padding-inline: 1.6rem; font-size: 1.05rem }
 .launcher [aria-disabled=true] { opacity: 0.45; cursor: not-allowed }
 
-.outcome { display: flex; flex-wrap: wrap; align-items: center; gap: 0.5rem; min-height: 4.2rem; padding: 0.6rem 1rem; border-top: 1px solid var(--rule) }
+.outcome {
+  display: flex;
+  flex-wrap: wrap;
+  align-items: center;
+  gap: 0.5rem;
+  min-height: 4.2rem;
+  padding: 0.6rem 1rem;
+  border-top: 1px solid var(--rule);
+}
+
 [role=status] { flex: 1 1 18rem }
 .verdict { font: 700 1.1rem / 1.35 var(--font-heading) }
 .advice { color: var(--faded) }

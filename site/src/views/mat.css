@@ -14,7 +14,13 @@
 @keyframes fall { from { scale: 0 1 } }
 @media (prefers-reduced-motion: reduce) { .rising, .falling { animation: none } }
 
-.wing-edge, .tail-edge { fill: none; stroke: var(--paper-back); stroke-width: 3.5; stroke-linecap: round }
+.wing-edge, .tail-edge {
+  fill: none;
+  stroke: var(--paper-back);
+  stroke-width: 3.5;
+  stroke-linecap: round;
+}
+
 .tail-edge { stroke: #f0b429 }
 
 .clip { cursor: ew-resize }

@@ -4,14 +4,45 @@ h2 { margin: 0; font-size: 1.2rem }
 p { margin: 0 }
 .quiet { color: var(--faded) }
 
-.panes { display: grid; grid-template-columns: minmax(0, 7fr) minmax(0, 5fr); align-items: start; gap: 0.75rem 1.25rem; margin-top: 0.4rem }
+.panes {
+  display: grid;
+  grid-template-columns: minmax(0, 7fr) minmax(0, 5fr);
+  align-items: start;
+  gap: 0.75rem 1.25rem;
+  margin-top: 0.4rem;
+}
 
-fieldset { --name-width: 2.2rem; --reading-width: 3rem; display: block; min-width: 0; margin: 0; padding: 0; border: 0 }
-.readout { display: flex; flex-wrap: wrap; gap: 0 1rem; color: var(--faded); font-variant-numeric: tabular-nums }
+fieldset {
+  --name-width: 2.2rem;
+  --reading-width: 3rem;
+  display: block;
+  min-width: 0;
+  margin: 0;
+  padding: 0;
+  border: 0;
+}
+
+.readout {
+  display: flex;
+  flex-wrap: wrap;
+  gap: 0 1rem;
+  color: var(--faded);
+  font-variant-numeric: tabular-nums;
+}
+
 .readout b { color: var(--ink) }
 .readout .stalled { color: var(--stall) }
 
-.notes { display: grid; gap: 0.1rem; max-height: 20rem; margin: 0; padding: 2px; overflow-y: auto; list-style: none }
+.notes {
+  display: grid;
+  gap: 0.1rem;
+  max-height: 20rem;
+  margin: 0;
+  padding: 2px;
+  overflow-y: auto;
+  list-style: none;
+}
+
 .notes li { margin: 0 }
 
 .notes button {
@@ -27,7 +58,18 @@ fieldset { --name-width: 2.2rem; --reading-width: 3rem; display: block; min-widt
 }
 
 .notes button:hover, .notes .current { background: var(--desk) }
-.mark { grid-row: span 2; border-radius: 50%; background: var(--slowing); color: #fff; font-size: 0.8rem; font-weight: 700; line-height: 1.35rem; text-align: center }
+
+.mark {
+  grid-row: span 2;
+  border-radius: 50%;
+  background: var(--slowing);
+  color: #fff;
+  font-size: 0.8rem;
+  font-weight: 700;
+  line-height: 1.35rem;
+  text-align: center;
+}
+
 .mark.stall { background: var(--stall) }
 .detail { color: var(--faded); font-size: 0.8rem; line-height: 1.35 }
 
