@@ -49,8 +49,9 @@ test "a landing on the wrong shelf scores nothing" {
   expect flight.contact == some(:shelf_top(1)) and stars(flight, :fables) == 0
 }
 
-test "every flight ends, within a step of the hall" (attempt: Launch, challenge: Challenge) {
-  flight = attempt.flight(challenge)
-  end = flight.last().position
-  expect -0.05 < end.x < 14.05 and -0.05 < end.y < 7.05
+test "a flight stays in the hall until its last step" (attempt: Launch, challenge: Challenge) {
+  samples = attempt.flight(challenge).samples
+  for sample in samples[..samples.size - 1] {
+    expect 0.0 < sample.position.x < 14.0 and 0.0 < sample.position.y < 7.0
+  }
 }
