@@ -1,5 +1,6 @@
 // The day's challenges, from opening time to the last lamp.
-import ./hall { Block, Hall, Shelf }
+import ./block { Block }
+import ./hall { Hall, Shelf }
 import ./vector { Vector }
 
 pub table Challenge | title: Str         | time: Str | light: Literal {

@@ -1,17 +1,10 @@
 // The hall as it's seen from the side: what's solid in it, and how its air moves. Lengths are in
 // meters, with x running from the left wall and y up from the floor.
+import ./block { Block, comes_down_on, cuts_into, is_nearby, meets }
 import ./vector { Vector, heading }
 
 pub const hall_width = 14.0
 pub const hall_height = 7.0
-
-pub data Block { left: F64, right: F64, bottom: F64 = 0.0, top: F64 }
-
-pub fn Block.holds(self, point: Vector) -> Bool {
-  @left <= point.x <= @right and @bottom <= point.y <= @top
-}
-
-pub fn Block.middle(self) -> F64 { (@left + @right) / 2.0 }
 
 // A bookcase stands on the floor, and a plane can land on its top.
 pub data Shelf { name: Text, block: Block }
@@ -87,22 +80,46 @@ pub fn Hall.wind(self, point: Vector) -> Vector {
 // What a flight ends on. A shelf is named by its place in the hall's list.
 pub type Contact = shelf_top(Int) | shelf_side(Int) | banner | wall | roof | floor
 
-// What a plane meets in one short move, if anything.
+// The move lands on no shelf, cuts into no shelf or banner, and ends between the walls, the floor
+// and the roof.
+pub spec fn Hall.is_clear(self, from: Vector, to: Vector) -> Bool {
+  (every shelf in @shelves {
+    not comes_down_on(shelf.block, from, to) and not cuts_into(shelf.block, from, to)
+  })
+    and (every banner in @banners { not cuts_into(banner, from, to) })
+    and (not is_nearby(to) or (0.0 < to.x < hall_width and 0.0 < to.y < hall_height))
+}
+
+// What a plane meets in one straight move, if anything. A move is a few centimeters, and so is
+// taken to be too short to land on a shelf and meet something else as well.
 pub fn Hall.contact(self, from: Vector, to: Vector) -> Contact? {
-  // A plane only lands on a shelf by coming down onto it, between its ends.
-  claim if result is some(:shelf_top(index)) {
-    0 <= index < @shelves.size
-      and to.y <= @shelves[index].block.top < from.y
-      and @shelves[index].block.left <= to.x <= @shelves[index].block.right
+  // A plane lands on a shelf only by coming down through its top, and it only hits what's there.
+  claim match result {
+    some(:shelf_top(index)) =>
+      0 <= index < @shelves.size and comes_down_on(@shelves[index].block, from, to)
+    some(:shelf_side(index)) =>
+      0 <= index < @shelves.size and meets(@shelves[index].block, from, to)
+    some(:banner) => any banner in @banners { meets(banner, from, to) }
+    some(:floor) => to.y <= 0.0
+    some(:roof) => to.y >= hall_height
+    some(:wall) => to.x <= 0.0 or to.x >= hall_width
+    none => @is_clear(from, to)
+  }
+
+  // Every move that comes down through a top is a landing. Of two tops, the first listed counts.
+  claim every index, shelf in @shelves {
+    if comes_down_on(shelf.block, from, to) { result is some(:shelf_top(first)) and first <= index }
   }
 
   for index, shelf in @shelves {
-    if shelf.block.holds(to) {
-      return if from.y > shelf.block.top { :shelf_top(index) } else { :shelf_side(index) }
-    }
+    if shelf.block.is_landed_on(from, to) { return :shelf_top(index) }
   }
 
-  if @banners.any(banner => banner.holds(to)) { return :banner }
+  for index, shelf in @shelves {
+    if shelf.block.is_touched(from, to) { return :shelf_side(index) }
+  }
+
+  if @banners.any(banner => banner.is_touched(from, to)) { return :banner }
   if to.y <= 0.0 { return :floor }
   if to.y >= hall_height { return :roof }
   if to.x <= 0.0 or to.x >= hall_width { :wall } else { none }

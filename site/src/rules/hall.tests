@@ -24,6 +24,24 @@ test "a shelf is landed on from above, and hit from the side" {
   expect hall.contact(at(10.0, 2.02), at(10.01, 2.01)) is none
 }
 
+test "a move past a shelf's corner is judged by where it goes in, and not by where it ends" {
+  // In by the side from above the top, and in by the top from beyond its end.
+  expect hall.contact(at(8.98, 2.005), at(9.01, 1.98)) is some(:shelf_side(0))
+  expect hall.contact(at(8.99, 2.02), at(9.02, 1.99)) is some(:shelf_top(0))
+
+  // Through a corner and out again, going down either way, and then going up.
+  expect hall.contact(at(10.98, 2.005), at(11.01, 1.98)) is some(:shelf_top(0))
+  expect hall.contact(at(9.02, 2.005), at(8.99, 1.98)) is some(:shelf_top(0))
+  expect hall.contact(at(8.99, 1.98), at(9.02, 2.005)) is some(:shelf_side(0))
+
+  expect hall.contact(at(10.99, 2.02), at(11.02, 1.99)) is none
+}
+
+test "a plane can't cut through a banner's corner" {
+  expect hall.contact(at(5.99, 5.02), at(6.02, 4.995)) is some(:banner)
+  expect hall.contact(at(5.98, 5.005), at(6.01, 4.98)) is none
+}
+
 test "the walls, the roof, the floor and a banner each stop a plane" {
   ends = [at(14.0, 3.0), at(0.0, 3.0), at(2.0, 7.0), at(2.0, 0.0), at(6.2, 5.1), at(6.2, 4.9)]
   expected: List<Contact?> = [:wall, :wall, :roof, :floor, :banner, none]

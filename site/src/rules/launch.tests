@@ -1,4 +1,5 @@
 import ./hall { Hall }
+import ./patterns { design_of }
 import ./plane { Folds }
 
 fn launch(folds: Folds, keel: Int, bend: Int, clip: Int, angle: Int, speed: Int) -> Launch {
@@ -47,6 +48,40 @@ test "the top shelf is out of reach without the hall's air" (attempt: Launch) {
 test "a landing on the wrong shelf scores nothing" {
   flight = launch([:corners, :corners], 20, 3, 0, 0, 75).flight(:fables)
   expect flight.contact == some(:shelf_top(1)) and stars(flight, :fables) == 0
+}
+
+pub fn glider_launch(angle: Int, speed: Int) -> Launch {
+  Launch { design: design_of(:glider), throw: Throw { angle, speed } }
+}
+
+test "a flight that enters the shelf by its side, just under the corner, scores nothing" {
+  flight = glider_launch(48, 53).flight(:poetry)
+  expect flight.contact is some(:shelf_side(0)) and stars(flight, :poetry) == 0
+}
+
+test "a flight that comes down through the top's far corner has landed" {
+  flight = glider_launch(-1, 60).flight(:poetry)
+  expect flight.contact is some(:shelf_top(0)) and stars(flight, :poetry) == 1
+}
+
+// This test and the next are why no move can both land and meet something else.
+test "no move of a flight is as long as 10 cm" (attempt: Launch, challenge: Challenge) {
+  samples = attempt.flight(challenge).samples
+  for step in 1..samples.size {
+    expect (samples[step].position - samples[step - 1].position).length() < 0.1
+  }
+}
+
+test "in every hall, each shelf's top is more than 10 cm from all else that's solid" {
+  for challenge in Challenge.all {
+    hall = challenge.hall()
+    for shelf in hall.shelves {
+      own = shelf.block
+      expect 0.1 < own.left < own.right < 13.9 and own.bottom == 0.0 and 0.1 < own.top < 6.9
+      blocks = hall.shelves.map(it => it.block) + hall.banners
+      expect blocks.count(it => it.left <= own.right + 0.1 and own.left - 0.1 <= it.right) == 1
+    }
+  }
 }
 
 test "a flight stays in the hall until its last step" (attempt: Launch, challenge: Challenge) {

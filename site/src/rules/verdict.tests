@@ -1,5 +1,5 @@
 import ./flight { Throw }
-import ./launch { Launch }
+import ./launch { Launch, glider_launch }
 import ./patterns { design_of }
 import ./plane { Design }
 
@@ -36,6 +36,11 @@ test "a verdict names what was in the way" {
   expect words(:fables, 0, 80, 80).0 == "Hit the roof, 6.9 m short of Fables"
   expect words(:astronomy, 24, 0, 40).0 == "Hit the banner, 6.8 m short of Astronomy"
   expect words(:astronomy, 24, 30, 40).1 == "It ran out of height"
+}
+
+test "a plane that climbs through the shelf's corner isn't said to be below its top" {
+  expect verdict(glider_launch(-20, 74).flight(:atlases), :atlases)
+    == "Clipped the corner of Atlases"
 }
 
 test "for the shelf behind the thrower, further left is further past" {

@@ -1,6 +1,7 @@
 // What a plane can hit, drawn at the very size that the flight gives it, and the thrower's ladder.
 import random
-import ../rules/hall { Block, Shelf }
+import ../rules/block { Block }
+import ../rules/hall { Shelf }
 import ../rules/launch { three_star_reach, two_star_reach }
 import ../rules/vector { Vector }
 import ./drawing { hall_y, in_hall, moved_to }
