@@ -1,8 +1,10 @@
 import json
 import test_tabs { css, open_tab, role, wait }
-import ./game { launches_left_on, open_game }
+import ./game { launches_left_on, open_challenge, open_game, verdict_on }
 import ./rules/launch { winning_launch }
 import ./rules/logbook { Logbook }
+import ./rules/vector { Vector }
+import ./views/drawing { drawn_points, moved_to }
 
 with test_tabs
 
@@ -15,6 +17,35 @@ test "each challenge names its shelf, and draws it where the flight will find it
   tab.click(css("[role=tab]", showing: "Fables"))
   expect tab.texts(css(".bookcase .name")) == ["Fables", "Law"]
   expect tab.texts(css(".target .name")) == ["Fables"]
+}
+
+test "in every challenge, a winning flight ends on the drawn shelf that the heading names" {
+  var logbook = Logbook()
+  for challenge in Challenge.all { expect logbook.record(challenge, winning_launch(challenge)) }
+  tab = open_game()
+  tab.store(:local, "logbook", json.encode(logbook))
+
+  // Each shelf's left end, its depth below the roof and its width, in centimeters.
+  shelves = [
+    ("Poetry", 920, 510, 320), ("Atlases", 940, 390, 280), ("Periodicals", 1100, 470, 250),
+    ("Astronomy", 1140, 430, 230), ("Fables", 880, 550, 260), ("Returns", 400, 430, 220),
+    ("Rare Books", 1160, 200, 210),
+  ]
+  expect tab.count(css("[role=tab]")) == shelves.size
+  for (name, left, top, width) in shelves {
+    open_challenge(tab, name)
+    expect tab.has_text(css(".briefing h2"), "Land on {name} ")
+    expect tab.texts(css(".target .name")) == [name]
+    corner = Vector { x: F64(left), y: F64(top) }
+    expect tab.attribute(css(".target"), "transform") == moved_to(corner)
+    expect tab.attribute(css(".target .case"), "width") == "{width}"
+
+    trail = drawn_points(tab, ".trail")
+    end = trail[trail.size - 1] - corner
+    expect end.x.is_near(F64(width) / 2.0, 20.5) and 0.0 <= end.y < 5.0
+    expect verdict_on(tab).starts_with("Launch 1: Landed on {name},")
+    expect tab.count(css(".atrium .star")) == 3
+  }
 }
 
 test "moving air is drawn for each radiator and door, as wide as it blows" {

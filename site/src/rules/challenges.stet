@@ -65,7 +65,15 @@ pub fn Challenge.hall(self) -> Hall {
   }
 }
 
-pub fn Challenge.target(self) -> Shelf { @hall().shelves[0] }
+// The shelf that the page names.
+pub fn Challenge.target(self) -> Shelf {
+  claim @hall().shelves.size > 0 and identical(result, @hall().shelves[0])
+
+  // No other shelf in the hall could be taken for it.
+  claim every index, other in @hall().shelves { index == 0 or other.name != result.name }
+
+  @hall().shelves[0]
+}
 
 pub fn Challenge.next(self) -> Challenge? { Challenge.all.get(Int(self) + 1) }
 

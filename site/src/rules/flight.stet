@@ -2,6 +2,7 @@
 // way.
 import math { pi, tau }
 import ./airframe { Airframe, air_density, gravity }
+import ./block { Block, comes_down_on }
 import ./hall { Contact, Hall }
 import ./vector { Vector, heading }
 
@@ -45,10 +46,39 @@ pub fn Sample.wing_angle(self) -> F64 {
 // There's a sample for every step. The contact is none if the plane was still up when time ran out.
 pub type Flight {
   pub readonly airframe: Airframe,
+  pub readonly hall: Hall,
   pub readonly samples: List<Sample>,
   pub readonly contact: Contact?,
 }
-  claim @samples.size >= 1
+  claim @samples.size >= 2
+
+  // A flight's contact is what its last move met, and no earlier move met anything.
+  claim identical(@contact, contact_before(@hall, @samples, @samples.size - 1))
+  claim every step in 1..@samples.size - 1 { contact_before(@hall, @samples, step) is none }
+
+  // It ends in the air only when its 20 seconds are up.
+  claim @samples.size <= 4001 and (@contact is not none or @samples.size == 4001)
+
+// What the move that ends at this step met.
+spec fn contact_before(hall: Hall, samples: [Sample], step: Int) -> Contact? {
+  require 1 <= step < samples.size
+
+  hall.contact(samples[step - 1].position, samples[step].position)
+}
+
+// Whether the move that ends at this step came down through the top of a block.
+pub spec fn Flight.comes_down_on(self, block: Block, step: Int) -> Bool {
+  require 1 <= step < @samples.size
+
+  comes_down_on(block, @samples[step - 1].position, @samples[step].position)
+}
+
+// No plane passes through anything solid, or flies on from a landing.
+pub proof fn is_clear_until_its_last_move(flight: Flight, step: Int) {
+  require 1 <= step < flight.samples.size - 1
+
+  claim flight.hall.is_clear(flight.samples[step - 1].position, flight.samples[step].position)
+}
 
 pub fn Flight.last(self) -> Sample { @samples[@samples.size - 1] }
 
@@ -58,22 +88,32 @@ pub fn Flight.seconds(self) -> F64 { seconds_at(@samples.size - 1) }
 
 pub fn fly(airframe: Airframe, throw: Throw, hall: Hall) -> Flight {
   claim terminates
-  claim identical(result.airframe, airframe)
+  claim identical(result.airframe, airframe) and identical(result.hall, hall)
 
-  velocity = throw.velocity()
-  var now = Sample { position: hall.hand, velocity, pitch: velocity.angle() }
-  now.wind = hall.wind(now.position)
+  var now = at_launch(throw, hall)
   var samples: List<Sample> = [now]
-  for _ in 0..longest_seconds * steps_a_second {
-    var next = after_gravity(after_air(now, airframe))
-    next.wind = hall.wind(next.position)
+  while samples.size <= longest_seconds * steps_a_second {
+    invariant 1 <= samples.size <= 4001 and identical(now, samples[samples.size - 1])
+    invariant every step in 1..samples.size { contact_before(hall, samples, step) is none }
+
+    next = after_step(now, airframe, hall)
     samples.push(next)
     contact = hall.contact(now.position, next.position)
-    if contact is not none { return Flight { airframe, samples, contact } }
+    if contact is not none { return Flight { airframe, hall, samples, contact } }
     now = next
   }
 
-  Flight { airframe, samples, contact: none }
+  Flight { airframe, hall, samples, contact: none }
+}
+
+fn at_launch(throw: Throw, hall: Hall) -> Sample {
+  velocity = throw.velocity()
+  Sample { position: hall.hand, velocity, pitch: velocity.angle(), wind: hall.wind(hall.hand) }
+}
+
+fn after_step(now: Sample, airframe: Airframe, hall: Hall) -> Sample {
+  next = after_gravity(after_air(now, airframe))
+  Sample { ..next, wind: hall.wind(next.position) }
 }
 
 // Lift only turns the plane's motion through the air, and drag only shortens it. So however large

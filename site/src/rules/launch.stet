@@ -12,6 +12,8 @@ pub const two_star_reach = 60
 pub data Launch { design: Design, throw: Throw }
 
 pub fn Launch.flight(self, challenge: Challenge) -> Flight {
+  claim identical(result.hall, challenge.hall())
+
   fly(Airframe.of(Shape.of(@design)), @throw, challenge.hall())
 }
 
@@ -23,12 +25,31 @@ pub fn centimeters_from_ribbon(flight: Flight, challenge: Challenge) -> Int {
 
 pub fn stars(flight: Flight, challenge: Challenge) -> Int {
   claim 0 <= result <= 3
-
-  // Only a landing on top of the challenge's own shelf scores, and every such landing does.
   claim (result > 0) == (flight.contact is some(:shelf_top(0)))
+
+  // A flight scores if its last move came down through the top of the shelf that the challenge
+  // names, and not otherwise.
+  claim if identical(flight.hall.shelves, challenge.hall().shelves) {
+    (result > 0) == flight.comes_down_on(challenge.target().block, flight.samples.size - 1)
+  }
+
+  // It gets two stars within 60 cm of the ribbon, and three within 20.
+  spec off = centimeters_from_ribbon(flight, challenge)
+  claim if result > 0 {
+    (result >= 2) == (-60 <= off <= 60) and (result == 3) == (-20 <= off <= 20)
+  }
 
   if flight.contact is not some(:shelf_top(0)) { return 0 }
   stars_at(centimeters_from_ribbon(flight, challenge).abs())
+}
+
+// A player who brings a plane down on the named shelf, at any step of its flight, is never denied a
+// star, and nobody else gets one.
+pub proof fn scores_just_for_landing(launch: Launch, challenge: Challenge) {
+  claim if launch.flight(challenge) returns flight {
+    (stars(flight, challenge) > 0)
+      == any step in 1..flight.samples.size { flight.comes_down_on(challenge.target().block, step) }
+  }
 }
 
 fn stars_at(centimeters: Int) -> Int {

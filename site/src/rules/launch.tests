@@ -45,6 +45,12 @@ test "the top shelf is out of reach without the hall's air" (attempt: Launch) {
   expect stars(flight, :rare_books) == 0
 }
 
+test "the distance from the ribbon is from the middle of the named shelf" (attempt: Launch) {
+  flight = attempt.flight(:fables)
+  exact = flight.last().position.x * 100.0 - 1010.0
+  expect F64(centimeters_from_ribbon(flight, :fables)).is_near(exact, 0.500001)
+}
+
 test "a landing on the wrong shelf scores nothing" {
   flight = launch([:corners, :corners], 20, 3, 0, 0, 75).flight(:fables)
   expect flight.contact == some(:shelf_top(1)) and stars(flight, :fables) == 0
