@@ -52,6 +52,14 @@ pub type Flight {
 }
   claim @samples.size >= 2
 
+  // The wind at each step is the hall's wind at that place.
+  claim every sample in @samples { identical(sample.wind, @hall.wind(sample.position)) }
+
+  // Each step follows from the one before it, in that step's wind and with this airframe.
+  claim every step in 1..@samples.size {
+    identical(@samples[step], after_step(@samples[step - 1], @airframe, @hall))
+  }
+
   // A flight's contact is what its last move met, and no earlier move met anything.
   claim identical(@contact, contact_before(@hall, @samples, @samples.size - 1))
   claim every step in 1..@samples.size - 1 { contact_before(@hall, @samples, step) is none }
@@ -73,6 +81,26 @@ pub spec fn Flight.comes_down_on(self, block: Block, step: Int) -> Bool {
   comes_down_on(block, @samples[step - 1].position, @samples[step].position)
 }
 
+// It leaves the hand with the throw's velocity, pointing that way, and having lost nothing yet.
+pub spec fn Flight.starts_with(self, throw: Throw) -> Bool {
+  first = @samples[0]
+  identical(first.position, @hall.hand)
+    and identical(first.velocity, throw.velocity())
+    and identical(first.pitch, throw.velocity().angle())
+    and first.pitch_rate == 0.0
+    and first.losses == Losses {}
+}
+
+// A plane feels no wind but a radiator's or a door's.
+pub proof fn is_in_still_air_outside_the_currents(flight: Flight, step: Int) {
+  require 0 <= step < flight.samples.size
+
+  spec sample = flight.samples[step]
+  claim if every vent in flight.hall.vents { not vent.current().reaches(sample.position) } {
+    sample.wind == Vector {}
+  }
+}
+
 // No plane passes through anything solid, or flies on from a landing.
 pub proof fn is_clear_until_its_last_move(flight: Flight, step: Int) {
   require 1 <= step < flight.samples.size - 1
@@ -89,12 +117,18 @@ pub fn Flight.seconds(self) -> F64 { seconds_at(@samples.size - 1) }
 pub fn fly(airframe: Airframe, throw: Throw, hall: Hall) -> Flight {
   claim terminates
   claim identical(result.airframe, airframe) and identical(result.hall, hall)
+  claim result.starts_with(throw)
 
   var now = at_launch(throw, hall)
   var samples: List<Sample> = [now]
   while samples.size <= longest_seconds * steps_a_second {
     invariant 1 <= samples.size <= 4001 and identical(now, samples[samples.size - 1])
     invariant every step in 1..samples.size { contact_before(hall, samples, step) is none }
+    invariant identical(samples[0], at_launch(throw, hall))
+    invariant every sample in samples { identical(sample.wind, hall.wind(sample.position)) }
+    invariant every step in 1..samples.size {
+      identical(samples[step], after_step(samples[step - 1], airframe, hall))
+    }
 
     next = after_step(now, airframe, hall)
     samples.push(next)

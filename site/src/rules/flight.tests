@@ -1,4 +1,5 @@
 import ./airframe { airframe }
+import ./challenges { Challenge }
 import ./plane { Design, Shape }
 
 pub const still_hall = Hall { hand: Vector { x: 1.0, y: 4.0 } }
@@ -17,8 +18,25 @@ test "the wing's angle is taken against the air, and not the ground" {
   expect Sample { ..level, pitch: tau }.wing_angle().is_near(0.0, 1e-9)
 }
 
+test "every throw has the angle and the speed that its sliders give" {
+  for angle in -30..=80 {
+    for speed in 20..=80 {
+      velocity = Throw { angle, speed }.velocity()
+      expect velocity.x.hypot(velocity.y).is_near(F64(speed) / 10.0, 1e-12)
+      expect velocity.y.atan2(velocity.x).to_degrees().is_near(F64(angle), 1e-9)
+    }
+  }
+}
+
+test "a plane that's thrown inside a current feels it from the first step" {
+  (wing, throw) = (airframe([:corners, :tuck, :ears], 8), Throw { angle: 0, speed: 20 })
+  warm = fly(wing, throw, Hall { ..still_hall, vents: [:radiator(1.0)] }).samples
+  expect warm[0].wind == Vector { y: 2.0 } and warm[0].wing_angle().is_near(45.0, 1e-9)
+  expect warm[1].velocity.y > fly(wing, throw, still_hall).samples[1].velocity.y
+}
+
 test "a plane only gains energy while it's in moving air" (design: Design, throw: Throw) {
-  for hall in [still_hall, windy_hall] {
+  for hall in [still_hall, windy_hall] + Challenge.all.map(challenge => challenge.hall()) {
     samples = fly(Airframe.of(Shape.of(design)), throw, hall).samples
     for i in 1..samples.size {
       is_still = hall.vents.all(vent => not vent.current().reaches(samples[i - 1].position))

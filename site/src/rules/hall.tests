@@ -18,6 +18,14 @@ test "a draft blows away from its door, and not behind it" {
   expect hall.wind(at(13.5, 0.8)) == Vector {}
 }
 
+test "where two currents meet, their winds add up" {
+  point = at(3.0, 2.0)
+  door = Hall { ..hall, vents: [:door(2.0, 45.0)] }
+  both = Hall { ..hall, vents: [:door(2.0, 45.0), :radiator(3.0)] }
+  expect (door.wind(point) - at(2.0.sqrt(), 2.0.sqrt())).length() < 1e-9
+  expect (both.wind(point) - at(2.0.sqrt(), 2.0.sqrt() + 2.0)).length() < 1e-9
+}
+
 test "a shelf is landed on from above, and hit from the side" {
   expect hall.contact(at(10.0, 2.01), at(10.01, 1.99)) == some(:shelf_top(0))
   expect hall.contact(at(8.99, 1.98), at(9.01, 1.97)) == some(:shelf_side(0))

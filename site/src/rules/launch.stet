@@ -12,7 +12,7 @@ pub const two_star_reach = 60
 pub data Launch { design: Design, throw: Throw }
 
 pub fn Launch.flight(self, challenge: Challenge) -> Flight {
-  claim identical(result.hall, challenge.hall())
+  claim identical(result.hall, challenge.hall()) and result.starts_with(@throw)
 
   fly(Airframe.of(Shape.of(@design)), @throw, challenge.hall())
 }
