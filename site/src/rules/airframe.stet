@@ -22,8 +22,13 @@ pub type Airframe {
   drag_of_lift: F64,
   tail_moment: F64,
 }
+  // Every plane that's flown has the same mass: the flat sheet's 4.9896 g, and the clip's 1.2 g.
+  claim @mass == 6_189_600.0 * 1e-9
 
 pub fn Airframe.of(shape: Shape) -> Airframe {
+  // The wing that's flown is the one that the bench measures.
+  claim identical(result.wing_area, shape.wing_area() * 1e-6)
+
   mass = F64(shape.micrograms()) * 1e-9
   (lift_point, chord) = shape.lift_point_and_chord()
   aspect_ratio = shape.span() * shape.span() / shape.wing_area()

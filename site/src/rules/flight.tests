@@ -35,6 +35,18 @@ test "a plane that's thrown inside a current feels it from the first step" {
   expect warm[1].velocity.y > fly(wing, throw, still_hall).samples[1].velocity.y
 }
 
+test "the air's forces act on 6.1896 g, however the plane is folded" (design: Design) {
+  wing = Airframe.of(Shape.of(design))
+  now = Sample { position: Vector {}, velocity: Vector { x: 1.0 }, pitch: 5.0.to_radians() }
+  change = after_air(now, wing).velocity - now.velocity
+
+  // At 1 m/s, a force is ½ρA times its coefficient, and it acts for 5 ms. A step only comes to
+  // within a few percent of that, since the plane turns and slows during it.
+  push = 0.5 * 1.2 * wing.wing_area * 0.005 / 0.0061896
+  expect (change.y / (push * wing.lift(5.0))).is_near(1.0, 0.01)
+  expect (-change.x / (push * wing.drag(5.0))).is_near(1.0, 0.03)
+}
+
 test "a plane only gains energy while it's in moving air" (design: Design, throw: Throw) {
   for hall in [still_hall, windy_hall] + Challenge.all.map(challenge => challenge.hall()) {
     samples = fly(Airframe.of(Shape.of(design)), throw, hall).samples

@@ -14,6 +14,10 @@ pub data Launch { design: Design, throw: Throw }
 pub fn Launch.flight(self, challenge: Challenge) -> Flight {
   claim identical(result.hall, challenge.hall()) and result.starts_with(@throw)
 
+  // The plane is known to the flight by its shape alone, and no way of folding it saves weight.
+  claim identical(result.airframe, Airframe.of(Shape.of(@design)))
+  claim (result.airframe.mass - 0.0061896).abs() <= 1e-15
+
   fly(Airframe.of(Shape.of(@design)), @throw, challenge.hall())
 }
 

@@ -37,6 +37,9 @@ pub type Shape {
 }
 
 pub fn Shape.of(design: Design) -> Shape {
+  claim identical(result.paper, Paper.folded(design.folds))
+  claim result.keel == F64(design.keel) and result.bend == F64(design.bend)
+
   paper = Paper.folded(design.folds)
   clip = paper.nose() + paper.length() * F64(design.clip) / 100.0
   Shape { paper, keel: F64(design.keel), bend: F64(design.bend), clip }
