@@ -5,13 +5,33 @@ import widgets/tabs
 import widgets/tooltips
 import ./game
 import ./rules/challenges { Challenge, briefing }
+import ./rules/logbook { Logbook }
+import ./saved_logbook
 import ./views/atrium { Atrium }
 import ./views/bench { Bench }
 import ./views/help { Help, commands }
 import ./views/launch_table { LaunchTable }
-import ./views/launcher { LaunchCount, Launcher, Outcome }
+import ./views/launcher { LaunchButton, LaunchCount, Launcher, Outcome }
 import ./views/rating { Stars }
 import ./views/trace_panel { TracePanel }
+import ./workbench
+
+// These cover every handler, including any that's added later. The page saves in just four places,
+// and the last two can't get at the logbook.
+claim never uses Storage.set except [
+  saved_logbook.record,
+  saved_logbook.start_over,
+  game.set_stance,
+  workbench.put,
+]
+
+// Only the Launch button and its key can spend a launch, and only Start over gives any back. So
+// refolding, aiming, replaying and reusing all leave the logbook alone.
+claim never uses saved_logbook.record except [LaunchButton, launch_by_key]
+claim never uses saved_logbook.start_over except [launcher.ask_to_start_over]
+
+// No plane takes off unless the logbook has taken its launch.
+claim before game.take_off() { Logbook.record returned true }
 
 view Page() {
   var is_help_open = false
@@ -23,7 +43,7 @@ view Page() {
     // A key that's held down would otherwise spend all five launches.
     if event.repeat { return }
     match shortcut {
-      :launch => game.launch()
+      :launch => launch_by_key()
       :replay => game.replay()
       :help => @is_help_open = true
     }
@@ -60,6 +80,8 @@ view Page() {
     <tooltips.Tooltips/>
   </div>
 }
+
+fn launch_by_key() { game.launch() }
 
 view ChallengeTabs() {
   <tabs.Tabs

@@ -4,8 +4,8 @@ import storage
 import ./rules/challenges { Challenge }
 import ./rules/flight { Flight, Throw, steps_a_second }
 import ./rules/launch { Launch, stars }
-import ./rules/logbook { Logbook }
 import ./rules/notes { notes }
+import ./saved_logbook
 import ./workbench
 
 // Flights play a little slowly, so that the eye can follow a stall.
@@ -15,7 +15,6 @@ data Stance { challenge: Challenge = :poetry, throw: Throw = Throw { angle: 45, 
 Stance is Json
 
 live stance = storage.slot("stance", Stance {}, on.outside_change: show_latest())
-live logbook = storage.slot("logbook", Logbook(), on.outside_change: show_latest())
 
 pub live challenge = @stance.value.challenge
 pub live throw = @stance.value.throw
@@ -29,8 +28,8 @@ pub var is_airborne = false
 var chosen_index: Int? = none
 var chosen_step: Int? = none
 
-pub live launches = @logbook.value.launches(@challenge)
-pub live launches_left = @logbook.value.launches_left(@challenge)
+pub live launches = saved_logbook.value.launches(@challenge)
+pub live launches_left = saved_logbook.value.launches_left(@challenge)
 pub live can_launch = @launches_left > 0 and not @is_airborne
 
 pub live flights = @launches.map(launch => launch.flight(@challenge))
@@ -45,31 +44,41 @@ pub live known_notes = @shown_notes.filter(note => note.last <= @known_step)
 
 // Each challenge's best result among its launches that have come down.
 pub live scores = Challenge.all.map(each => {
-  all = @logbook.value.launches(each)
+  all = saved_logbook.value.launches(each)
   count = if @is_airborne and each == @challenge { max(all.size - 1, 0) } else { all.size }
   all[..count].map(launch => stars(launch.flight(each), each)).max() else 0
 })
 
 pub fn open(next: Challenge) {
   if next == @challenge { return }
-  @stance.set(Stance { challenge: next, throw: @throw })
+  set_stance(Stance { challenge: next, throw: @throw })
   show_latest()
 }
 
-pub fn aim(next: Throw) { @stance.set(Stance { challenge: @challenge, throw: next }) }
+pub fn aim(next: Throw) { set_stance(Stance { challenge: @challenge, throw: next }) }
+
+fn set_stance(next: Stance) { @stance.set(next) }
 
 pub fn launch() {
+  claim if old @can_launch { saved_logbook.record called }
+
   if not @can_launch { return }
-  (place, made) = (@challenge, Launch { design: workbench.design, throw: @throw })
-  @logbook.change(it => _ = it.record(place, made))
+  made = Launch { design: workbench.design, throw: @throw }
+  is_logged = saved_logbook.record(@challenge, made)
   show_latest()
+
+  // Another tab may have used the last launch, before this one heard of it.
+  if is_logged { take_off() }
+}
+
+fn take_off() {
   @is_airborne = true
   Window.scroll_into_view("atrium")
   play()
 }
 
 pub fn start_over(finished: Challenge) {
-  @logbook.change(it => it.start_over(finished))
+  saved_logbook.start_over(finished)
   show_latest()
 }
 
@@ -99,7 +108,7 @@ pub fn scrub_to(step: Int) {
   @chosen_step = step
 }
 
-fn show_latest() {
+pub fn show_latest() {
   play.stop()
   @is_airborne = false
   @chosen_index = none

@@ -1,4 +1,7 @@
+import json
 import test_tabs { BrowserTab, css, open_blank_tab, open_tab, role, wait }
+import ./rules/launch { glider_launch }
+import ./rules/logbook { Logbook }
 import ./rules/patterns { design_of }
 import ./rules/plane { Design }
 import ./rules/verdict { advice, verdict }
@@ -117,6 +120,68 @@ test "two tabs share one set of five launches" {
   for tab in [first, second] {
     expect launches_left_on(tab) == "0 launches left" and verdict_on(tab).starts_with("Launch 5:")
   }
+}
+
+test "refolding, aiming, tracing, replaying and reusing leave the saved logbook as it was" {
+  tab = open_game()
+  throw_plane(tab, 45, 40)
+  saved = tab.stored(:local, "logbook") else panic("the launch wasn't saved")
+  expect json.try_decode<Logbook>(saved)?.launches(:poetry) == some([glider_launch(45, 40)])
+
+  for button in ["Dart", "Unfold", "Hem", "Trace launch 1", "Replay", "Reuse launch 1"] {
+    tab.click(button)
+    expect tab.stored(:local, "logbook") == saved
+  }
+
+  for slider in ["Keel", "Tail", "Angle", "Speed", "Time"] { tab.type(slider, "30") }
+  tab.type("Paper clip", "-30")
+  tab.press("r")
+  wait(12s)
+  expect launches_left_on(tab) == "4 launches left"
+  open_challenge(tab, "Fables")
+  expect tab.stored(:local, "logbook") == saved
+}
+
+// Another tab has made these launches at Poetry, and the browser hasn't yet told this one.
+fn launch_unheard(tab: BrowserTab, count: Int) {
+  var elsewhere = Logbook()
+  for _ in 0..count { expect elsewhere.record(:poetry, glider_launch(15, 60)) }
+  tab.store(:local, "logbook", json.encode(elsewhere), is_heard: false)
+}
+
+test "a launch that the logbook refuses doesn't fly, though this tab thought it had one left" {
+  tab = open_game()
+  launch_unheard(tab, 5)
+  saved = tab.stored(:local, "logbook")
+  expect launches_left_on(tab) == "5 launches left"
+
+  tab.click("Launch")
+  expect verdict_on(tab) == "Launch 5: Landed on Poetry, 45 cm past the ribbon."
+  expect launches_left_on(tab) == "0 launches left" and tab.is_visible("Start over")
+  expect tab.stored(:local, "logbook") == saved
+}
+
+test "a launch is added to those that another tab has just made" {
+  tab = open_game()
+  launch_unheard(tab, 4)
+  tab.click("Launch")
+  expect tab.is_visible("Launch 5 is in the air…")
+  wait(12s)
+  expect verdict_on(tab) == "Launch 5: Hit Poetry, 10 cm below the top."
+  expect tab.count(css(".logbook .result")) == 5 and stars_on(tab) == "2 of 3 stars"
+}
+
+test "there are still just five launches when the browser won't save them" {
+  tab = open_game()
+  throw_plane(tab, -30, 20)
+  tab.set_storage_full(true)
+  for left in reverse 0..4 {
+    throw_plane(tab, -30, 20)
+    expect launches_left_on(tab) == "{left.with_noun("launch", "launches")} left"
+  }
+
+  tab.press_in("Launch", "enter")
+  expect verdict_on(tab).starts_with("Launch 5:") and launches_left_on(tab) == "0 launches left"
 }
 
 test "starting over asks before it erases any stars" {

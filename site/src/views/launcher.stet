@@ -56,16 +56,20 @@ pub view Launcher() {
       amount={throw.speed}
       on.slide={game.aim(Throw { ..game.throw, speed: value })}
     />
-    // A disabled button would drop the focus at every launch.
-    <button
-      class="primary"
-      aria-disabled={not game.can_launch}
-      on.click={game.launch()}
-      on.keydown.enter={if event.repeat { event.prevent_default() }}
-    >
-      <Icon name={icons.send}/>"Launch"
-    </button>
+    <LaunchButton/>
   </div>
+}
+
+pub view LaunchButton() {
+  // A disabled button would drop the focus at every launch.
+  <button
+    class="primary"
+    aria-disabled={not game.can_launch}
+    on.click={game.launch()}
+    on.keydown.enter={if event.repeat { event.prevent_default() }}
+  >
+    <Icon name={icons.send}/>"Launch"
+  </button>
 }
 
 pub view Outcome() {

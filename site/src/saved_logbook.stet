@@ -1,0 +1,19 @@
+// The logbook that's kept in the browser. Its slot is private, so these two functions are the only
+// ways to change it, and app.stet's claims say who may call them.
+import storage
+import ./game
+import ./rules/challenges { Challenge }
+import ./rules/launch { Launch }
+import ./rules/logbook { Logbook }
+
+live slot = storage.slot("logbook", Logbook(), on.outside_change: game.show_latest())
+
+pub live value = @slot.value
+
+// Returns false if the challenge has had its five launches, even in a tab that this one hasn't yet
+// heard from.
+pub fn record(challenge: Challenge, launch: Launch) -> Bool {
+  @slot.change(it => it.record(challenge, launch))
+}
+
+pub fn start_over(challenge: Challenge) { @slot.change(it => it.start_over(challenge)) }
