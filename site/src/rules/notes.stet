@@ -1,6 +1,6 @@
 // Tells the story of a flight's speed, as notes in the order that things happened.
 import ./flight { Flight, Losses, seconds_at }
-import ./trace { Cause, Stretch, slowdowns, stalls, steepest_angle }
+import ./trace { Cause, Stretch, is_past_limit, slowdowns, stalls, steepest_angle }
 
 // A cause that took or gave less speed than this would print as 0.0.
 const least_share = 0.05
@@ -18,6 +18,20 @@ pub fn Note.times(self) -> Text {
 }
 
 pub fn notes(flight: Flight) -> List<Note> {
+  // The chart's bands and the list's rows come from these, so the rule on stalls has to hold here.
+  claim every note in result {
+    0 <= note.first <= note.last < flight.samples.size
+      and if note.topic is :stall {
+        every step in note.first..=note.last { is_past_limit(flight, step) }
+      }
+  }
+
+  claim every step in 0..flight.samples.size {
+    if is_past_limit(flight, step) {
+      any note in result { note.topic is :stall and note.first <= step <= note.last }
+    }
+  }
+
   var found = stalls(flight).map(stall => stall_note(flight, stall))
   for index, slowdown in slowdowns(flight) {
     (before, after) = (flight.samples[slowdown.from].speed(), flight.samples[slowdown.to].speed())

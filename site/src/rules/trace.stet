@@ -32,20 +32,25 @@ fn runs(flags: [Bool]) -> List<Stretch> {
   found
 }
 
+// Whether the wing met the air at more than its limiting angle, from above or below.
+pub spec fn is_past_limit(flight: Flight, step: Int) -> Bool {
+  require 0 <= step < flight.samples.size
+
+  flight.samples[step].wing_angle().abs() > flight.airframe.limiting_angle
+}
+
 // The stretches that the page marks as stalls.
 pub fn stalls(flight: Flight) -> List<Stretch> {
   claim every stall in result { 0 <= stall.from < stall.to <= flight.samples.size }
 
   // A stall is marked only where the wing was past its limiting angle.
   claim every stall in result {
-    every step in stall.from..stall.to {
-      flight.samples[step].wing_angle().abs() > flight.airframe.limiting_angle
-    }
+    every step in stall.from..stall.to { is_past_limit(flight, step) }
   }
 
   // And none is missed.
   claim every step in 0..flight.samples.size {
-    if flight.samples[step].wing_angle().abs() > flight.airframe.limiting_angle {
+    if is_past_limit(flight, step) {
       any stall in result { stall.from <= step < stall.to }
     }
   }
@@ -82,6 +87,15 @@ pub fn Slowdown.main_cause(self) -> Cause {
 }
 
 pub fn slowdowns(flight: Flight) -> List<Slowdown> {
+  claim every slowdown in result { 0 <= slowdown.from < slowdown.to < flight.samples.size }
+
+  // A slowdown is marked only where the plane lost speed at every step.
+  claim every slowdown in result {
+    every step in slowdown.from..slowdown.to {
+      flight.samples[step + 1].speed() < flight.samples[step].speed()
+    }
+  }
+
   samples = flight.samples
   runs(List.filled_by(samples.size - 1, step => samples[step + 1].speed() < samples[step].speed()))
     .filter(run => samples[run.from].speed() - samples[run.to].speed() >= least_slowdown)

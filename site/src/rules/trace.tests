@@ -44,3 +44,16 @@ test "a slowdown's causes add up to the speed that it lost" (design: Design, thr
     expect Cause.all.sum(cause => cause.share_of(slowdown.losses)).is_near(lost, 1e-9)
   }
 }
+
+test "every fall in speed of 0.3 m/s or more is one whole slowdown" (design: Design, throw: Throw) {
+  flight = fly(Airframe.of(Shape.of(design)), throw, windy_hall)
+  speeds = flight.samples.map(sample => sample.speed())
+  var falls = List<(Int, Int)>(), peak = 0
+  for step, speed in speeds {
+    if speeds.get(step + 1) is some(next) and next < speed { continue }
+    if speeds[peak] - speed >= 0.3 { falls.push((peak, step)) }
+    peak = step + 1
+  }
+
+  expect slowdowns(flight).map(slowdown => (slowdown.from, slowdown.to)) == falls
+}
