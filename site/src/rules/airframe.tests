@@ -41,3 +41,11 @@ test "just past the limiting angle, a wing loses lift and gains drag" (design: D
   expect not wing.is_stalled(limit) and wing.is_stalled(past) and wing.is_stalled(-past)
   expect wing.lift(past) < wing.lift(limit) and wing.drag(past) > wing.drag(limit)
 }
+
+test "a wing stalls from below just as it does from above" (design: Design) {
+  wing = Airframe.of(Shape.of(design))
+  for angle in [wing.limiting_angle, wing.limiting_angle + 0.01, 45.0, 135.0] {
+    expect wing.lift(-angle).is_near(-wing.lift(angle), 1e-12)
+    expect wing.drag(-angle).is_near(wing.drag(angle), 1e-12)
+  }
+}

@@ -13,6 +13,13 @@ test "air rises straight up from a radiator, fastest over its middle" {
   expect hall.wind(at(4.3, 3.0)) == Vector {} and hall.wind(at(3.0, 0.3)) == Vector {}
 }
 
+// It's 6.4 m long from a height of 0.6, and builds over its first 32 cm and fades over its
+// last 192.
+test "a current is at half its speed halfway through building, and through fading" {
+  expect hall.wind(at(3.0, 0.76)).y.is_near(1.0, 1e-9)
+    and hall.wind(at(3.0, 6.04)).y.is_near(1.0, 1e-9)
+}
+
 test "a draft blows away from its door, and not behind it" {
   expect (hall.wind(at(13.0 - 3.0.sqrt(), 2.0)) - at(-(3.0.sqrt()), 1.0)).length() < 1e-9
   expect hall.wind(at(13.5, 0.8)) == Vector {}

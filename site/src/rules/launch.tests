@@ -25,6 +25,14 @@ test "every challenge can be won with three stars" {
   }
 }
 
+// Saved launches are flown again, so if this fails, the results in people's logbooks have changed.
+test "the winning launches end when and where they always have" {
+  flights = Challenge.all.map(challenge => winning_launch(challenge).flight(challenge))
+  expect flights.map(flight => flight.samples.size - 1) == [713, 674, 481, 854, 991, 296, 940]
+  expect flights.map(flight => flight.last().position.x.to_fixed(4))
+    == ["10.9149", "10.8960", "12.2248", "12.5139", "10.0481", "5.0692", "12.5378"]
+}
+
 test "a small slip in a winning throw still lands on the shelf" {
   for challenge in Challenge.all {
     Launch { design, throw } = winning_launch(challenge)
