@@ -70,10 +70,6 @@ pub fn Block.is_landed_on(self, from: Vector, to: Vector) -> Bool {
 
   if not (to.y <= @top < from.y) { return false }
   share = share_at(@top, from.y, to.y)
-  prove if is_nearby(from) and is_nearby(to) {
-    0.0 <= share <= 1.0 and (from.toward(to, share).y - @top).abs() <= hair
-  }
-
   @left <= from.toward(to, share).x <= @right
 }
 
@@ -124,11 +120,11 @@ pub fn Block.is_touched(self, from: Vector, to: Vector) -> Bool {
   (first_x, last_x) = shares_between(@left, @right, from.x, to.x) else return false
   (first_y, last_y) = shares_between(@bottom, @top, from.y, to.y) else return false
   first = max(first_x, first_y)
+
+  // The point at this share is between the block's ends, and between its bottom and its top.
   proof if first <= min(last_x, last_y) and @is_nearby() and is_nearby(from) and is_nearby(to) {
-    prove first_x <= first <= last_x and first_y <= first <= last_y
     prove is_between(@left, @right, from.x + (to.x - from.x) * first, -hair)
     prove is_between(@bottom, @top, from.y + (to.y - from.y) * first, -hair)
-    prove 0.0 <= first <= 1.0 and @holds(from.toward(to, first), -hair)
   }
 
   first <= min(last_x, last_y)

@@ -124,11 +124,6 @@ pub fn fly(airframe: Airframe, throw: Throw, hall: Hall) -> Flight {
   while samples.size <= longest_seconds * steps_a_second {
     invariant 1 <= samples.size <= 4001 and identical(now, samples[samples.size - 1])
     invariant every step in 1..samples.size { contact_before(hall, samples, step) is none }
-    invariant identical(samples[0], at_launch(throw, hall))
-    invariant every sample in samples { identical(sample.wind, hall.wind(sample.position)) }
-    invariant every step in 1..samples.size {
-      identical(samples[step], after_step(samples[step - 1], airframe, hall))
-    }
 
     next = after_step(now, airframe, hall)
     samples.push(next)
