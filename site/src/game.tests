@@ -53,6 +53,21 @@ test "a launch flies from the hand to the shelf, and scores only once it's down"
   expect end.x.is_near(1125.0, 0.6) and end.y.is_near(510.0, 2.0)
 }
 
+test "on the page too, a shelf's corner is a landing only by way of its top" {
+  tab = open_game()
+  throw_plane(tab, 48, 53)
+  expect verdict_on(tab) == "Launch 1: Hit Poetry, 1 cm below the top."
+  expect stars_on(tab) == "0 of 3 stars"
+  throw_plane(tab, -1, 60)
+  expect verdict_on(tab) == "Launch 2: Landed on Poetry, 1.6 m past the ribbon."
+  expect stars_on(tab) == "1 of 3 stars"
+
+  open_challenge(tab, "Atlases")
+  throw_plane(tab, -20, 74)
+  expect verdict_on(tab) == "Launch 1: Clipped the corner of Atlases."
+  expect stars_on(tab) == "0 of 3 stars"
+}
+
 test "there are exactly five launches, with free refolding between them" {
   tab = open_game()
   for used, pattern in ["Dart", "Moth", "Arrow", "Glider", "Dart"] {
