@@ -23,15 +23,32 @@ it you need Node 22.15 or later.
 
 | Rule | Proved | Only tested |
 |-|-|-|
-| Folding never changes the paper's weight. | After any folds, the pieces' weights add up to the flat sheet's 4.9896 g. | Each piece's weight matches its area, for every list of up to four folds. |
-| Flight comes from the shape shown. | A flight keeps the measurements that it was launched with. | The measurements themselves, and that the drawings match them. Both are made from one `Shape`, which doesn't know which folds made it. |
-| A stall is marked only where the wing passed its limiting angle. | The stalls found in a flight cover just the steps at which the angle was past the limit. | Working out that angle, drawing the marks, and that the forces change at those same steps. |
-| Each challenge allows exactly five launches. | The logbook takes each of the first five, whatever the plane, refuses a sixth, and leaves other challenges alone. It only clears a challenge that has had all five. | The page logs each launch once, through reloads and second tabs, and refolding costs nothing. |
-| Radiators and open doors give the only lift. | The air is still wherever no current from one of them reaches. | Where the currents reach, and that a plane never gains energy in still air. |
-| Only a landing on the named shelf scores. | A flight scores if it ends on that shelf's top, and not otherwise. A move only counts as such a landing if it comes down through the top, between its ends. | The number of stars, and that every challenge can be won with three. |
+| Folding never changes the paper's weight. | After any folds, the pieces' weights add up to the flat sheet's 4.9896 g. Every plane is flown with a mass of 6.1896 g, which is that and the clip. | Each piece's weight matches its area, for every list of up to four folds. The air's forces are divided by that mass. |
+| Flight comes from the shape shown. | A launch is flown with the measurements of its own design's shape, and keeps them for every step. It starts at the hand, with the throw's velocity. | The measurements themselves, the forces, and turning an angle and a speed into a velocity. That the page launches the plane on the bench, and that the drawings match it. |
+| A stall is marked only where the wing passed its limiting angle. | The stalls found in a flight, and the notes on them, cover just the steps at which the angle was past the limit. | Working out that angle, drawing the marks, and that the forces change at those same steps. |
+| Each challenge allows exactly five launches. | The logbook takes each of the first five, whatever the plane, refuses a sixth, and leaves other challenges alone. It only clears a challenge that has had all five. A plane takes off only if the logbook took a launch, and a launch that the page allows is always offered to it. | The page allows each of the five, and logs it once and under the open challenge, through reloads, second tabs and full storage. |
+| Refolding between launches is free. | Only the Launch button and the keyboard's launch command can add to the logbook, and only Start over can clear it. Besides those, the page saves only the bench and the stance, which is the aim and the open challenge. | That saving those two leaves the logbook alone, and that only L gives the launch command. |
+| Radiators and open doors give the only lift. | The wind at each step of a flight is the hall's wind at that place, and it's still wherever no current from a radiator or a door reaches. | The currents reach just where they're drawn, and how hard they blow. A plane never gains energy in still air. |
+| A plane stops at the first thing that it touches. | No move before a flight's last cuts into a shelf or a banner, even at a corner, or leaves the hall. The last move meets the kind of thing that the flight says it ended on. A flight ends in the air only after 20 seconds. | A move is under 10 cm, which is too short to land on a shelf and meet something else as well. |
+| Only a landing on the named shelf scores. | A launch scores if one of its moves comes down through the top of the challenge's shelf, and not otherwise. That move is its last. No other shelf in the hall has that shelf's name. It gets two stars within 60 cm of the ribbon, and three within 20. | The page names that shelf, draws it where it is, and scores each flight against its own challenge. Measuring the distance from the ribbon, and that every challenge can be won with three stars. |
+| The trace explains where speed was lost. | A slowdown is found only where the plane lost speed at every step. | None of 0.3 m/s or more is missed, and its causes add up to the speed lost. |
 
-That a slowdown's causes add up to the speed lost is also only tested. The flight is a side view, by
-textbook formulas whose constants were chosen by eye, and hasn't been compared with real planes.
+Where the proofs stop:
+
+- A plane goes in a straight line from each step to the next, 200 times a second. What's proved of
+  cutting into things allows a nanometer for rounding, and covers places within 100 m of the hall's
+  corner. That flights stay so near is only tested.
+- The claims and the code share `Vector.toward`, `Sample.wing_angle`, `Throw.velocity`,
+  `Current.reaches` and the list of halls, so a slip in one of those is for the tests to find.
+- The claims on handlers are at the top of site/src/app.stet, and cover any that are added later.
+  The compiler checks who may call what, and the rest rely on Stet's experimental model of a page.
+- A browser has no lock on its storage, so of two tabs that launch within a few milliseconds, one's
+  launch may be lost. Anyone can also clear or edit what their browser has saved.
+- No claim says what's drawn. The flight is a side view, by textbook formulas whose constants were
+  chosen by eye, and hasn't been compared with real planes.
+
+These are checked at run time: a design's and a throw's settings are within their limits, and a
+saved logbook has at most five launches for each challenge. One that can't be read gives a new game.
 
 ## Where the brief was silent
 
@@ -40,16 +57,22 @@ textbook formulas whose constants were chosen by eye, and hasn't been compared w
   score always comes from one set of five.
 - A launch is spent as it leaves the hand. Launches are kept in the browser, and are flown again
   from their settings when they're shown, so a change to the physics would change old results.
+- If another tab has just used the last launch, Launch shows that tab's result, and flies nothing.
 - A wing stalls when the air meets it too steeply from either side.
 - A fold is refused if its flap would be tiny, or would hang over the paper's edge.
 - A plane stops at the first thing that it touches, however fast it's going, or after 20 seconds.
   It's flown as a point, and drawn at about three times its size. The ladder is never in its way.
+- Coming down through a shelf's top is a landing, even at its very corner. Going in by its side is a
+  hit, however near the top.
+- A flight ends where its last move does, less than 10 cm past the first touch. The plane
+  is drawn there, and its distance from the ribbon is measured from there.
 - The challenges can be played in any order.
 
 ## The code
 
 - site/src/rules has the folding, the flight, the trace and the logbook, with no vars or views.
-- site/src/workbench.stet and game.stet have the state, and site/src/views draws it.
+- site/src/workbench.stet, game.stet and saved_logbook.stet have the state, and site/src/views
+  draws it.
 - Match a `Contact?` with `is`. In this version of Stet's browser build, `contact == some(:roof)` is
   true of any contact.
 
