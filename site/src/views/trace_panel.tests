@@ -118,3 +118,12 @@ test "dragging across the chart moves through the flight, and letting go stops t
   tab.point_at(chart, 400.0, 100.0)
   expect tab.is_visible("1.52 s")
 }
+
+const all_clear = "The plane never stalled, and lost no speed to speak of before it stopped."
+
+test "a replay of a flight that stalled doesn't begin by saying that it never did" {
+  tab = open_game()
+  throw_plane(tab, 45, 40)
+  tab.click("Replay")
+  expect tab.is_visible("0.00 s") and not tab.is_visible(all_clear)
+}
