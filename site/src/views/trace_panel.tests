@@ -1,5 +1,10 @@
 import test_tabs { BrowserTab, css, wait }
 import ../game { open_game, throw_plane }
+import ../rules/flight { Throw }
+import ../rules/launch { Launch }
+import ../rules/patterns { design_of }
+import ../rules/plane { Design }
+import ../rules/trace { slowdowns, stalls }
 import ../rules/vector { Vector }
 import ./drawing { drawn_points, moved_to }
 
@@ -126,4 +131,40 @@ test "a replay of a flight that stalled doesn't begin by saying that it never di
   throw_plane(tab, 45, 40)
   tab.click("Replay")
   expect tab.is_visible("0.00 s") and not tab.is_visible(all_clear)
+}
+
+test "the trace gives the all clear just for a flight with nothing to explain" {
+  set_time_limit(120s)
+  (bend, angle) = (each(-10, 0, 12, 40), each(-30, 10, 60))
+  tab = open_game()
+  tab.click("Dart")
+  tab.type("Tail", "{bend}")
+  design = Design { ..design_of(:dart), bend }
+  flight = Launch { design, throw: Throw { angle, speed: 40 } }.flight(:poetry)
+  is_clear = stalls(flight).is_empty() and slowdowns(flight).is_empty()
+
+  // That's so at every frame, however the flight came to be on show.
+  always(
+    () => is_clear or not tab.is_visible(all_clear),
+    () => {
+      throw_plane(tab, angle, 40)
+      tab.click("Replay")
+      wait(1s)
+      tab.type("Time", "0")
+      tab.click("Trace launch 1")
+    },
+  )
+
+  expect tab.is_visible(all_clear) == is_clear
+}
+
+test "a dive with nothing to explain gets the all clear, but not until it's down" {
+  tab = open_game()
+  tab.click("Dart")
+  tab.type("Tail", "0")
+  tab.type("Angle", "-30")
+  tab.click("Launch")
+  expect not tab.is_visible(all_clear)
+  wait(3s)
+  expect tab.is_visible(all_clear)
 }
