@@ -58,7 +58,8 @@ view Scrubber(flight: Flight) {
 }
 
 view Notes() {
-  if game.known_notes.is_empty() and not game.is_airborne {
+  // While a flight plays, its notes may be still to come.
+  if game.known_notes.is_empty() and game.known_step == game.last_step {
     <p class="quiet">"The plane never stalled, and lost no speed to speak of before it stopped."</p>
   } else {
     <ol class="notes">
