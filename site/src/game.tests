@@ -16,6 +16,15 @@ pub fn open_game() -> BrowserTab {
   tab
 }
 
+pub fn open_phone() -> BrowserTab {
+  tab = open_blank_tab()
+  tab.add_touch_screen()
+  tab.resize(390, 800)
+  tab.visit("/")
+  tab.set_frame_rate(4)
+  tab
+}
+
 pub fn throw_plane(tab: BrowserTab, angle: Int, speed: Int) {
   tab.type("Angle", "{angle}")
   tab.type("Speed", "{speed}")

@@ -1,4 +1,5 @@
 import test_tabs { BrowserTab, css, open_tab, wait }
+import ../game { open_phone }
 import ../rules/airframe { Airframe }
 import ../rules/patterns { design_of }
 import ../rules/plane { Shape }
@@ -114,4 +115,12 @@ test "a flap is seen to turn, and unfolding in the middle of that leaves the rig
   tab.click("Nose back")
   tab.click("Unfold")
   expect tab.count(css(".falling")) == 0 and tab.count(css(".mat .right .facet")) == 2
+}
+
+test "scrolling a phone with a finger on the mat doesn't move the clip" {
+  tab = open_phone()
+  tab.finger_down(css(".mat"), 160.0, 90.0)
+  tab.finger_move(css(".mat"), 160.0, -60.0)
+  tab.finger_up()
+  expect tab.value("Paper clip") == "-10"
 }
