@@ -1,6 +1,6 @@
 import json
 import test_tabs { css, open_tab, role, wait }
-import ./game { launches_left_on, open_challenge, open_game, verdict_on }
+import ./game { launches_left_on, open_challenge, open_game, open_phone, verdict_on }
 import ./rules/launch { winning_launch }
 import ./rules/logbook { Logbook }
 import ./rules/vector { Vector }
@@ -120,4 +120,43 @@ test "the page fits a phone, and a laptop shows the Launch button without scroll
     tab.resize(width, 800)
     expect not tab.overflows_horizontally(css("html"))
   }
+}
+
+// A browser cancels a touch when it takes it over to scroll, and for a call or a system gesture.
+test "a touch that's canceled changes no setting, wherever it began and whichever way it went" {
+  set_time_limit(120s)
+  tab = open_phone()
+  settings = tab.texts(css(".reading"))
+  sliders = ["Angle", "Speed", "Keel", "Tail", "Paper clip"]
+  expect tab.count(css("input")) == sliders.size
+
+  var starts: List<(Text, F64, F64)> = [(css(".atrium"), 215.0, 255.0)]
+  for slider in sliders { starts.extend([(slider, 20.0, 6.0), (slider, 120.0, 6.0)]) }
+  for x in 1..=7 { starts.push((css(".mat"), 40.0 * F64(x), 0.0)) }
+
+  for (target, x, y) in starts {
+    for (across, down) in [(0.0, -80.0), (50.0, 0.0)] {
+      tab.finger_down(target, x, y)
+      tab.finger_move(target, x + across, y + down)
+      tab.cancel_touch()
+      expect tab.texts(css(".reading")) == settings
+    }
+  }
+}
+
+test "a finger that's lifted leaves a slider or the clip where it put them" {
+  tab = open_phone()
+  tab.finger_down("Tail", 60.0, 6.0)
+  tab.finger_move("Tail", 250.0, 6.0)
+  tab.finger_up()
+  tab.finger_down(css(".mat"), 178.0, 0.0)
+  tab.finger_move(css(".mat"), 20.0, 0.0)
+  tab.finger_up()
+  expect tab.value("Tail") == "40" and tab.value("Paper clip") == "-50"
+
+  // A later scroll has nothing to put back.
+  tab.finger_down(css(".mat"), 280.0, 90.0)
+  tab.finger_move(css(".mat"), 280.0, -60.0)
+  tab.finger_up()
+  expect tab.value("Tail") == "40" and tab.value("Paper clip") == "-50"
 }
