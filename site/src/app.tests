@@ -135,7 +135,7 @@ test "a touch that's canceled changes no setting, wherever it began and whicheve
   for x in 1..=7 { starts.push((css(".mat"), 40.0 * F64(x), 0.0)) }
 
   for (target, x, y) in starts {
-    for (across, down) in [(0.0, -80.0), (50.0, 0.0)] {
+    for (across, down) in [(0.0, -80.0), (-50.0, 0.0)] {
       tab.finger_down(target, x, y)
       tab.finger_move(target, x + across, y + down)
       tab.cancel_touch()

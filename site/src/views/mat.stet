@@ -17,13 +17,22 @@ fn along(y: F64) -> F64 { sheet_length - y }
 // The paper's y under the pointer.
 fn pointed_y(event: PointerEvent) -> F64 { along(event.x * 341.0 / event.width - 22.0) }
 
+// The place for the clip that comes nearest to a y on the paper.
+fn clip_place(shape: Shape, y: F64) -> ClipPlace {
+  ((y - shape.paper.nose()) / shape.paper.length() * 100.0).round().to_int_clamped(0, 50)
+}
+
 pub view Mat(shape: Shape, turning: (Paper, Line)?, on.slide_clip: ClipPlace) {
-  var holds_clip = false
+  // While the clip is held, this is the place to go back to if the gesture is canceled.
+  var place_before: ClipPlace? = none
+
+  fn grab(event: PointerEvent) {
+    is_near = (pointed_y(event) - shape.clip).abs() < 24.0
+    if is_near and event.button == 0 { @place_before = clip_place(shape, shape.clip) }
+  }
 
   fn drag(event: PointerEvent) {
-    if not @holds_clip { return }
-    share = (pointed_y(event) - shape.paper.nose()) / shape.paper.length()
-    on.slide_clip((share * 100.0).round().to_int_clamped(0, 50))
+    if @place_before is not none { on.slide_clip(clip_place(shape, pointed_y(event))) }
   }
 
   <svg
@@ -31,10 +40,10 @@ pub view Mat(shape: Shape, turning: (Paper, Line)?, on.slide_clip: ClipPlace) {
     viewBox="-22 -116 341 296"
     role="img"
     aria-label="Your plane"
-    on.pointerdown={@holds_clip = (pointed_y(event) - shape.clip).abs() < 24.0}
+    on.pointerdown={grab(event)}
     on.pointermove={drag(event)}
-    on.pointerup={@holds_clip = false}
-    on.pointercancel={@holds_clip = false}
+    on.pointerup={@place_before = none}
+    on.pointercancel={if @place_before.take() is some(place) { on.slide_clip(place) }}
   >
     <pattern id="mat-grid" width="20" height="20" patternUnits="userSpaceOnUse">
       <path class="grid" d="M 0 20 V 0 H 20"/>

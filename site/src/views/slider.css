@@ -9,5 +9,5 @@
 }
 
 .slider > * { grid-column: auto; grid-row: 1 }
-input { width: 100%; min-width: 0; margin: 0 }
+input { width: 100%; min-width: 0; margin: 0; touch-action: pan-y pinch-zoom }
 .reading { font-weight: 400; font-variant-numeric: tabular-nums }
