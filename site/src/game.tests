@@ -225,6 +225,33 @@ test "starting over asks before it erases any stars" {
   expect launches_left_on(tab) == "5 launches left"
 }
 
+test "a question that was left open doesn't erase the five launches that another tab made since" {
+  (first, second) = (open_game(), open_game())
+  throw_plane(first, -1, 60)
+  for _ in 0..4 { throw_plane(first, -30, 20) }
+  first.click("Start over")
+
+  second.click("Start over")
+  second.click("Erase and start over")
+  for _ in 0..5 { throw_plane(second, 15, 60) }
+  first.click("Erase and start over")
+  for tab in [first, second] {
+    expect stars_on(tab) == "2 of 3 stars" and launches_left_on(tab) == "0 launches left"
+  }
+}
+
+test "a tab with no stars to ask about doesn't erase those that it hasn't heard of" {
+  tab = open_game()
+  for _ in 0..5 { throw_plane(tab, -30, 20) }
+  launch_unheard(tab, 5)
+  tab.click("Start over")
+  expect stars_on(tab) == "2 of 3 stars" and launches_left_on(tab) == "0 launches left"
+
+  tab.click("Start over")
+  tab.click("Erase and start over")
+  expect launches_left_on(tab) == "5 launches left"
+}
+
 // The tests run natively and the page doesn't, and the two have disagreed about comparing contacts.
 test "the page gives the verdict and the advice that the rules do, whatever was hit" {
   tab = open_game()
