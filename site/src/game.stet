@@ -77,8 +77,8 @@ fn take_off() {
   play()
 }
 
-pub fn start_over(finished: Challenge) {
-  saved_logbook.start_over(finished)
+pub fn start_over(finished: Challenge, given_up: [Launch]) {
+  saved_logbook.start_over(finished, given_up)
   show_latest()
 }
 

@@ -16,4 +16,6 @@ pub fn record(challenge: Challenge, launch: Launch) -> Bool {
   @slot.change(it => it.record(challenge, launch))
 }
 
-pub fn start_over(challenge: Challenge) { @slot.change(it => it.start_over(challenge)) }
+pub fn start_over(challenge: Challenge, given_up: [Launch]) {
+  @slot.change(it => it.start_over(challenge, given_up))
+}

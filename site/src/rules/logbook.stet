@@ -46,8 +46,16 @@ pub fn Logbook.record(edit self, challenge: Challenge, launch: Launch) -> Bool {
 }
 
 // Tears out a finished challenge's page, stars and all. One that's under way has to be played out,
-// so this can't be used to take back a bad launch.
-pub fn Logbook.start_over(edit self, challenge: Challenge) {
+// so this can't be used to take back a bad launch. `given_up` is the page as the player saw it,
+// since another tab may have filled a new one.
+pub fn Logbook.start_over(edit self, challenge: Challenge, given_up: [Launch]) {
+  // No launch is ever lost unless the player gave it up.
+  claim every each: Challenge {
+    every launch in (old self).launches(each) {
+      @launches(each).has(launch) or (each == challenge and given_up.has(launch))
+    }
+  }
+
   claim if (old self).launches(challenge).size == 5 {
     @launches(challenge).is_empty()
   } else {

@@ -11,7 +11,7 @@ test "a challenge can only be started over once it's finished" (launch: Launch) 
   var logbook = Logbook()
   for used in 1..=5 {
     expect logbook.record(:fables, launch)
-    logbook.start_over(:fables)
+    logbook.start_over(:fables, List.filled(used, launch))
     expect logbook.launches_left(:fables) == if used == 5 { 5 } else { 5 - used }
   }
 }

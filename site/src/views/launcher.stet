@@ -22,7 +22,7 @@ pub view LaunchCount() {
 action ask_to_start_over() {
   skip if running
 
-  challenge = game.challenge
+  (challenge, launches) = (game.challenge, copy game.launches)
   if game.scores[Int(challenge)] > 0 {
     is_sure = await dialog.confirm(
       "Give up your stars on {challenge.target().name}?",
@@ -33,7 +33,7 @@ action ask_to_start_over() {
     if not is_sure { return }
   }
 
-  game.start_over(challenge)
+  game.start_over(challenge, launches)
 }
 
 pub view Launcher() {
