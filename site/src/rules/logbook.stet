@@ -56,7 +56,7 @@ pub fn Logbook.start_over(edit self, challenge: Challenge, given_up: [Launch]) {
     }
   }
 
-  claim if (old self).launches(challenge).size == 5 {
+  claim if (old self).launches(challenge) == given_up and given_up.size == 5 {
     @launches(challenge).is_empty()
   } else {
     identical(self, old self)
@@ -66,5 +66,7 @@ pub fn Logbook.start_over(edit self, challenge: Challenge, given_up: [Launch]) {
     other == challenge or @launches(other) == (old self).launches(other)
   }
 
-  if @launches_left(challenge) == 0 { @rounds[challenge.name] = [] }
+  if @launches_left(challenge) == 0 and @launches(challenge) == given_up {
+    @rounds[challenge.name] = []
+  }
 }
