@@ -16,8 +16,8 @@ import ./views/rating { Stars }
 import ./views/trace_panel { TracePanel }
 import ./workbench
 
-// These cover every handler, including any that's added later. The page saves in just four places,
-// and the last two can't get at the logbook.
+// These cover every handler, including any that's added later. The page saves in just four places.
+// No claim knows which key is written, so that the last two keep off the logbook's is only tested.
 claim never uses Storage.set except [
   saved_logbook.record,
   saved_logbook.start_over,
@@ -28,7 +28,7 @@ claim never uses Storage.set except [
 // Only the Launch button and its key can spend a launch, and only Start over gives any back. So
 // refolding, aiming, replaying and reusing all leave the logbook alone.
 claim never uses saved_logbook.record except [LaunchButton, launch_by_key]
-claim never uses saved_logbook.start_over except [launcher.ask_to_start_over]
+claim never uses saved_logbook.start_over except [launcher.StartOverButton]
 
 // No plane takes off unless the logbook has taken its launch.
 claim before game.take_off() { Logbook.record returned true }

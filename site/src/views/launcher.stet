@@ -72,13 +72,15 @@ pub view LaunchButton() {
   </button>
 }
 
+view StartOverButton() {
+  <button on.click={ask_to_start_over()}>"Start over"</button>
+}
+
 pub view Outcome() {
   <div class="outcome">
     <div role="status"><Verdict/></div>
     if not game.is_airborne {
-      if game.launches_left == 0 {
-        <button on.click={ask_to_start_over()}>"Start over"</button>
-      }
+      if game.launches_left == 0 { <StartOverButton/> }
       if game.scores[Int(game.challenge)] > 0 and game.challenge.next() is some(next) {
         <button on.click={game.open(next)}>"Next shelf"<Icon name={icons.arrow_right}/></button>
       }
