@@ -78,6 +78,14 @@ test "a flight that comes down through the top's far corner has landed" {
   expect flight.contact is some(:shelf_top(0)) and stars(flight, :poetry) == 1
 }
 
+test "a landing's stars go by where the plane touched down, and not by where that step ended" {
+  // This one comes down 60 cm past the ribbon, and its step ends at 61.
+  expect stars(glider_launch(25, 43).flight(:astronomy), :astronomy) == 2
+
+  // This one comes down 21 cm short, and its step ends at 20.
+  expect stars(launch([:corners, :corners], 20, 24, 25, 26, 46).flight(:poetry), :poetry) == 2
+}
+
 // This test and the next are why no move can both land and meet something else.
 test "no move of a flight is as long as 10 cm" (attempt: Launch, challenge: Challenge) {
   samples = attempt.flight(challenge).samples

@@ -48,3 +48,9 @@ test "for the shelf behind the thrower, further left is further past" {
   expect words(:returns, 0, 80, 40).0 == "Came down on the floor, 25 cm short of Returns"  // 6.45
   expect words(:returns, 24, 80, 80).0 == "Landed on Returns, 5 cm past the ribbon"        // 5.05
 }
+
+test "a plane that comes down at the foot of the shelf isn't said to be above it" {
+  design = Design { folds: [:tuck, :hem, :corners, :hem], keel: 50, bend: 8, clip: 26 }
+  flight = Launch { design, throw: Throw { angle: 44, speed: 66 } }.flight(:poetry)
+  expect verdict(flight, :poetry) == "Came down on the floor, 1 cm short of Poetry"
+}
