@@ -23,11 +23,15 @@ spec fn Block.holds(self, point: Vector, depth: F64) -> Bool {
   is_between(@left, @right, point.x, depth) and is_between(@bottom, @top, point.y, depth)
 }
 
+// Where a move is when it's at the height of the block's top.
+pub spec fn touchdown(block: Block, from: Vector, to: Vector) -> Vector {
+  from.toward(to, (block.top - from.y) / (to.y - from.y))
+}
+
 // The move comes down to the height of the block's top, and is between its ends when it gets there.
 // It may begin or end beyond them.
 pub spec fn comes_down_on(block: Block, from: Vector, to: Vector) -> Bool {
-  crossing = from.toward(to, (block.top - from.y) / (to.y - from.y))
-  to.y <= block.top < from.y and block.left <= crossing.x <= block.right
+  to.y <= block.top < from.y and block.left <= touchdown(block, from, to).x <= block.right
 }
 
 // Some point of the move is inside the block.

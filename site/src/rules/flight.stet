@@ -2,7 +2,7 @@
 // way.
 import math { pi, tau }
 import ./airframe { Airframe, air_density, gravity }
-import ./block { Block, comes_down_on }
+import ./block { Block, comes_down_on, touchdown }
 import ./hall { Contact, Hall }
 import ./vector { Vector, heading }
 
@@ -81,6 +81,11 @@ pub spec fn Flight.comes_down_on(self, block: Block, step: Int) -> Bool {
   comes_down_on(block, @samples[step - 1].position, @samples[step].position)
 }
 
+// Where the last move was when it got to the height of a block's top.
+pub spec fn Flight.touchdown(self, block: Block) -> Vector {
+  touchdown(block, @samples[@samples.size - 2].position, @samples[@samples.size - 1].position)
+}
+
 // It leaves the hand with the throw's velocity, pointing that way, and having lost nothing yet.
 pub spec fn Flight.starts_with(self, throw: Throw) -> Bool {
   first = @samples[0]
@@ -109,6 +114,14 @@ pub proof fn is_clear_until_its_last_move(flight: Flight, step: Int) {
 }
 
 pub fn Flight.last(self) -> Sample { @samples[@samples.size - 1] }
+
+// Where the plane stopped.
+pub fn Flight.end(self) -> Vector { @last().position }
+
+// Where the plane is shown at a step.
+pub fn Flight.place(self, step: Int) -> Vector {
+  if step == @samples.size - 1 { @end() } else { @samples[step].position }
+}
 
 pub fn seconds_at(step: Int) -> F64 { F64(step) / F64(steps_a_second) }
 

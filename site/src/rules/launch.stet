@@ -23,7 +23,7 @@ pub fn Launch.flight(self, challenge: Challenge) -> Flight {
 
 // How many centimeters to the right of the ribbon the flight ended.
 pub fn centimeters_from_ribbon(flight: Flight, challenge: Challenge) -> Int {
-  meters = flight.last().position.x - challenge.target().block.middle()
+  meters = flight.end().x - challenge.target().block.middle()
   (meters * 100.0).round().to_int_clamped(-10_000, 10_000)
 }
 
@@ -41,6 +41,15 @@ pub fn stars(flight: Flight, challenge: Challenge) -> Int {
   spec off = centimeters_from_ribbon(flight, challenge)
   claim if result > 0 {
     (result >= 2) == (-60 <= off <= 60) and (result == 3) == (-20 <= off <= 20)
+  }
+
+  // Those distances are from where the plane touched down, to the nearest centimeter.
+  spec shelf = challenge.target().block
+  spec meters = (flight.touchdown(shelf).x - (shelf.left + shelf.right) / 2.0).abs()
+  claim if result > 0 and identical(flight.hall.shelves, challenge.hall().shelves) {
+    (if meters <= 0.204 { result == 3 })
+      and (if 0.206 <= meters <= 0.604 { result == 2 })
+      and (if meters >= 0.606 { result == 1 })
   }
 
   if flight.contact is not some(:shelf_top(0)) { return 0 }

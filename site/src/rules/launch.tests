@@ -1,6 +1,8 @@
+import ./block { Block }
 import ./hall { Hall }
 import ./patterns { design_of }
 import ./plane { Folds }
+import ./vector { Vector }
 
 fn launch(folds: Folds, keel: Int, bend: Int, clip: Int, angle: Int, speed: Int) -> Launch {
   Launch { design: Design { folds, keel, bend, clip }, throw: Throw { angle, speed } }
@@ -55,7 +57,7 @@ test "the top shelf is out of reach without the hall's air" (attempt: Launch) {
 
 test "the distance from the ribbon is from the middle of the named shelf" (attempt: Launch) {
   flight = attempt.flight(:fables)
-  exact = flight.last().position.x * 100.0 - 1010.0
+  exact = flight.end().x * 100.0 - 1010.0
   expect F64(centimeters_from_ribbon(flight, :fables)).is_near(exact, 0.500001)
 }
 
@@ -110,5 +112,29 @@ test "a flight stays in the hall until its last step" (attempt: Launch, challeng
   samples = attempt.flight(challenge).samples
   for sample in samples[..samples.size - 1] {
     expect 0.0 < sample.position.x < 14.0 and 0.0 < sample.position.y < 7.0
+  }
+}
+
+// How far a point is inside a block. It's negative outside, and zero on an edge.
+fn depth_in(block: Block, point: Vector) -> F64 {
+  min(
+    min(point.x - block.left, block.right - point.x),
+    min(point.y - block.bottom, block.top - point.y),
+  )
+}
+
+test "a flight ends just where it first meets a surface" (attempt: Launch, challenge: Challenge) {
+  flight = attempt.flight(challenge)
+  (from, to) = (flight.samples[flight.samples.size - 2].position, flight.last().position)
+  end = flight.end()
+  expect ((end - from).length() + (to - end).length()).is_near((to - from).length(), 1e-9)
+
+  blocks = flight.hall.shelves.map(shelf => shelf.block) + flight.hall.banners
+  room = Block { left: 0.0, right: 14.0, top: 7.0 }
+  for tenths in 0..=10 {
+    point = from.toward(end, F64(tenths) / 10.0)
+    depths = blocks.map(block => depth_in(block, point)) + [-depth_in(room, point)]
+    expect depths.all(depth => depth <= 1e-9)
+    if tenths == 10 and flight.contact is not none { expect depths.any(depth => depth >= -1e-9) }
   }
 }

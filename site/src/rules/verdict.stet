@@ -18,14 +18,14 @@ fn is_long(flight: Flight, challenge: Challenge) -> Bool {
 }
 
 fn side_words(flight: Flight, challenge: Challenge) -> Str {
-  went_backward = flight.last().position.x < challenge.hall().hand.x
+  went_backward = flight.end().x < challenge.hall().hand.x
   if went_backward != is_shelf_behind(challenge) { return "away from" }
   if is_long(flight, challenge) { "past" } else { "short of" }
 }
 
 pub fn verdict(flight: Flight, challenge: Challenge) -> Text {
   target = challenge.target()
-  end = flight.last().position
+  end = flight.end()
   side = side_words(flight, challenge)
   gap = max(target.block.left - end.x, end.x - target.block.right)
   miss = if gap > 0.0 { "{distance(gap)} {side} {target.name}" } else { "above {target.name}" }

@@ -9,18 +9,18 @@ import ./drawing { in_hall, moved_to, points, steps_between }
 import ./paper_plane { PaperPlane }
 
 fn line(flight: Flight, from: Int, to: Int) -> Text {
-  points(steps_between(from, to).map(step => in_hall(flight.samples[step].position)))
+  points(steps_between(from, to).map(step => in_hall(flight.place(step))))
 }
 
 // A spot for a label, this many centimeters above the flight at some step and clear of the roof.
 fn above(flight: Flight, step: Int, rise: F64) -> Text {
-  point = in_hall(flight.samples[step].position)
+  point = in_hall(flight.place(step))
   moved_to(Vector { x: point.x.clamp(30.0, 1370.0), y: max(point.y - rise, 20.0) })
 }
 
 fn highest_step(flight: Flight, stretch: Stretch) -> Int {
   steps = steps_between(stretch.from, stretch.to - 1)
-  steps.max_by(step => flight.samples[step].position.y) else stretch.from
+  steps.max_by(step => flight.place(step).y) else stretch.from
 }
 
 pub view FlightPaths() {
@@ -37,7 +37,7 @@ pub view FlightPaths() {
 view OtherFlight(flight: Flight) {
   <g class="other">
     <polyline points={line(flight, 0, flight.samples.size - 1)}/>
-    <circle transform={moved_to(in_hall(flight.last().position))} r="5"/>
+    <circle transform={moved_to(in_hall(flight.end()))} r="5"/>
   </g>
 }
 
@@ -78,7 +78,7 @@ view Ending(flight: Flight) {
       }
     </g>
   } else if flight.contact is some(:shelf_side(_) | :banner | :wall | :roof) {
-    <g transform={moved_to(in_hall(flight.last().position))}>
+    <g transform={moved_to(in_hall(flight.end()))}>
       for ray in 0..8 {
         <path class="bump" transform="rotate({ray * 45 + 20})" d="M 30 0 H 44"/>
       }
@@ -88,7 +88,7 @@ view Ending(flight: Flight) {
 
 view FlyingPlane(flight: Flight, design: Design) {
   live shape = Shape.of(design)
-  live sample = flight.samples.get(game.step) else flight.last()
+  live step = min(game.step, flight.samples.size - 1)
 
   // A plane that has come down on something lies flat on it.
   live is_resting = game.step == game.last_step and flight.contact is some(:floor | :shelf_top(_))
@@ -96,8 +96,8 @@ view FlyingPlane(flight: Flight, design: Design) {
   <g class="flying">
     <PaperPlane
       shape={@shape}
-      position={@sample.position}
-      pitch={if @is_resting { 0.0 } else { @sample.pitch }}
+      position={flight.place(@step)}
+      pitch={if @is_resting { 0.0 } else { flight.samples[@step].pitch }}
     />
   </g>
 }

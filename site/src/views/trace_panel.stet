@@ -51,7 +51,7 @@ view Scrubber(flight: Flight) {
   </fieldset>
   <p class="readout">
     <span>"Speed " <b>"{sample.speed().to_fixed(1)} m/s"</b></span>
-    <span>"Height " <b>"{max(sample.position.y, 0.0).to_fixed(1)} m"</b></span>
+    <span>"Height " <b>"{max(flight.place(game.step).y, 0.0).to_fixed(1)} m"</b></span>
     <span>"Wing " <b>{angle_words(angle)}</b></span>
     if flight.airframe.is_stalled(angle) { <b class="stalled">"Stalled"</b> }
   </p>
