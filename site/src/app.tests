@@ -42,7 +42,7 @@ test "in every challenge, a winning flight ends on the drawn shelf that the head
 
     trail = drawn_points(tab, ".trail")
     end = trail[trail.size - 1] - corner
-    expect end.x.is_near(F64(width) / 2.0, 20.5) and 0.0 <= end.y < 5.0
+    expect end.x.is_near(F64(width) / 2.0, 20.5) and end.y == 0.0
     expect verdict_on(tab).starts_with("Launch 1: Landed on {name},")
     expect tab.count(css(".atrium .star")) == 3
   }

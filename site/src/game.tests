@@ -51,7 +51,7 @@ test "a launch flies from the hand to the shelf, and scores only once it's down"
   expect stars_on(tab) == "0 of 3 stars" and not tab.is_visible("Next shelf")
 
   wait(10s)
-  expect verdict_on(tab) == "Launch 1: Landed on Poetry, 45 cm past the ribbon."
+  expect verdict_on(tab) == "Launch 1: Landed on Poetry, 43 cm past the ribbon."
   expect stars_on(tab) == "2 of 3 stars" and tab.is_visible("Next shelf")
   expect tab.count(css(".atrium .star")) == 2 and tab.count(css(".bump")) == 0
 
@@ -59,13 +59,13 @@ test "a launch flies from the hand to the shelf, and scores only once it's down"
   trail = drawn_points(tab, ".trail")
   (start, end) = (trail[0], trail[trail.size - 1])
   expect (start.x, start.y) == (130.0, 340.0)
-  expect end.x.is_near(1125.0, 0.6) and end.y.is_near(510.0, 2.0)
+  expect (end.x, end.y) == (1123.0, 510.0)
 }
 
 test "on the page too, a shelf's corner is a landing only by way of its top" {
   tab = open_game()
   throw_plane(tab, 48, 53)
-  expect verdict_on(tab) == "Launch 1: Hit Poetry, 1 cm below the top."
+  expect verdict_on(tab) == "Launch 1: Clipped the corner of Poetry."
   expect stars_on(tab) == "0 of 3 stars"
   throw_plane(tab, -1, 60)
   expect verdict_on(tab) == "Launch 2: Landed on Poetry, 1.6 m past the ribbon."
@@ -180,7 +180,7 @@ test "a launch that the logbook refuses doesn't fly, though this tab thought it 
   expect launches_left_on(tab) == "5 launches left"
 
   tab.click("Launch")
-  expect verdict_on(tab) == "Launch 5: Landed on Poetry, 45 cm past the ribbon."
+  expect verdict_on(tab) == "Launch 5: Landed on Poetry, 43 cm past the ribbon."
   expect launches_left_on(tab) == "0 launches left" and tab.is_visible("Start over")
   expect tab.stored(:local, "logbook") == saved
 }

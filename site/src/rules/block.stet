@@ -121,15 +121,29 @@ pub fn Block.is_touched(self, from: Vector, to: Vector) -> Bool {
   claim if cuts_into(self, from, to) { result }
   claim if result { meets(self, from, to) }
 
-  (first_x, last_x) = shares_between(@left, @right, from.x, to.x) else return false
-  (first_y, last_y) = shares_between(@bottom, @top, from.y, to.y) else return false
-  first = max(first_x, first_y)
+  @shares_inside(from, to) is not none
+}
 
-  // The point at this share is between the block's ends, and between its bottom and its top.
-  proof if first <= min(last_x, last_y) and @is_nearby() and is_nearby(from) and is_nearby(to) {
+// Where a move that lands on the block comes down.
+pub fn Block.landing(self, from: Vector, to: Vector) -> Vector {
+  from.toward(to, share_at(@top, from.y, to.y))
+}
+
+// The first and the last share of a move at which it's in the block, if it ever is.
+pub fn Block.shares_inside(self, from: Vector, to: Vector) -> (F64, F64)? {
+  claim if result is some((first, _)) and @is_nearby() and is_nearby(from) and is_nearby(to) {
+    0.0 <= first <= 1.0 and @holds(from.toward(to, first), -hair)
+  }
+
+  (first_x, last_x) = try shares_between(@left, @right, from.x, to.x)
+  (first_y, last_y) = try shares_between(@bottom, @top, from.y, to.y)
+  (first, last) = (max(first_x, first_y), min(last_x, last_y))
+
+  // The point at the first share is between the block's ends, and between its bottom and its top.
+  proof if first <= last and @is_nearby() and is_nearby(from) and is_nearby(to) {
     prove is_between(@left, @right, from.x + (to.x - from.x) * first, -hair)
     prove is_between(@bottom, @top, from.y + (to.y - from.y) * first, -hair)
   }
 
-  first <= min(last_x, last_y)
+  if first <= last { (first, last) } else { none }
 }

@@ -115,8 +115,15 @@ pub proof fn is_clear_until_its_last_move(flight: Flight, step: Int) {
 
 pub fn Flight.last(self) -> Sample { @samples[@samples.size - 1] }
 
-// Where the plane stopped.
-pub fn Flight.end(self) -> Vector { @last().position }
+// Where the plane stopped, which is at its first touch, partway through its last move.
+pub fn Flight.end(self) -> Vector {
+  claim if @contact is some(:shelf_top(index)) {
+    identical(result, @touchdown(@hall.shelves[index].block))
+  }
+
+  contact = @contact else return @last().position
+  @hall.first_touch(contact, @samples[@samples.size - 2].position, @last().position)
+}
 
 // Where the plane is shown at a step.
 pub fn Flight.place(self, step: Int) -> Vector {

@@ -124,3 +124,16 @@ pub fn Hall.contact(self, from: Vector, to: Vector) -> Contact? {
   if to.y >= hall_height { return :roof }
   if to.x <= 0.0 or to.x >= hall_width { :wall } else { none }
 }
+
+// Where a move first touches what `contact` found that it meets.
+pub fn Hall.first_touch(self, contact: Contact, from: Vector, to: Vector) -> Vector {
+  room = Block { left: 0.0, right: hall_width, top: hall_height }
+  share = match contact {
+    :shelf_top(index) => return @shelves[index].block.landing(from, to)
+    :shelf_side(index) => @shelves[index].block.shares_inside(from, to).map(it => it.0)
+    :banner => @banners.filter_map(banner => banner.shares_inside(from, to).map(it => it.0)).min()
+    :wall | :roof | :floor => room.shares_inside(from, to).map(it => it.1)
+  }
+
+  from.toward(to, share else panic("the move starts in the hall, and meets its contact"))
+}

@@ -23,7 +23,14 @@ pub fn Launch.flight(self, challenge: Challenge) -> Flight {
 
 // How many centimeters to the right of the ribbon the flight ended.
 pub fn centimeters_from_ribbon(flight: Flight, challenge: Challenge) -> Int {
-  meters = flight.end().x - challenge.target().block.middle()
+  centimeters(flight.end().x - challenge.target().block.middle())
+}
+
+fn centimeters(meters: F64) -> Int {
+  claim if meters.abs() <= 0.204 { -20 <= result <= 20 }
+  claim if 0.206 <= meters.abs() <= 0.604 { 20 < result.abs() <= 60 }
+  claim if meters.abs() >= 0.606 { result.abs() > 60 }
+
   (meters * 100.0).round().to_int_clamped(-10_000, 10_000)
 }
 

@@ -37,7 +37,7 @@ pub fn verdict(flight: Flight, challenge: Challenge) -> Text {
       if off == 0 { return "Landed on {target.name}, right on the ribbon" }
       "Landed on {target.name}, {distance(F64(off) / 100.0)} {side} the ribbon"
     }
-    :shelf_side(0) if end.y > target.block.top => "Clipped the corner of {target.name}"
+    :shelf_side(0) if target.block.top - end.y < 0.005 => "Clipped the corner of {target.name}"
     :shelf_side(0) => "Hit {target.name}, {distance(target.block.top - end.y)} below the top"
     :shelf_top(index) => "Landed on {challenge.hall().shelves[index].name}, {miss}"
     :shelf_side(index) => "Hit {challenge.hall().shelves[index].name}, {miss}"

@@ -19,13 +19,13 @@ fn words(challenge: Challenge, bend: Int, angle: Int, speed: Int) -> (Text, Text
 
 // Poetry runs from 9.2 to 12.4 m, and is 1.9 m tall. These flights end at the x that's beside them.
 test "a verdict measures a miss from the shelf's edge, and a landing from the ribbon" {
-  expect words(:poetry, 0, 0, 40)  // 5.57
+  expect words(:poetry, 0, 0, 40)  // 5.56
     == ("Came down on the floor, 3.6 m short of Poetry", "This plane dives")
   expect words(:poetry, 24, 0, 80)  // 10.25
     == ("Landed on Poetry, 55 cm short of the ribbon", "Land nearer the ribbon for more stars")
   expect words(:poetry, 24, 0, 40).0 == "Landed on Poetry, 1.0 m past the ribbon"  // 11.84
-  expect words(:poetry, 24, 80, 40)  // 9.21, at a height of 0.85
-    == ("Hit Poetry, 1.1 m below the top", "It stalled on the way")
+  expect words(:poetry, 24, 80, 40)  // 9.20, at a height of 0.8502
+    == ("Hit Poetry, 1.0 m below the top", "It stalled on the way")
   expect words(:poetry, 24, 80, 80)  // 0.00
     == ("Hit the wall, 9.2 m away from Poetry", "It went over backward")
 }
@@ -46,7 +46,7 @@ test "a plane that climbs through the shelf's corner isn't said to be below its 
 test "for the shelf behind the thrower, further left is further past" {
   expect words(:returns, 24, 0, 40).0 == "Hit the wall, 7.8 m away from Returns"           // 14.00
   expect words(:returns, 0, 80, 40).0 == "Came down on the floor, 25 cm short of Returns"  // 6.45
-  expect words(:returns, 24, 80, 80).0 == "Landed on Returns, 5 cm past the ribbon"        // 5.05
+  expect words(:returns, 24, 80, 80).0 == "Landed on Returns, 6 cm past the ribbon"        // 5.04
 }
 
 test "a plane that comes down at the foot of the shelf isn't said to be above it" {
