@@ -124,3 +124,11 @@ test "scrolling a phone with a finger on the mat doesn't move the clip" {
   tab.finger_up()
   expect tab.value("Paper clip") == "-10"
 }
+
+test "a tail-heavy plane that stalls from below is told to move its weight forward, and not back" {
+  tab = open_flat_sheet()
+  tab.type("Tail", "-5")
+  tab.type("Paper clip", "-45")
+  expect tab.texts(css(".habit b")) == ["Stalls."]
+  expect tab.has_text(css(".habit"), "clip more weight into the nose")
+}
