@@ -80,6 +80,25 @@ test "a gentle throw settles into the glide that the plane's habit foretold" {
   expect ((last.position.x - 1.0) / (energy(first) - energy(last))).is_near(reach, 0.1)
 }
 
+test "the bench says that a plane stalls if it settles in a stall" (design: Design) {
+  wing = Airframe.of(Shape.of(design))
+
+  // It's flown for 30 seconds with no floor to stop it, and watched for the last 10.
+  var now = at_launch(Throw { angle: 0, speed: 30 }, still_hall), angles = List<F64>()
+  for step in 0..6000 {
+    now = after_step(now, wing, still_hall)
+    if step >= 4000 { angles.push(now.wing_angle()) }
+  }
+
+  if angles.all(angle => angle.abs() > wing.limiting_angle + 0.5) { expect wing.habit() is :stalls }
+
+  // Some planes swoop for ever, and a few have a second angle at which they can settle.
+  is_settled = angles.all(angle => angle.is_near(wing.trim_angle(), 0.5))
+  if is_settled and angles.all(angle => angle.abs() < wing.limiting_angle - 0.5) {
+    expect wing.habit() is not :stalls
+  }
+}
+
 test "a plane with no lift falls nearly as a stone would" {
   // A stone would take 0.903 seconds to fall four meters, and go 3.61 meters.
   flight = fly(airframe([:corners, :corners], 0), Throw { angle: 0, speed: 40 }, still_hall)
