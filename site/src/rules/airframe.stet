@@ -56,8 +56,8 @@ fn least_drag(shape: Shape) -> F64 {
   0.012 * surface / shape.wing().area() + 0.012 * (1.0 - shape.sweep()) + 0.002 * layers
 }
 
-// The one test for a stall, which both the forces and the trace go by. Like the coefficients below,
-// it takes the angle between the wing and the oncoming air, in degrees.
+// The one test for a stall, which the forces, the trace and the bench go by. Like the coefficients
+// below, it takes the angle between the wing and the oncoming air, in degrees.
 pub fn Airframe.is_stalled(self, angle: F64) -> Bool {
   claim result == (angle > @limiting_angle or angle < -@limiting_angle)
 
@@ -107,7 +107,7 @@ pub type Habit = glides(speed: F64, reach: F64) | dives | stalls
 pub fn Airframe.habit(self) -> Habit {
   angle = @trim_angle()
   (lift, drag) = (@lift(angle), @drag(angle))
-  if angle > @limiting_angle { return :stalls }
+  if @is_stalled(angle) { return :stalls }
   if lift < 2.0 * drag { return :dives }
 
   speed = (2.0 * @mass * gravity / (air_density * @wing_area * lift.hypot(drag))).sqrt()
