@@ -54,3 +54,8 @@ test "a plane that comes down at the foot of the shelf isn't said to be above it
   flight = Launch { design, throw: Throw { angle: 44, speed: 66 } }.flight(:poetry)
   expect verdict(flight, :poetry) == "Came down on the floor, 1 cm short of Poetry"
 }
+
+test "a plane that loops back into the wall behind the thrower isn't told to throw harder" {
+  expect words(:rare_books, 24, 65, 80)
+    == ("Hit the wall, 11.6 m away from Rare Books", "It went over backward")
+}
