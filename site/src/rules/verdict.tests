@@ -1,6 +1,6 @@
 import ./flight { Throw }
 import ./launch { Launch, glider_launch }
-import ./patterns { design_of }
+import ./patterns { Pattern, design_of }
 import ./plane { Design }
 
 fn dart_flight(challenge: Challenge, bend: Int, angle: Int, speed: Int) -> Flight {
@@ -58,4 +58,17 @@ test "a plane that comes down at the foot of the shelf isn't said to be above it
 test "a plane that loops back into the wall behind the thrower isn't told to throw harder" {
   expect words(:rare_books, 24, 65, 80)
     == ("Hit the wall, 11.6 m away from Rare Books", "It went over backward")
+}
+
+test "only a plane that sank to the floor or a shelf is said to have run out of height" {
+  (pattern, challenge) = (Pattern.all[each(0..4)], Challenge.all[each(0..7)])
+  for angle in -30..=80 by 5 {
+    for speed in 20..=80 by 10 {
+      flight =
+        Launch { design: design_of(pattern), throw: Throw { angle, speed } }.flight(challenge)
+      if advice(flight, challenge).contains("ran out of height") {
+        expect flight.contact is some(:floor | :shelf_top(_) | :shelf_side(_))
+      }
+    }
+  }
 }
