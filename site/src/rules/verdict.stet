@@ -62,7 +62,12 @@ pub fn advice(flight: Flight, challenge: Challenge) -> Str {
   }
 
   if flight.airframe.habit() is :dives { return "This plane dives. Bend its tail up." }
-  if flight.last().velocity.x < -1.0 { return "It went over backward. Throw lower." }
+
+  // The flight fell short, so a wall can only be the one behind the thrower.
+  if flight.last().velocity.x < -1.0 or flight.contact is some(:wall) {
+    return "It went over backward. Throw lower."
+  }
+
   if stalls(flight).is_empty() {
     return "It ran out of height. Throw harder, or fold a plane that sinks more slowly."
   }
