@@ -19,6 +19,24 @@ it you need Node 22.15 or later.
     stet test           # runs the tests, some of them in Chromium
     stet release        # writes the site to site/dist
 
+## Open questions for the owner
+
+1. **Should Start over exist?** The brief says "exactly five launches", and Start over gives another
+   five for the price of the stars. Without it, a challenge that's been missed is lost for good.
+2. **Should the count hold when saving fails?** With full storage the page warns and plays on, and a
+   reload gives the unsaved launches back. It could refuse to launch. A logbook that can't be read
+   gives a new game without a word, though its text is kept under "logbook.unread". And of two tabs
+   that launch within a few milliseconds, one's launch may be lost.
+3. **Should radiators be solid?** They stand behind the flight, like the ladder and the doors, so a
+   low plane crosses one in the picture. Making them solid would change some saved misses.
+4. **Should the bench warn of endless swoops?** It goes by the angle at which a wing would balance.
+   About one in seven of the planes that it says will glide keep swooping and stalling in still
+   air. It could fly each plane to find out.
+5. **Should a slowdown bridge a brief recovery?** One step of rising speed splits it, and parts under
+   0.3 m/s get no note. So a rare flight loses up to about 0.7 m/s with none.
+6. **Should a plane be kept before it's replaced?** A pattern or Reuse replaces the plane on the
+   bench with no undo, and Start over doesn't ask before it erases five launches that won nothing.
+
 ## The rules, and how they're checked
 
 | Rule | Proved | Only tested |
@@ -26,12 +44,12 @@ it you need Node 22.15 or later.
 | Folding never changes the paper's weight. | After any folds, the pieces' weights add up to the flat sheet's 4.9896 g. Every plane is flown with a mass of 6.1896 g, which is that and the clip. | Each piece's weight matches its area, for every list of up to four folds. The air's forces are divided by that mass. |
 | Flight comes from the shape shown. | A launch is flown with the measurements of its own design's shape, and keeps them for every step. It starts at the hand, with the throw's velocity. | The measurements themselves, the forces, and turning an angle and a speed into a velocity. That the page launches the plane on the bench, and that the drawings match it. |
 | A stall is marked only where the wing passed its limiting angle. | The stalls found in a flight, and the notes on them, cover just the steps at which the angle was past the limit. | Working out that angle, drawing the marks, and that the forces change at those same steps. |
-| Each challenge allows exactly five launches. | The logbook takes each of the first five, whatever the plane, refuses a sixth, and leaves other challenges alone. It only clears a challenge that has had all five. A plane takes off only if the logbook took a launch, and a launch that the page allows is always offered to it. | The page allows each of the five, and logs it once and under the open challenge, through reloads, second tabs and full storage. |
-| Refolding between launches is free. | Only the Launch button and the keyboard's launch command can add to the logbook, and only Start over can clear it. Besides those, the page saves only the bench and the stance, which is the aim and the open challenge. | That saving those two leaves the logbook alone, and that only L gives the launch command. |
+| Each challenge allows exactly five launches. | The logbook takes each of the first five, whatever the plane, refuses a sixth, and leaves other challenges alone. It only clears a challenge that has had all five, and only if those are the five that were given up. A plane takes off only if the logbook took a launch, and a launch that the page allows is always offered to it. | The page allows each of the five, and logs it once and under the open challenge, through reloads and second tabs, and with full storage until a reload. Start over gives up the launches that were on show, and asks first if they won stars. |
+| Refolding between launches is free. | Only the Launch button and the keyboard's launch command can add to the logbook, and only the Start over button can clear it. Besides those, the page saves only the bench and the stance, which is the aim and the open challenge. | That saving those two leaves the logbook alone, and that only L gives the launch command. |
 | Radiators and open doors give the only lift. | The wind at each step of a flight is the hall's wind at that place, and it's still wherever no current from a radiator or a door reaches. | The currents reach just where they're drawn, and how hard they blow. A plane never gains energy in still air. |
-| A plane stops at the first thing that it touches. | No move before a flight's last cuts into a shelf or a banner, even at a corner, or leaves the hall. The last move meets the kind of thing that the flight says it ended on. A flight ends in the air only after 20 seconds. | A move is under 10 cm, which is too short to land on a shelf and meet something else as well. |
-| Only a landing on the named shelf scores. | A launch scores if one of its moves comes down through the top of the challenge's shelf, and not otherwise. That move is its last. No other shelf in the hall has that shelf's name. It gets two stars within 60 cm of the ribbon, and three within 20. | The page names that shelf, draws it where it is, and scores each flight against its own challenge. Measuring the distance from the ribbon, and that every challenge can be won with three stars. |
-| The trace explains where speed was lost. | A slowdown is found only where the plane lost speed at every step. | None of 0.3 m/s or more is missed, and its causes add up to the speed lost. |
+| A plane stops at the first thing that it touches. | No move before a flight's last cuts into a shelf or a banner, even at a corner, or leaves the hall. The last move meets the kind of thing that the flight says it ended on. A flight ends in the air only after 20 seconds. | A move is under 10 cm, which is too short to land on a shelf and meet something else as well. A flight that doesn't land ends on the surface that it met. |
+| Only a landing on the named shelf scores. | A launch scores if one of its moves comes down through the top of the challenge's shelf, and not otherwise. That move is its last. No other shelf in the hall has that shelf's name. It gets two stars if it touched down within 60 cm of the shelf's middle, to the nearest centimeter, and three within 20. | The page names that shelf, draws it where it is, and scores each flight against its own challenge. The distance that the verdict gives, and that every challenge can be won with three stars. |
+| The trace explains where speed was lost. | A slowdown is found only where the plane lost speed at every step. | No unbroken fall of 0.3 m/s or more is missed, and its causes add up to the speed lost. The page says that there's nothing to explain only of a flight with no notes. |
 
 Where the proofs stop:
 
@@ -42,8 +60,7 @@ Where the proofs stop:
   `Current.reaches` and the list of halls, so a slip in one of those is for the tests to find.
 - The claims on handlers are at the top of site/src/app.stet, and cover any that are added later.
   The compiler checks who may call what, and the rest rely on Stet's experimental model of a page.
-- A browser has no lock on its storage, so of two tabs that launch within a few milliseconds, one's
-  launch may be lost. Anyone can also clear or edit what their browser has saved.
+- Anyone can clear or edit what their browser has saved.
 - No claim says what's drawn. The flight is a side view, by textbook formulas whose constants were
   chosen by eye, and hasn't been compared with real planes.
 
@@ -54,18 +71,22 @@ saved logbook has at most five launches for each challenge. One that can't be re
 
 - A landing doesn't end a challenge. All five launches can be used, and the best one counts.
 - After the fifth launch, Start over gives five more. It erases the old ones and their stars, so a
-  score always comes from one set of five.
+  score always comes from one set of five. If another tab has played a new five meanwhile, it shows
+  those, and erases nothing.
 - A launch is spent as it leaves the hand. Launches are kept in the browser, and are flown again
   from their settings when they're shown, so a change to the physics would change old results.
 - If another tab has just used the last launch, Launch shows that tab's result, and flies nothing.
-- A wing stalls when the air meets it too steeply from either side.
+- A wing stalls when the air meets it too steeply from either side, and the bench goes by that too.
+- A touch that turns into a scroll, or is interrupted, puts a slider, the clip or the arrow back.
 - A fold is refused if its flap would be tiny, or would hang over the paper's edge.
 - A plane stops at the first thing that it touches, however fast it's going, or after 20 seconds.
-  It's flown as a point, and drawn at about three times its size. The ladder is never in its way.
+  It's flown as a point, and drawn at about three times its size. Only shelves, the banner, the walls,
+  the roof and the floor are in its way.
 - Coming down through a shelf's top is a landing, even at its very corner. Going in by its side is a
   hit, however near the top.
-- A flight ends where its last move does, less than 10 cm past the first touch. The plane
-  is drawn there, and its distance from the ribbon is measured from there.
+- A flight ends at its first touch, partway through its last move. The plane is drawn there, and its
+  distances are measured from there. Its last speed and wing angle are from that move's end, up to
+  5 ms later, so a stall that begins in that move is marked.
 - The challenges can be played in any order.
 
 ## The code
