@@ -1,5 +1,5 @@
 import test_tabs { BrowserTab, css, open_tab, wait }
-import ../game { open_phone }
+import ../game { launches_left_on, open_phone }
 import ../rules/airframe { Airframe }
 import ../rules/patterns { design_of }
 import ../rules/plane { Shape }
@@ -131,4 +131,43 @@ test "a tail-heavy plane that stalls from below is told to move its weight forwa
   tab.type("Paper clip", "-45")
   expect tab.texts(css(".habit b")) == ["Stalls."]
   expect tab.has_text(css(".habit"), "clip more weight into the nose")
+}
+
+test "a plane that keeps stalling after a firm throw is said to swoop, with no figures or green" {
+  tab = open_tab("/")
+  expect tab.count(css(".habit.good")) == 1
+  tab.type("Tail", "15")
+  expect tab.texts(css(".habit")) == [
+    "Swoops. After a firm throw it stalls again and again. For a steady glide, flatten the tail a little.",
+  ]
+  expect tab.count(css(".habit.good")) == 0
+}
+
+test "a tail that's bent further turns a glide into swoops and then a stall, and costs no launch" {
+  tab = open_tab("/")
+  words = [
+    ("Glider", 10, "Glides"), ("Glider", 11, "Swoops."), ("Glider", 15, "Swoops."),
+    ("Glider", 19, "Swoops."), ("Glider", 20, "Stalls."), ("Moth", 21, "Glides"),
+    ("Moth", 22, "Swoops."), ("Moth", 27, "Swoops."), ("Moth", 28, "Stalls."),
+  ]
+  for (pattern, bend, word) in words {
+    tab.click(pattern)
+    tab.type("Tail", "{bend}")
+    expect tab.texts(css(".habit b")) == [word]
+  }
+
+  expect launches_left_on(tab) == "5 launches left" and tab.stored(:local, "logbook") is none
+}
+
+test "each pattern glides, with its own figures" {
+  tab = open_tab("/")
+  glides = [
+    ("Glider", "3.0", "4.8"), ("Dart", "3.6", "4.3"), ("Arrow", "3.0", "4.8"),
+    ("Moth", "3.5", "6.1"),
+  ]
+  for (pattern, speed, reach) in glides {
+    tab.click(pattern)
+    expect tab.texts(css(".habit.good"))
+      == ["Glides at {speed} m/s in still air, and goes {reach} m for each meter that it sinks."]
+  }
 }
