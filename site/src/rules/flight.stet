@@ -155,12 +155,12 @@ pub fn fly(airframe: Airframe, throw: Throw, hall: Hall) -> Flight {
   Flight { airframe, hall, samples, contact: none }
 }
 
-fn at_launch(throw: Throw, hall: Hall) -> Sample {
+pub fn at_launch(throw: Throw, hall: Hall) -> Sample {
   velocity = throw.velocity()
   Sample { position: hall.hand, velocity, pitch: velocity.angle(), wind: hall.wind(hall.hand) }
 }
 
-fn after_step(now: Sample, airframe: Airframe, hall: Hall) -> Sample {
+pub fn after_step(now: Sample, airframe: Airframe, hall: Hall) -> Sample {
   next = after_gravity(after_air(now, airframe))
   Sample { ..next, wind: hall.wind(next.position) }
 }

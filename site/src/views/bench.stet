@@ -1,6 +1,7 @@
 // The controls for folding and trimming, and what the page works out from them.
 import icons { Icon }
 import ../rules/airframe { Airframe }
+import ../rules/forecast { forecast }
 import ../rules/paper { Fold, Paper }
 import ../rules/patterns { Pattern, design_of }
 import ../rules/plane { Shape, clip_micrograms, most_folds }
@@ -144,10 +145,14 @@ view Figures(shape: Shape, airframe: Airframe) {
       <dd class="detail">"clip {grams(clip_micrograms)}"</dd>
     </div>
   </dl>
-  match airframe.habit() {
+  match forecast(airframe) {
     :glides(speed, reach) => <p class="habit good">
       <b>"Glides "</b>
       "at {speed.to_fixed(1)} m/s in still air, and goes {reach.to_fixed(1)} m for each meter that it sinks."
+    </p>
+    :swoops => <p class="habit">
+      <b>"Swoops. "</b>
+      "After a firm throw it stalls again and again. For a steady glide, flatten the tail a little."
     </p>
     :dives => <p class="habit">
       <b>"Dives. "</b>"For a glide, bend the tail up or slide the clip back."
