@@ -5,7 +5,7 @@ shelf to land on, and the only rising air comes from radiators and open doors.
 
 1. **Fold.** Start from a pattern, or make up to four folds of your own. Set the keel, bend the tail
    and slide the clip. The bench gives the wing area and the balance, and says whether the plane
-   will glide, dive or stall.
+   will glide, swoop, dive or stall.
 2. **Aim and launch.** Drag the arrow or use the sliders, and press Launch or L. A landing on the
    shelf wins a star, two within 60 cm of the ribbon, and three within 20 cm.
 3. **Read the trace.** Purple is where the plane slowed, and red is where it stalled. The notes
@@ -29,12 +29,9 @@ it you need Node 22.15 or later.
    that launch within a few milliseconds, one's launch may be lost.
 3. **Should radiators be solid?** They stand behind the flight, like the ladder and the doors, so a
    low plane crosses one in the picture. Making them solid would change some saved misses.
-4. **Should the bench warn of endless swoops?** It goes by the angle at which a wing would balance.
-   About one in seven of the planes that it says will glide keep swooping and stalling in still
-   air. It could fly each plane to find out.
-5. **Should a slowdown bridge a brief recovery?** One step of rising speed splits it, and parts under
+4. **Should a slowdown bridge a brief recovery?** One step of rising speed splits it, and parts under
    0.3 m/s get no note. So a rare flight loses up to about 0.7 m/s with none.
-6. **Should a plane be kept before it's replaced?** A pattern or Reuse replaces the plane on the
+5. **Should a plane be kept before it's replaced?** A pattern or Reuse replaces the plane on the
    bench with no undo, and Start over doesn't ask before it erases five launches that won nothing.
 
 ## The rules, and how they're checked
@@ -44,8 +41,9 @@ it you need Node 22.15 or later.
 | Folding never changes the paper's weight. | After any folds, the pieces' weights add up to the flat sheet's 4.9896 g. Every plane is flown with a mass of 6.1896 g, which is that and the clip. | Each piece's weight matches its area, for every list of up to four folds. The air's forces are divided by that mass. |
 | Flight comes from the shape shown. | A launch is flown with the measurements of its own design's shape, and keeps them for every step. It starts at the hand, with the throw's velocity. | The measurements themselves, the forces, and turning an angle and a speed into a velocity. That the page launches the plane on the bench, and that the drawings match it. |
 | A stall is marked only where the wing passed its limiting angle. | The stalls found in a flight, and the notes on them, cover just the steps at which the angle was past the limit. | Working out that angle, drawing the marks, and that the forces change at those same steps. |
+| The bench says "Glides" only after a trial. | A plane whose wing balances in a glide is thrown level at 5.0 m/s in still air, with nothing in its way, for 20 seconds. Its forecast is a swoop if the wing is past its limiting angle at any step from 10 seconds on, and otherwise a glide. The trial changes no other forecast, and no figure. | Finding where the wing balances, and the glide's figures. That the bench shows the forecast, in green and with figures only for a glide. |
 | Each challenge allows exactly five launches. | The logbook takes each of the first five, whatever the plane, refuses a sixth, and leaves other challenges alone. It only clears a challenge that has had all five, and only if those are the five that were given up. A plane takes off only if the logbook took a launch, and a launch that the page allows is always offered to it. | The page allows each of the five, and logs it once and under the open challenge, through reloads and second tabs, and with full storage until a reload. Start over gives up the launches that were on show, and asks first if they won stars. |
-| Refolding between launches is free. | Only the Launch button and the keyboard's launch command can add to the logbook, and only the Start over button can clear it. Besides those, the page saves only the bench and the stance, which is the aim and the open challenge. | That saving those two leaves the logbook alone, and that only L gives the launch command. |
+| Refolding between launches is free, and so is the trial. | Only the Launch button and the keyboard's launch command can add to the logbook, and only the Start over button can clear it. Besides those, the page saves only the bench and the stance, which is the aim and the open challenge. | That saving those two leaves the logbook alone, and that only L gives the launch command. |
 | Radiators and open doors give the only lift. | The wind at each step of a flight is the hall's wind at that place, and it's still wherever no current from a radiator or a door reaches. | The currents reach just where they're drawn, and how hard they blow. A plane never gains energy in still air. |
 | A plane stops at the first thing that it touches. | No move before a flight's last cuts into a shelf or a banner, even at a corner, or leaves the hall. The last move meets the kind of thing that the flight says it ended on. A flight ends in the air only after 20 seconds. | A move is under 10 cm, which is too short to land on a shelf and meet something else as well. A flight that doesn't land ends on the surface that it met. |
 | Only a landing on the named shelf scores. | A launch scores if one of its moves comes down through the top of the challenge's shelf, and not otherwise. That move is its last. No other shelf in the hall has that shelf's name. It gets two stars if it touched down within 60 cm of the shelf's middle, to the nearest centimeter, and three within 20. | The page names that shelf, draws it where it is, and scores each flight against its own challenge. The distance that the verdict gives, and that every challenge can be won with three stars. |
@@ -57,7 +55,8 @@ Where the proofs stop:
   cutting into things allows a nanometer for rounding, and covers places within 100 m of the hall's
   corner. That flights stay so near is only tested.
 - The claims and the code share `Vector.toward`, `Sample.wing_angle`, `Throw.velocity`,
-  `Current.reaches` and the list of halls, so a slip in one of those is for the tests to find.
+  `Current.reaches`, `at_launch`, `after_step` and the list of halls, so a slip in one of those is
+  for the tests to find.
 - The claims on handlers are at the top of site/src/app.stet, and cover any that are added later.
   The compiler checks who may call what, and the rest rely on Stet's experimental model of a page.
 - Anyone can clear or edit what their browser has saved.
@@ -77,6 +76,8 @@ saved logbook has at most five launches for each challenge. One that can't be re
   from their settings when they're shown, so a change to the physics would change old results.
 - If another tab has just used the last launch, Launch shows that tab's result, and flies nothing.
 - A wing stalls when the air meets it too steeply from either side, and the bench goes by that too.
+- "Glides" speaks for the trial's throw alone. Such a plane may still stall on its way to settling,
+  after another throw, or in moving air.
 - A touch that turns into a scroll, or is interrupted, puts a slider, the clip or the arrow back.
 - A fold is refused if its flap would be tiny, or would hang over the paper's edge.
 - A plane stops at the first thing that it touches, however fast it's going, or after 20 seconds.
@@ -91,7 +92,8 @@ saved logbook has at most five launches for each challenge. One that can't be re
 
 ## The code
 
-- site/src/rules has the folding, the flight, the trace and the logbook, with no vars or views.
+- site/src/rules has the folding, the flight, the forecast, the trace and the logbook, with no vars
+  or views.
 - site/src/workbench.stet, game.stet and saved_logbook.stet have the state, and site/src/views
   draws it.
 - Match a `Contact?` with `is`. In this version of Stet's browser build, `contact == some(:roof)` is

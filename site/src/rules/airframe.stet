@@ -100,8 +100,8 @@ pub fn Airframe.trim_angle(self) -> F64 {
   direction * 90.0
 }
 
-// What a plane does in still air, once it has settled. A glide's `reach` is the meters that it
-// covers for each one that it sinks.
+// What a plane does in still air if it settles, which `forecast` finds out. A glide's `reach` is
+// the meters that it covers for each one that it sinks.
 pub type Habit = glides(speed: F64, reach: F64) | dives | stalls
 
 pub fn Airframe.habit(self) -> Habit {

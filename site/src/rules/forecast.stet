@@ -1,9 +1,12 @@
 // What the bench says that a plane will do. A wing may have an angle to glide at and never settle
 // there, so a glide is only promised after a trial flight, which is no launch.
 import ./airframe { Airframe }
-import ./flight { Sample, Throw, after_step, at_launch }
+import ./flight { Sample, Throw, after_step, at_launch, steps_a_second }
 import ./hall { Hall }
 import ./vector { Vector }
+
+const trial_throw = Throw { angle: 0, speed: 50 }
+const trial_steps = 20 * steps_a_second
 
 pub type Forecast = glides(speed: F64, reach: F64) | swoops | dives | stalls
 
@@ -37,8 +40,29 @@ pub fn forecast(airframe: Airframe) -> Forecast {
   }
 
   match airframe.habit() {
+    :glides(_, _) if keeps_stalling(airframe) => :swoops
     :glides(speed, reach) => :glides(speed, reach)
     :dives => :dives
     :stalls => :stalls
   }
+}
+
+// The trial keeps no samples and looks for no contact, since it's flown at each move of a slider.
+fn keeps_stalling(airframe: Airframe) -> Bool {
+  claim result == stalls_late_in_trial(airframe)
+
+  still_air = Hall { hand: Vector {} }
+  var now = at_launch(trial_throw, still_air)
+  for step in 1..=trial_steps {
+    invariant identical(now, on_trial(airframe, step - 1))
+    invariant every earlier in 2000..step {
+      not (on_trial(airframe, earlier).wing_angle().abs() > airframe.limiting_angle)
+    }
+
+    now = after_step(now, airframe, still_air)
+    prove identical(now, on_trial(airframe, step))
+    if step >= trial_steps / 2 and airframe.is_stalled(now.wing_angle()) { return true }
+  }
+
+  false
 }
