@@ -1,5 +1,5 @@
 import test_tabs { BrowserTab, css, wait }
-import ../game { open_game, throw_plane }
+import ../game { open_challenge, open_game, throw_plane }
 import ../rules/flight { Throw }
 import ../rules/launch { Launch }
 import ../rules/patterns { design_of }
@@ -167,4 +167,58 @@ test "a dive with nothing to explain gets the all clear, but not until it's down
   expect not tab.is_visible(all_clear)
   wait(3s)
   expect tab.is_visible(all_clear)
+}
+
+// Each slowdown that's listed, as its two speeds and then its times.
+fn slowdowns_on(tab: BrowserTab) -> List<Text> {
+  speeds = tab.texts(css(".notes .mark:not(.stall) ~ b"))
+  details = tab.texts(css(".notes .mark:not(.stall) ~ .detail"))
+  List.filled_by(speeds.size, i => "{speeds[i].cut(',').0} at {details[i].cut_text(". ").0}")
+}
+
+test "a fall in speed is noted though the plane regains a little on the way" {
+  tab = open_game()
+  open_challenge(tab, "Returns")
+  tab.click("Moth")
+  for (slider, amount) in [("Keel", 18), ("Tail", 6), ("Paper clip", -13)] {
+    tab.type(slider, "{amount}")
+  }
+
+  expect tab.is_visible("17 mm back")
+  throw_plane(tab, 25, 30)
+  expect tab.texts(css(".notes .mark.stall ~ *")) == [
+    "Stalled, 7.0 m along the hall",
+    "0.00–0.03 s. The wing met the air at up to 24°, past its limit of 16°.",
+  ]
+  found = slowdowns_on(tab)
+  expect found.size == 1 and found[0].starts_with("3.0 → 2.4 m/s at 0.00–")
+}
+
+test "a slight regain doesn't split a slowdown in two" {
+  tab = open_game()
+  open_challenge(tab, "Returns")
+  tab.click("Moth")
+  throw_plane(tab, 25, 30)
+  expect slowdowns_on(tab) == ["3.0 → 1.8 m/s at 0.00–0.75 s", "4.6 → 3.3 m/s at 1.74–2.38 s"]
+}
+
+// Its speed goes 7.30, 7.01, 7.21, 6.94, 6.98, 6.79, 6.97.
+test "a slowdown bridges a regain of 0.04 m/s, and not one of 0.2" {
+  tab = open_game()
+  open_challenge(tab, "Rare Books")
+  for button in ["Unfold", "Unfold", "Hem"] { tab.click(button) }
+  for (slider, amount) in [("Keel", 18), ("Tail", -2), ("Paper clip", -47)] {
+    tab.type(slider, "{amount}")
+  }
+
+  expect tab.is_visible("128 mm back")
+  throw_plane(tab, -21, 73)
+  expect slowdowns_on(tab) == ["7.2 → 6.8 m/s at 0.38–0.76 s"]
+}
+
+test "a swoop's real recovery keeps its slowdowns apart" {
+  tab = open_game()
+  throw_plane(tab, 15, 60)
+  expect slowdowns_on(tab).map(it => it.cut_text(" at ").0) == ["6.0 → 1.2 m/s", "5.7 → 1.6 m/s"]
+  expect tab.count(css(".mark.stall")) == 2 and tab.count(css(".atrium .star")) == 2
 }
