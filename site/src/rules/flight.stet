@@ -113,6 +113,8 @@ pub proof fn is_clear_until_its_last_move(flight: Flight, step: Int) {
   claim flight.hall.is_clear(flight.samples[step - 1].position, flight.samples[step].position)
 }
 
+pub fn Flight.speeds(self) -> List<F64> { @samples.map(sample => sample.speed()) }
+
 pub fn Flight.last(self) -> Sample { @samples[@samples.size - 1] }
 
 // Where the plane stopped, which is at its first touch, partway through its last move.

@@ -79,7 +79,18 @@ pub fn Cause.share_of(self, losses: Losses) -> F64 {
   }
 }
 
-// The plane slowed at every step from the sample `from` to the sample `to`.
+// The speed goes from a high at `from` to a low at `to` that's at least 0.3 m/s beneath it, and
+// never regains as much as 0.1 m/s on the way.
+pub spec fn is_fall(speeds: [F64], from: Int, to: Int) -> Bool {
+  0 <= from < to < speeds.size
+    and speeds[from] - speeds[to] >= 0.3
+    and (every step in from..=to { speeds[to] <= speeds[step] <= speeds[from] })
+    and every later in from..=to {
+      every earlier in from..later { speeds[later] - speeds[earlier] < 0.1 }
+    }
+}
+
+// A fall in speed that's as long as it can be, from the sample `from` to the sample `to`.
 pub data Slowdown { from: Int, to: Int, losses: Losses }
 
 pub fn Slowdown.main_cause(self) -> Cause {
@@ -89,11 +100,20 @@ pub fn Slowdown.main_cause(self) -> Cause {
 pub fn slowdowns(flight: Flight) -> List<Slowdown> {
   claim every slowdown in result { 0 <= slowdown.from < slowdown.to < flight.samples.size }
 
-  // A slowdown is marked only where the plane lost speed at every step.
-  claim every slowdown in result {
-    every step in slowdown.from..slowdown.to {
-      flight.samples[step + 1].speed() < flight.samples[step].speed()
+  // Nothing but a fall is called a slowdown.
+  claim every slowdown in result { is_fall(flight.speeds(), slowdown.from, slowdown.to) }
+
+  // Every fall is within a slowdown. No two of those share a step, so none could be any longer.
+  claim every from in 0..flight.samples.size {
+    every to in 0..flight.samples.size {
+      if is_fall(flight.speeds(), from, to) {
+        any slowdown in result { slowdown.from <= from and to <= slowdown.to }
+      }
     }
+  }
+
+  claim every later in 0..result.size {
+    every earlier in 0..later { result[earlier].to < result[later].from }
   }
 
   samples = flight.samples

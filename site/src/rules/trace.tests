@@ -1,5 +1,8 @@
 import ./airframe { Airframe, airframe }
+import ./challenges { Challenge }
 import ./flight { Throw, fly, still_hall, windy_hall }
+import ./launch { Launch }
+import ./patterns { Pattern, design_of }
 import ./plane { Design, Shape }
 
 fn glider_flight(angle: Int, speed: Int) -> Flight {
@@ -45,15 +48,35 @@ test "a slowdown's causes add up to the speed that it lost" (design: Design, thr
   }
 }
 
-test "every fall in speed of 0.3 m/s or more is one whole slowdown" (design: Design, throw: Throw) {
-  flight = fly(Airframe.of(Shape.of(design)), throw, windy_hall)
-  speeds = flight.samples.map(sample => sample.speed())
-  var falls = List<(Int, Int)>(), peak = 0
-  for step, speed in speeds {
-    if speeds.get(step + 1) is some(next) and next < speed { continue }
-    if speeds[peak] - speed >= 0.3 { falls.push((peak, step)) }
-    peak = step + 1
+// The rule, followed slowly: every stretch that fits it, less those that are part of a longer one.
+fn longest_falls(speeds: [F64]) -> List<(Int, Int)> {
+  var fitting = List<(Int, Int)>()
+  for from, high in speeds {
+    var lowest = high, end: Int? = none
+    for to in from + 1..speeds.size {
+      if speeds[to] > high or speeds[to] - lowest >= 0.1 { break }
+      lowest = min(lowest, speeds[to])
+      if speeds[to] == lowest and high - lowest >= 0.3 { end = to }
+    }
+
+    if end is some(to) { fitting.push((from, to)) }
   }
 
-  expect slowdowns(flight).map(slowdown => (slowdown.from, slowdown.to)) == falls
+  fitting.filter(fall => not fitting.any(other => other.0 < fall.0 and fall.1 <= other.1))
+}
+
+test "a flight's slowdowns are its longest falls in speed" (attempt: Launch, challenge: Challenge) {
+  flight = attempt.flight(challenge)
+  expect slowdowns(flight).map(it => (it.from, it.to)) == longest_falls(flight.speeds())
+}
+
+// A plane that's thrown inside a door's draft often regains a little in its first few steps.
+test "so are those of each pattern that's thrown gently in a draft" {
+  for pattern in Pattern.all {
+    for angle in -30..=80 by 10 {
+      attempt = Launch { design: design_of(pattern), throw: Throw { angle, speed: 30 } }
+      flight = attempt.flight(:returns)
+      expect slowdowns(flight).map(it => (it.from, it.to)) == longest_falls(flight.speeds())
+    }
+  }
 }
