@@ -29,9 +29,7 @@ it you need Node 22.15 or later.
    that launch within a few milliseconds, one's launch may be lost.
 3. **Should radiators be solid?** They stand behind the flight, like the ladder and the doors, so a
    low plane crosses one in the picture. Making them solid would change some saved misses.
-4. **Should a slowdown bridge a brief recovery?** One step of rising speed splits it, and parts under
-   0.3 m/s get no note. So a rare flight loses up to about 0.7 m/s with none.
-5. **Should a plane be kept before it's replaced?** A pattern or Reuse replaces the plane on the
+4. **Should a plane be kept before it's replaced?** A pattern or Reuse replaces the plane on the
    bench with no undo, and Start over doesn't ask before it erases five launches that won nothing.
 
 ## The rules, and how they're checked
@@ -47,16 +45,16 @@ it you need Node 22.15 or later.
 | Radiators and open doors give the only lift. | The wind at each step of a flight is the hall's wind at that place, and it's still wherever no current from a radiator or a door reaches. | The currents reach just where they're drawn, and how hard they blow. A plane never gains energy in still air. |
 | A plane stops at the first thing that it touches. | No move before a flight's last cuts into a shelf or a banner, even at a corner, or leaves the hall. The last move meets the kind of thing that the flight says it ended on. A flight ends in the air only after 20 seconds. | A move is under 10 cm, which is too short to land on a shelf and meet something else as well. A flight that doesn't land ends on the surface that it met. |
 | Only a landing on the named shelf scores. | A launch scores if one of its moves comes down through the top of the challenge's shelf, and not otherwise. That move is its last. No other shelf in the hall has that shelf's name. It gets two stars if it touched down within 60 cm of the shelf's middle, to the nearest centimeter, and three within 20. | The page names that shelf, draws it where it is, and scores each flight against its own challenge. The distance that the verdict gives, and that every challenge can be won with three stars. |
-| The trace explains where speed was lost. | A slowdown is found only where the plane lost speed at every step. | No unbroken fall of 0.3 m/s or more is missed, and its causes add up to the speed lost. The page says that there's nothing to explain only of a flight with no notes. |
+| The trace explains where speed was lost. | A slowdown runs from a high in speed to a low at least 0.3 m/s beneath it. No speed between them is above the first or below the last, and none is 0.1 m/s or more above an earlier one. Every such fall is within a slowdown, and no two slowdowns share a step, so each is as long as it can be. | A slowdown's causes add up to the speed lost, and the page lists and draws it. The page says that there's nothing to explain only of a flight with no notes. |
 
 Where the proofs stop:
 
 - A plane goes in a straight line from each step to the next, 200 times a second. What's proved of
   cutting into things allows a nanometer for rounding, and covers places within 100 m of the hall's
   corner. That flights stay so near is only tested.
-- The claims and the code share `Vector.toward`, `Sample.wing_angle`, `Throw.velocity`,
-  `Current.reaches`, `at_launch`, `after_step` and the list of halls, so a slip in one of those is
-  for the tests to find.
+- The claims and the code share `Vector.toward`, `Sample.wing_angle`, `Flight.speeds`,
+  `Throw.velocity`, `Current.reaches`, `at_launch`, `after_step` and the list of halls, so a slip in
+  one of those is for the tests to find.
 - The claims on handlers are at the top of site/src/app.stet, and cover any that are added later.
   The compiler checks who may call what, and the rest rely on Stet's experimental model of a page.
 - Anyone can clear or edit what their browser has saved.

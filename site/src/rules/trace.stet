@@ -4,6 +4,9 @@ import ./flight { Flight, Losses }
 // A dip in speed of fewer meters a second than this isn't worth a note.
 const least_slowdown = 0.3
 
+// And a regain of fewer than this doesn't end a slowdown.
+const least_recovery = 0.1
+
 // The steps of a flight from `from` up to, but not including, `to`.
 pub data Stretch { from: Int, to: Int }
 
@@ -90,6 +93,103 @@ pub spec fn is_fall(speeds: [F64], from: Int, to: Int) -> Bool {
     }
 }
 
+// Each longest fall, as the moves from its high to its low.
+fn falls(speeds: [F64]) -> List<Stretch> {
+  claim every fall in result { is_fall(speeds, fall.from, fall.to) }
+  claim every from in 0..speeds.size {
+    every to in 0..speeds.size {
+      if is_fall(speeds, from, to) {
+        any fall in result { fall.from <= from and to <= fall.to }
+      }
+    }
+  }
+
+  claim every later in 0..result.size {
+    every earlier in 0..later { result[earlier].to < result[later].from }
+  }
+
+  var found = List<Stretch>(), high = 0
+  while high < speeds.size {
+    invariant 0 <= high <= speeds.size
+    invariant every fall in found { is_fall(speeds, fall.from, fall.to) and fall.to < high }
+    invariant every from in 0..high {
+      every to in 0..speeds.size {
+        if is_fall(speeds, from, to) {
+          any fall in found { fall.from <= from and to <= fall.to }
+        }
+      }
+    }
+
+    invariant every later in 0..found.size {
+      every earlier in 0..later { found[earlier].to < found[later].from }
+    }
+
+    low = low_after(speeds, high)
+    if speeds[high] - speeds[low] >= least_slowdown { found.push(Stretch { from: high, to: low }) }
+    high = low + 1
+  }
+
+  found
+}
+
+// The step at which the speed is lowest, before it passes the high or recovers. Of equal lows, it's
+// the last.
+fn low_after(speeds: [F64], high: Int) -> Int {
+  require 0 <= high < speeds.size
+
+  claim high <= result < speeds.size
+  claim is_fall(speeds, high, result) == (speeds[high] - speeds[result] >= 0.3)
+
+  // Any fall that begins on the way there is part of this one.
+  claim every from in high..=result {
+    every to in 0..speeds.size {
+      if is_fall(speeds, from, to) { to <= result and is_fall(speeds, high, result) }
+    }
+  }
+
+  var low = high, step = high + 1
+  while step < speeds.size
+      and speeds[step] <= speeds[high]
+      and speeds[step] - speeds[low] < least_recovery {
+    invariant high <= low < step <= speeds.size
+    invariant step == high + 1
+      or every at in high..step { speeds[low] <= speeds[at] <= speeds[high] }
+    invariant every at in low + 1..step { speeds[at] > speeds[low] }
+    invariant every later in high..step {
+      every earlier in high..later { speeds[later] - speeds[earlier] < 0.1 }
+    }
+
+    prove every earlier in high..step { speeds[step] - speeds[earlier] < 0.1 } by {
+      regain_is_largest_from_the_low(speeds[step], speeds[earlier], speeds[low])
+    }
+
+    if speeds[step] <= speeds[low] { low = step }
+    step += 1
+  }
+
+  prove every from in high..=low {
+    every to in 0..speeds.size {
+      if is_fall(speeds, from, to) { to <= low and speeds[high] - speeds[low] >= 0.3 }
+    }
+  } by {
+    loss_is_largest_from_high_to_low(speeds[high], speeds[from], speeds[to], speeds[low])
+  }
+
+  low
+}
+
+// These two hold however the differences are rounded.
+proof fn regain_is_largest_from_the_low(speed: F64, earlier: F64, low: F64) {
+  claim if speed - low < 0.1 and low <= earlier { speed - earlier < 0.1 }
+}
+
+proof fn loss_is_largest_from_high_to_low(high: F64, from: F64, to: F64, low: F64) {
+  claim if from - to >= 0.3 and from <= high and low <= to { high - low >= 0.3 }
+
+  prove if from - to >= 0.3 and from <= high { high - to >= 0.3 }
+  prove if high - to >= 0.3 and low <= to { high - low >= 0.3 }
+}
+
 // A fall in speed that's as long as it can be, from the sample `from` to the sample `to`.
 pub data Slowdown { from: Int, to: Int, losses: Losses }
 
@@ -116,12 +216,9 @@ pub fn slowdowns(flight: Flight) -> List<Slowdown> {
     every earlier in 0..later { result[earlier].to < result[later].from }
   }
 
-  samples = flight.samples
-  runs(List.filled_by(samples.size - 1, step => samples[step + 1].speed() < samples[step].speed()))
-    .filter(run => samples[run.from].speed() - samples[run.to].speed() >= least_slowdown)
-    .map(run => Slowdown {
-      from: run.from,
-      to: run.to,
-      losses: samples[run.to].losses - samples[run.from].losses,
-    })
+  falls(flight.speeds()).map(fall => Slowdown {
+    from: fall.from,
+    to: fall.to,
+    losses: flight.samples[fall.to].losses - flight.samples[fall.from].losses,
+  })
 }

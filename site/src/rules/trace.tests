@@ -65,6 +65,27 @@ fn longest_falls(speeds: [F64]) -> List<(Int, Int)> {
   fitting.filter(fall => not fitting.any(other => other.0 < fall.0 and fall.1 <= other.1))
 }
 
+fn ends_of_falls(speeds: [F64]) -> List<(Int, Int)> { falls(speeds).map(it => (it.from, it.to)) }
+
+// A fall of just 0.3 counts, a regain of just 0.1 ends one, and equal highs and lows are taken in.
+expect ends_of_falls([]) == [] and ends_of_falls([0.3, 0.01]) == []
+expect ends_of_falls([0.3, 0.0]) == [(0, 1)]
+expect ends_of_falls([1.0, 0.0, 0.099, 0.0]) == [(0, 3)]
+expect ends_of_falls([1.0, 0.0, 0.1, 0.0]) == [(0, 1)]
+expect ends_of_falls([1.0, 0.95, 1.0, 0.5, 0.5, 0.55]) == [(0, 4)]
+
+// Small regains add up, and one that passes the high starts afresh.
+expect ends_of_falls([2.0, 1.5, 1.56, 1.55, 1.62, 1.0]) == [(0, 1), (4, 5)]
+expect ends_of_falls([2.0, 1.98, 2.01, 1.0]) == [(2, 3)]
+
+type Sixteenths = Int where -4 <= it <= 2
+
+test "the falls in any run of speeds are those that the rule gives" (changes: List<Sixteenths>) {
+  var speeds: List<F64> = [8.0]
+  for index, change in changes { speeds.push(speeds[index] + F64(change) / 16.0) }
+  expect ends_of_falls(speeds) == longest_falls(speeds)
+}
+
 test "a flight's slowdowns are its longest falls in speed" (attempt: Launch, challenge: Challenge) {
   flight = attempt.flight(challenge)
   expect slowdowns(flight).map(it => (it.from, it.to)) == longest_falls(flight.speeds())
