@@ -45,7 +45,7 @@ it you need Node 22.15 or later.
 | Radiators and open doors give the only lift. | The wind at each step of a flight is the hall's wind at that place, and it's still wherever no current from a radiator or a door reaches. | The currents reach just where they're drawn, and how hard they blow. A plane never gains energy in still air. |
 | A plane stops at the first thing that it touches. | No move before a flight's last cuts into a shelf or a banner, even at a corner, or leaves the hall. The last move meets the kind of thing that the flight says it ended on. A flight ends in the air only after 20 seconds. | A move is under 10 cm, which is too short to land on a shelf and meet something else as well. A flight that doesn't land ends on the surface that it met. |
 | Only a landing on the named shelf scores. | A launch scores if one of its moves comes down through the top of the challenge's shelf, and not otherwise. That move is its last. No other shelf in the hall has that shelf's name. It gets two stars if it touched down within 60 cm of the shelf's middle, to the nearest centimeter, and three within 20. | The page names that shelf, draws it where it is, and scores each flight against its own challenge. The distance that the verdict gives, and that every challenge can be won with three stars. |
-| The trace explains where speed was lost. | A slowdown runs from a high in speed to a low at least 0.3 m/s beneath it. No speed between them is above the first or below the last, and none is 0.1 m/s or more above an earlier one. Every such fall is within a slowdown, and no two slowdowns share a step, so each is as long as it can be. | A slowdown's causes add up to the speed lost, and the page lists and draws it. The page says that there's nothing to explain only of a flight with no notes. |
+| The trace explains where speed was lost. | A slowdown runs from a high in speed to a low at least 0.3 m/s beneath it. No speed between them is above the first or below the last, and none is 0.1 m/s or more above an earlier one. Every such fall is within a slowdown, and no two slowdowns share a step, so each is as long as it can be. The notes take in every such fall, and call nothing else a slowdown. | A slowdown's causes add up to the speed lost, and the page lists and draws it. The page says that there's nothing to explain only of a flight with no notes. |
 
 Where the proofs stop:
 

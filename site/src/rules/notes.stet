@@ -1,6 +1,6 @@
 // Tells the story of a flight's speed, as notes in the order that things happened.
 import ./flight { Flight, Losses, seconds_at }
-import ./trace { Cause, Stretch, is_past_limit, slowdowns, stalls, steepest_angle }
+import ./trace { Cause, Stretch, is_fall, is_past_limit, slowdowns, stalls, steepest_angle }
 
 // A cause that took or gave less speed than this would print as 0.0.
 const least_share = 0.05
@@ -29,6 +29,21 @@ pub fn notes(flight: Flight) -> List<Note> {
   claim every step in 0..flight.samples.size {
     if is_past_limit(flight, step) {
       any note in result { note.topic is :stall and note.first <= step <= note.last }
+    }
+  }
+
+  // So does the rule on slowdowns: nothing but a fall is called one, and every fall is noted.
+  claim every note in result {
+    if note.topic is :slowdown(_) { is_fall(flight.speeds(), note.first, note.last) }
+  }
+
+  claim every from in 0..flight.samples.size {
+    every to in 0..flight.samples.size {
+      if is_fall(flight.speeds(), from, to) {
+        any note in result {
+          note.topic is :slowdown(_) and note.first <= from and to <= note.last
+        }
+      }
     }
   }
 
