@@ -1,5 +1,7 @@
-import test_tabs { BrowserTab, css }
-import ./game { launches_left_on, open_game, throw_plane }
+import test_tabs { BrowserTab, css, wait }
+import ./game { launches_left_on, open_challenge, open_game, throw_plane }
+import ./rules/patterns { Pattern }
+import ./views/words { bend_words, clip_words, fold_words }
 
 with test_tabs
 
@@ -42,4 +44,87 @@ test "Put back after Reuse leaves the aim alone, and a change by hand ends the o
   expect tab.is_visible("Put back")
   tab.type("Keel", "16")
   expect not tab.is_visible("Put back")
+}
+
+type HandChange = fold(Fold) | unfold | keel(Keel) | tail(Bend) | clip(ClipPlace)
+type Step = pattern(Pattern) | reuse | by_hand(HandChange) | put_back | launch | go_away | reload
+type Steps = List<Step> where it.size <= 12
+
+// Makes the change on the page if it can be made, and returns the plane that should come of it.
+fn change_on(tab: BrowserTab, plane: Design, change: HandChange) -> Design {
+  match change {
+    :fold(fold) if plane.can_add(fold) => {
+      tab.click(fold.label)
+      Design { ..plane, folds: plane.folds + [fold] }
+    }
+    :unfold if not plane.folds.is_empty() => {
+      tab.click("Unfold")
+      Design { ..plane, folds: plane.folds[..plane.folds.size - 1] }
+    }
+    :fold(_) | :unfold => plane
+    :keel(keel) => {
+      tab.type("Keel", "{keel}")
+      Design { ..plane, keel }
+    }
+    :tail(bend) => {
+      tab.type("Tail", "{bend}")
+      Design { ..plane, bend }
+    }
+    :clip(clip) => {
+      tab.type("Paper clip", "{-clip}")
+      Design { ..plane, clip }
+    }
+  }
+}
+
+test "whatever is pressed, my last plane is on the bench or one Put back away" (steps: Steps) {
+  set_time_limit(120s)
+  tab = open_game()
+  tab.type("Tail", "0")
+  throw_plane(tab, -30, 80)
+  launched = Design { ..design_of(:glider), bend: 0 }
+
+  // My plane is the one that I last changed by hand, or found on the bench after a reload.
+  var plane = launched, mine = launched, left = 4
+  for step in steps {
+    match step {
+      :pattern(pattern) => {
+        tab.click(pattern.label)
+        plane = design_of(pattern)
+      }
+      :reuse => {
+        tab.click("Reuse launch 1")
+        plane = launched
+      }
+      :by_hand(change) => {
+        changed = change_on(tab, plane, change)
+        if changed != plane { mine = changed }
+        plane = changed
+      }
+      :put_back => {
+        if plane != mine { tab.click("Put back") }
+        plane = mine
+      }
+      :launch => {
+        tab.press("l")
+        wait(26s)
+        left = max(left - 1, 0)
+      }
+      :go_away => for shelf in ["Fables", "Poetry"] { open_challenge(tab, shelf) }
+      :reload => {
+        tab.reload()
+        tab.set_frame_rate(4)
+        mine = plane
+      }
+    }
+
+    expect plane_on(tab) == [
+      "{plane.folds.size} of 4 folds {fold_words(plane)}",
+      "{plane.keel} mm deep",
+      bend_words(plane),
+      clip_words(plane),
+    ]
+    expect tab.is_visible("Put back") == (plane != mine)
+    expect launches_left_on(tab) == "{left.with_noun("launch", "launches")} left"
+  }
 }
