@@ -5,7 +5,7 @@ shelf to land on, and the only rising air comes from radiators and open doors.
 
 1. **Fold.** Start from a pattern, or make up to four folds of your own. Set the keel, bend the tail
    and slide the clip. The bench gives the wing area and the balance, and says whether the plane
-   will glide, swoop, dive or stall.
+   will glide, swoop, dive or stall. If a pattern or Reuse replaces your plane, Put back restores it.
 2. **Aim and launch.** Drag the arrow or use the sliders, and press Launch or L. A landing on the
    shelf wins a star, two within 60 cm of the ribbon, and three within 20 cm.
 3. **Read the trace.** Purple is where the plane slowed, and red is where it stalled. The notes
@@ -29,8 +29,7 @@ it you need Node 22.15 or later.
    that launch within a few milliseconds, one's launch may be lost.
 3. **Should radiators be solid?** They stand behind the flight, like the ladder and the doors, so a
    low plane crosses one in the picture. Making them solid would change some saved misses.
-4. **Should a plane be kept before it's replaced?** A pattern or Reuse replaces the plane on the
-   bench with no undo, and Start over doesn't ask before it erases five launches that won nothing.
+4. **Should Start over always ask?** It doesn't before it erases five launches that won nothing.
 
 ## The rules, and how they're checked
 
@@ -41,7 +40,8 @@ it you need Node 22.15 or later.
 | A stall is marked only where the wing passed its limiting angle. | The stalls found in a flight, and the notes on them, cover just the steps at which the angle was past the limit. | Working out that angle, drawing the marks, and that the forces change at those same steps. |
 | The bench says "Glides" only after a trial. | A plane whose wing balances in a glide is thrown level at 5.0 m/s in still air, with nothing in its way, for 20 seconds. Its forecast is a swoop if the wing is past its limiting angle at any step from 10 seconds on, and otherwise a glide. The trial changes no other forecast, and no figure. | Finding where the wing balances, and the glide's figures. That the bench shows the forecast, in green and with figures only for a glide. |
 | Each challenge allows exactly five launches. | The logbook takes each of the first five, whatever the plane, refuses a sixth, and leaves other challenges alone. It only clears a challenge that has had all five, and only if those are the five that were given up. A plane takes off only if the logbook took a launch, and a launch that the page allows is always offered to it. | The page allows each of the five, and logs it once and under the open challenge, through reloads and second tabs, and with full storage until a reload. Start over gives up the launches that were on show, and asks first if they won stars. |
-| Refolding between launches is free, and so is the trial. | Only the Launch button and the keyboard's launch command can add to the logbook, and only the Start over button can clear it. Besides those, the page saves only the bench and the stance, which is the aim and the open challenge. | That saving those two leaves the logbook alone, and that only L gives the launch command. |
+| A replaced plane can be put back. | After replacements in a row, the plane that's kept is the one from before the first. Only a replacement, Put back or a change by hand can change the bench. | That patterns and Reuse count as replacements. Put back restores the folds, keel, tail and clip, and not the aim. The offer outlasts launches and a change of challenge, and is hidden while it would change nothing. It ends when it's used, at a change by hand, or at a reload. |
+| Refolding between launches is free, and so are the trial and Put back. | Only the Launch button and the keyboard's launch command can add to the logbook, and only the Start over button can clear it. Besides those, the page saves only the bench and the stance, which is the aim and the open challenge. | That saving those two leaves the logbook alone, and that only L gives the launch command. |
 | Radiators and open doors give the only lift. | The wind at each step of a flight is the hall's wind at that place, and it's still wherever no current from a radiator or a door reaches. | The currents reach just where they're drawn, and how hard they blow. A plane never gains energy in still air. |
 | A plane stops at the first thing that it touches. | No move before a flight's last cuts into a shelf or a banner, even at a corner, or leaves the hall. The last move meets the kind of thing that the flight says it ended on. A flight ends in the air only after 20 seconds. | A move is under 10 cm, which is too short to land on a shelf and meet something else as well. A flight that doesn't land ends on the surface that it met. |
 | Only a landing on the named shelf scores. | A launch scores if one of its moves comes down through the top of the challenge's shelf, and not otherwise. That move is its last. No other shelf in the hall has that shelf's name. It gets two stars if it touched down within 60 cm of the shelf's middle, to the nearest centimeter, and three within 20. | The page names that shelf, draws it where it is, and scores each flight against its own challenge. The distance that the verdict gives, and that every challenge can be won with three stars. |
@@ -77,6 +77,8 @@ saved logbook has at most five launches for each challenge. One that can't be re
 - "Glides" speaks for the trial's throw alone. Such a plane may still stall on its way to settling,
   after another throw, or in moving air.
 - A touch that turns into a scroll, or is interrupted, puts a slider, the clip or the arrow back.
+- Tabs share one bench, but each has its own Put back. Any change to the plane in another tab ends
+  the offer, since taking it would erase that tab's work.
 - A fold is refused if its flap would be tiny, or would hang over the paper's edge.
 - A plane stops at the first thing that it touches, however fast it's going, or after 20 seconds.
   It's flown as a point, and drawn at about three times its size. Only shelves, the banner, the walls,

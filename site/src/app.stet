@@ -30,6 +30,13 @@ claim never uses Storage.set except [
 claim never uses saved_logbook.record except [LaunchButton, launch_by_key]
 claim never uses saved_logbook.start_over except [launcher.StartOverButton]
 
+// Nothing gets at the bench's plane without deciding what becomes of the offer to put one back.
+claim never uses workbench.put except [
+  workbench.replace,
+  workbench.put_back,
+  workbench.change_by_hand,
+]
+
 // No plane takes off unless the logbook has taken its launch.
 claim before game.take_off() { Logbook.record returned true }
 

@@ -92,7 +92,7 @@ pub fn show(index: Int) {
 // Sets up an earlier launch again, to change it or to repeat it.
 pub fn reuse(index: Int) {
   earlier = @launches.get(index) else return
-  workbench.put(earlier.design)
+  workbench.replace(earlier.design)
   aim(earlier.throw)
 }
 

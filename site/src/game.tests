@@ -152,7 +152,9 @@ test "refolding, aiming, tracing, replaying and reusing leave the saved logbook 
   saved = tab.stored(:local, "logbook") else panic("the launch wasn't saved")
   expect json.try_decode<Logbook>(saved)?.launches(:poetry) == some([glider_launch(45, 40)])
 
-  for button in ["Dart", "Unfold", "Hem", "Trace launch 1", "Replay", "Reuse launch 1"] {
+  for button in [
+    "Dart", "Unfold", "Hem", "Trace launch 1", "Replay", "Reuse launch 1", "Put back",
+  ] {
     tab.click(button)
     expect tab.stored(:local, "logbook") == saved
   }

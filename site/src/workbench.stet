@@ -10,11 +10,17 @@ import ./rules/polygon { Line }
 data Bench { design: Design }
 Bench is Json
 
-live saved = storage.slot("bench", Bench { design: design_of(:glider) })
+// Put back would erase another tab's work, so a change from there ends the offer.
+live saved =
+  storage.slot("bench", Bench { design: design_of(:glider) }, on.outside_change: @set_aside = none)
 
 pub live design = @saved.value.design
 pub live shape = Shape.of(@design)
 pub live airframe = Airframe.of(@shape)
+
+// The plane from before the latest run of patterns and Reuses.
+var set_aside: Design? = none
+pub live can_put_back = @set_aside is some(kept) and kept != @design
 
 // For a moment after a fold, this is the paper as it was and the crease, so that the flap can be
 // seen to turn.
@@ -28,22 +34,40 @@ action show_turning(before: Paper, crease: Line) {
   @turning = none
 }
 
-pub fn put(next: Design) {
+fn put(next: Design) {
   @turning = none
   @saved.set(Bench { design: next })
+}
+
+pub fn replace(next: Design) {
+  // However many replacements follow, the plane that's kept is the one from before the first.
+  claim @set_aside == some(old @set_aside else old @design)
+
+  kept = copy (@set_aside else @design)
+  put(next)
+  @set_aside = kept
+}
+
+pub fn put_back() {
+  if @set_aside.take() is some(kept) { put(kept) }
+}
+
+fn change_by_hand(next: Design) {
+  if next != @design { @set_aside = none }
+  put(next)
 }
 
 pub fn add_fold(fold: Fold) {
   if not @design.can_add(fold) { return }
   before = copy @shape.paper
-  put(Design { ..@design, folds: @design.folds + [fold] })
+  change_by_hand(Design { ..@design, folds: @design.folds + [fold] })
   show_turning(before, before.crease(fold))
 }
 
 pub fn unfold() {
-  put(Design { ..@design, folds: @design.folds[..max(@design.folds.size - 1, 0)] })
+  change_by_hand(Design { ..@design, folds: @design.folds[..max(@design.folds.size - 1, 0)] })
 }
 
-pub fn set_keel(keel: Keel) { put(Design { ..@design, keel }) }
-pub fn set_bend(bend: Bend) { put(Design { ..@design, bend }) }
-pub fn set_clip(clip: ClipPlace) { put(Design { ..@design, clip }) }
+pub fn set_keel(keel: Keel) { change_by_hand(Design { ..@design, keel }) }
+pub fn set_bend(bend: Bend) { change_by_hand(Design { ..@design, bend }) }
+pub fn set_clip(clip: ClipPlace) { change_by_hand(Design { ..@design, clip }) }

@@ -1,3 +1,4 @@
+import random
 import test_tabs { BrowserTab, css, wait }
 import ./game { launches_left_on, open_challenge, open_game, throw_plane }
 import ./rules/patterns { Pattern }
@@ -48,7 +49,24 @@ test "Put back after Reuse leaves the aim alone, and a change by hand ends the o
 
 type HandChange = fold(Fold) | unfold | keel(Keel) | tail(Bend) | clip(ClipPlace)
 type Step = pattern(Pattern) | reuse | by_hand(HandChange) | put_back | launch | go_away | reload
-type Steps = List<Step> where it.size <= 12
+
+// A page is slow to open, so a few long sessions are drawn in place of many short ones.
+fn draw_steps(seed: Int) -> List<Step> {
+  var rng = random.new(seed)
+  List.filled_by(60, _ => match rng.below(16) {
+    0..=4 => :pattern(Pattern.all[rng.below(4)])
+    5 => :reuse
+    6 => :by_hand(:fold(Fold.all[rng.below(4)]))
+    7 => :by_hand(:unfold)
+    8 => :by_hand(:keel(10 + rng.below(41)))
+    9 => :by_hand(:tail(rng.below(51) - 10))
+    10 => :by_hand(:clip(rng.below(51)))
+    11 | 12 => :put_back
+    13 => :launch
+    14 => :go_away
+    else => :reload
+  })
+}
 
 // Makes the change on the page if it can be made, and returns the plane that should come of it.
 fn change_on(tab: BrowserTab, plane: Design, change: HandChange) -> Design {
@@ -77,7 +95,7 @@ fn change_on(tab: BrowserTab, plane: Design, change: HandChange) -> Design {
   }
 }
 
-test "whatever is pressed, my last plane is on the bench or one Put back away" (steps: Steps) {
+test "whatever is pressed, my last plane is on the bench or one Put back away" {
   set_time_limit(120s)
   tab = open_game()
   tab.type("Tail", "0")
@@ -86,7 +104,7 @@ test "whatever is pressed, my last plane is on the bench or one Put back away" (
 
   // My plane is the one that I last changed by hand, or found on the bench after a reload.
   var plane = launched, mine = launched, left = 4
-  for step in steps {
+  for step in draw_steps(each(1..=6)) {
     match step {
       :pattern(pattern) => {
         tab.click(pattern.label)
@@ -127,4 +145,44 @@ test "whatever is pressed, my last plane is on the bench or one Put back away" (
     expect tab.is_visible("Put back") == (plane != mine)
     expect launches_left_on(tab) == "{left.with_noun("launch", "launches")} left"
   }
+}
+
+test "Put back hides while it would change nothing, and outlasts a challenge but not a reload" {
+  tab = open_game()
+  tab.click("Glider")
+  expect not tab.is_visible("Put back")
+  tab.click("Dart")
+  open_challenge(tab, "Fables")
+  expect tab.is_visible("Put back")
+  tab.click("Glider")
+  expect not tab.is_visible("Put back")
+  tab.click("Moth")
+  expect tab.is_visible("Put back")
+  tab.reload()
+  expect not tab.is_visible("Put back")
+}
+
+test "a change by hand ends the offer for good, even if it's then undone" {
+  tab = open_game()
+  tab.click("Dart")
+  tab.click("Hem")
+  tab.click("Unfold")
+  expect not tab.is_visible("Put back")
+}
+
+test "Put back doesn't erase what another tab has folded since" {
+  (first, second) = (open_game(), open_game())
+  first.click("Dart")
+  expect first.is_visible("Put back") and not second.is_visible("Put back")
+  second.click("Hem")
+  expect plane_on(first) == plane_on(second) and not first.is_visible("Put back")
+}
+
+test "Put back works when the browser won't save" {
+  tab = open_game()
+  tab.set_storage_full(true)
+  tab.type("Keel", "30")
+  mine = plane_on(tab)
+  for button in ["Dart", "Moth", "Put back"] { tab.click(button) }
+  expect plane_on(tab) == mine
 }

@@ -7,6 +7,10 @@
 
 h2 { margin: 0 auto 0 0; font-size: 1.2rem }
 
+/* It lies on the mat, so that no slider moves under the pointer when it goes. */
+.drawing { position: relative }
+.put-back { position: absolute; top: 0.4rem; right: 0.4rem; background: var(--sheet) }
+
 .controls { display: grid; gap: 0.55rem; padding: 0.55rem 0.9rem 0.9rem }
 p { margin: 0 }
 

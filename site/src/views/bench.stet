@@ -20,6 +20,7 @@ pub view Bench() {
         turning={workbench.turning}
         on.slide_clip={workbench.set_clip(value)}
       />
+      if workbench.can_put_back { <PutBack/> }
     </div>
     <div class="controls">
       <Folds/>
@@ -36,12 +37,22 @@ view Patterns() {
       <button
         class="small ghost"
         aria-pressed={workbench.design.folds == design_of(pattern).folds}
-        on.click={workbench.put(design_of(pattern))}
+        on.click={workbench.replace(design_of(pattern))}
       >
         {pattern.label}
       </button>
     }
   </div>
+}
+
+view PutBack() {
+  <button
+    class="small put-back"
+    data-tip="Bring back the plane that you had before."
+    on.click={workbench.put_back()}
+  >
+    <Icon name={icons.rotate_ccw}/>"Put back"
+  </button>
 }
 
 view Folds() {
