@@ -76,7 +76,8 @@ saved logbook has at most five launches for each challenge. One that can't be re
 - A wing stalls when the air meets it too steeply from either side, and the bench goes by that too.
 - "Glides" speaks for the trial's throw alone. Such a plane may still stall on its way to settling,
   after another throw, or in moving air.
-- A touch that turns into a scroll, or is interrupted, puts a slider, the clip or the arrow back.
+- A touch that turns into a scroll, or is interrupted, puts a slider, the clip or the arrow back. It's
+  no change by hand, so Put back is still on offer afterward.
 - Tabs share one bench, but each has its own Put back. Any change to the plane in another tab ends
   the offer, since taking it would erase that tab's work.
 - A fold is refused if its flap would be tiny, or would hang over the paper's edge.

@@ -22,6 +22,10 @@ pub live airframe = Airframe.of(@shape)
 var set_aside: Design? = none
 pub live can_put_back = @set_aside is some(kept) and kept != @design
 
+// While a pointer is down on the bench, this is the plane that it found there, and the one that was
+// set aside.
+var before_gesture: (Design, Design)? = none
+
 // For a moment after a fold, this is the paper as it was and the crease, so that the flap can be
 // seen to turn.
 pub var turning: (Paper, Line)? = none
@@ -55,6 +59,21 @@ pub fn put_back() {
 fn change_by_hand(next: Design) {
   if next != @design { @set_aside = none }
   put(next)
+}
+
+pub fn begin_gesture() {
+  if @set_aside is some(kept) { @before_gesture = (@design, kept) }
+}
+
+pub fn end_gesture() { @before_gesture = none }
+
+// A finger moves a slider even if it only came down to scroll. Once the controls have undone that,
+// the plane hasn't been changed by hand, so the offer stands.
+pub fn cancel_gesture() {
+  if @before_gesture is some((found, kept)) and found == @design {
+    @set_aside = kept
+    end_gesture()
+  }
 }
 
 pub fn add_fold(fold: Fold) {

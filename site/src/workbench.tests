@@ -1,6 +1,6 @@
 import random
 import test_tabs { BrowserTab, css, wait }
-import ./game { launches_left_on, open_challenge, open_game, throw_plane }
+import ./game { launches_left_on, open_challenge, open_game, open_phone, throw_plane }
 import ./rules/patterns { Pattern }
 import ./views/words { bend_words, clip_words, fold_words }
 
@@ -185,4 +185,45 @@ test "Put back works when the browser won't save" {
   mine = plane_on(tab)
   for button in ["Dart", "Moth", "Put back"] { tab.click(button) }
   expect plane_on(tab) == mine
+}
+
+test "a touch that's canceled is no change by hand, wherever on the bench it began" {
+  set_time_limit(120s)
+  tab = open_phone()
+  mine = plane_on(tab)
+  tab.click("Dart")
+
+  // The Dart's clip is under the last of these.
+  starts: List<(Text, F64, F64)> = [
+    ("Keel", 120.0, 6.0), ("Tail", 20.0, 6.0), ("Paper clip", 20.0, 6.0),
+    (css(".mat"), 223.0, 0.0),
+  ]
+  for (target, x, y) in starts {
+    tab.finger_down(target, x, y)
+    tab.finger_move(target, x - 50.0, y)
+    expect not tab.is_visible("Put back")
+    tab.cancel_touch()
+    expect tab.is_visible("Put back")
+  }
+
+  // These are a scroll that begins on a slider, and then two fingers at once.
+  tab.finger_down("Tail", 20.0, 6.0)
+  tab.finger_move("Tail", 20.0, -80.0)
+  tab.finger_up()
+  tab.finger_down("Keel", 120.0, 6.0)
+  tab.finger_down("Tail", 20.0, 6.0, finger: 2)
+  tab.cancel_touch()
+  tab.click("Put back")
+  expect plane_on(tab) == mine
+}
+
+test "a finger that's lifted has changed the plane, and a later scroll brings no offer back" {
+  tab = open_phone()
+  tab.click("Dart")
+  tab.finger_down("Tail", 20.0, 6.0)
+  tab.finger_up()
+  tab.type("Tail", "24")
+  tab.finger_down("Tail", 20.0, 6.0)
+  tab.cancel_touch()
+  expect tab.value("Tail") == "24" and not tab.is_visible("Put back")
 }
