@@ -24,8 +24,7 @@ it you need Node 22.15 or later.
 1. **Should Start over exist?** The brief says "exactly five launches", and Start over gives another
    five for the price of the stars. Without it, a challenge that's been missed is lost for good.
 2. **Should the count hold when saving fails?** With full storage the page warns and plays on, and a
-   reload gives the unsaved launches back. It could refuse to launch. A logbook that can't be read
-   gives a new game without a word, though its text is kept under "logbook.unread". And of two tabs
+   reload gives the unsaved launches back. It could refuse to launch. And of two tabs
    that launch within a few milliseconds, one's launch may be lost.
 3. **Should radiators be solid?** They stand behind the flight, like the ladder and the doors, so a
    low plane crosses one in the picture. Making them solid would change some saved misses.
@@ -63,6 +62,8 @@ Where the proofs stop:
 
 These are checked at run time: a design's and a throw's settings are within their limits, and a
 saved logbook has at most five launches for each challenge. One that can't be read gives a new game.
+A notice then says so at the top of the window until the next launch, and the text is kept, under
+"logbook.unread" once a launch has been saved. That's only tested.
 
 ## Where the brief was silent
 

@@ -30,6 +30,17 @@ h1, h2, h3 { font-family: var(--font-heading) }
   padding: 0 1.25rem 2rem;
 }
 
+/* It stays in view, since a reload comes back to wherever the page was scrolled. */
+.unread {
+  position: sticky;
+  top: 0.25rem;
+  z-index: 2;
+  margin: 0.25rem 0 0;
+  padding-block: 0.4rem;
+  border: 1px solid var(--gold);
+  font-weight: 600;
+}
+
 .masthead {
   display: flex;
   flex-wrap: wrap;
@@ -82,7 +93,10 @@ h1, h2, h3 { font-family: var(--font-heading) }
 .stage { grid-area: stage }
 .records { grid-area: trace; display: grid; grid-template-columns: minmax(0, 1fr); gap: 1rem }
 
-@media (min-width: 60.01rem) and (min-height: 44rem) { .bench { position: sticky; top: 1rem } }
+@media (min-width: 60.01rem) and (min-height: 44rem) {
+  .bench { position: sticky; top: 1rem }
+  .unread ~ main .bench { top: 3.25rem }
+}
 
 /* Each part of the page is a sheet of paper on the desk. */
 .stage, .sheet {

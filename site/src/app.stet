@@ -57,6 +57,7 @@ view Page() {
   }
 
   <div class="page light" on.keydown={press(event)}>
+    <UnreadNotice/>
     <header class="masthead">
       <h1>"Paper Planes " <em>"in the Atrium"</em></h1>
       <ChallengeTabs/>
@@ -89,6 +90,14 @@ view Page() {
 }
 
 fn launch_by_key() { game.launch() }
+
+view UnreadNotice() {
+  if saved_logbook.is_unreadable {
+    <p class="alert warning unread" role="alert">
+      "Your saved launches couldn't be read, so this is a new game."
+    </p>
+  }
+}
 
 view ChallengeTabs() {
   <tabs.Tabs

@@ -10,6 +10,9 @@ live slot = storage.slot("logbook", Logbook(), on.outside_change: game.show_late
 
 pub live value = @slot.value
 
+// If a launch can't be saved, the unreadable text is still there, but the new game has begun.
+pub live is_unreadable = @slot.is_unreadable and @slot.found is none
+
 // Returns false if the challenge has had its five launches, even in a tab that this one hasn't yet
 // heard from.
 pub fn record(challenge: Challenge, launch: Launch) -> Bool {

@@ -1,6 +1,6 @@
 import json
-import test_tabs { BrowserTab }
-import ./game { launches_left_on, open_game }
+import test_tabs { BrowserTab, css }
+import ./game { launches_left_on, open_challenge, open_game }
 import ./rules/launch { glider_launch }
 
 with test_tabs
@@ -59,4 +59,39 @@ test "whatever has become of the saved text, the player gets the launches or is 
 
   // The last of them is the sound one.
   expect not tab.is_visible(notice)
+}
+
+test "the notice outlasts all but a launch, which ends it in every tab" {
+  (first, second) = (open_with_logbook("nonsense"), open_game())
+  first.click("Dart")
+  open_challenge(first, "Fables")
+  first.reload()
+  expect first.is_visible(notice) and second.is_visible(notice)
+  first.click("Launch")
+  expect not first.is_visible(notice) and not second.is_visible(notice)
+}
+
+test "a launch ends the notice even if it can't be saved, and the text is still kept" {
+  tab = open_with_logbook("nonsense")
+  tab.set_storage_full(true)
+  tab.click("Launch")
+  expect not tab.is_visible(notice) and launches_left_on(tab) == "4 launches left"
+  expect tab.stored(:local, "logbook") == "nonsense"
+}
+
+test "the notice is in view on a laptop and a phone, however far the page is scrolled" {
+  tab = open_with_logbook("nonsense")
+  tab.resize(1366, 650)
+  button = tab.bounding_box("Launch")
+  expect button.y + button.height <= 650.0
+
+  for width in [1366, 340] {
+    tab.resize(width, 650)
+    for down in [-2000.0, 2000.0] {
+      tab.scroll_by(css(".page"), 0.0, down)
+      box = tab.bounding_box(css(".unread"))
+      expect 0.0 <= box.y and box.y + box.height <= 650.0
+      expect (tab.bounding_box(css("h1")).y < 0.0) == (down > 0.0)
+    }
+  }
 }
