@@ -19,16 +19,16 @@ it you need Node 22.15 or later.
     stet test           # runs the tests, some of them in Chromium
     stet release        # writes the site to site/dist
 
-## Open questions for the owner
+## What the owner has decided
 
-1. **Should Start over exist?** The brief says "exactly five launches", and Start over gives another
-   five for the price of the stars. Without it, a challenge that's been missed is lost for good.
-2. **Should the count hold when saving fails?** With full storage the page warns and plays on, and a
-   reload gives the unsaved launches back. It could refuse to launch. And of two tabs
-   that launch within a few milliseconds, one's launch may be lost.
-3. **Should radiators be solid?** They stand behind the flight, like the ladder and the doors, so a
-   low plane crosses one in the picture. Making them solid would change some saved misses.
-4. **Should Start over always ask?** It doesn't before it erases five launches that won nothing.
+- After the fifth launch, Start over gives five more, and asks first only if there are stars to
+  lose. It erases the old launches and their stars, so a score comes from one set of five.
+- With full storage the page warns and plays on, and a reload gives the unsaved launches back. Two
+  tabs that launch at once may lose a launch.
+- Radiators stand behind the flight, like the ladder and the doors, and aren't solid.
+- A flight ends at its first touch, partway through its last move. The plane is drawn there, and
+  distances go by it, also for saved launches. The last speed and wing angle come from that move's
+  end, up to 5 ms later, so a stall that begins in that move is marked.
 
 ## The rules, and how they're checked
 
@@ -68,9 +68,7 @@ A notice then says so at the top of the window until the next launch, and the te
 ## Where the brief was silent
 
 - A landing doesn't end a challenge. All five launches can be used, and the best one counts.
-- After the fifth launch, Start over gives five more. It erases the old ones and their stars, so a
-  score always comes from one set of five. If another tab has played a new five meanwhile, it shows
-  those, and erases nothing.
+- If another tab has played a new five meanwhile, Start over shows those, and erases nothing.
 - A launch is spent as it leaves the hand. Launches are kept in the browser, and are flown again
   from their settings when they're shown, so a change to the physics would change old results.
 - If another tab has just used the last launch, Launch shows that tab's result, and flies nothing.
@@ -87,9 +85,6 @@ A notice then says so at the top of the window until the next launch, and the te
   the roof and the floor are in its way.
 - Coming down through a shelf's top is a landing, even at its very corner. Going in by its side is a
   hit, however near the top.
-- A flight ends at its first touch, partway through its last move. The plane is drawn there, and its
-  distances are measured from there. Its last speed and wing angle are from that move's end, up to
-  5 ms later, so a stall that begins in that move is marked.
 - The challenges can be played in any order.
 
 ## The code
@@ -103,4 +98,5 @@ A notice then says so at the top of the window until the next launch, and the te
 
 The page uses Stet's look, tabs, dialog, tooltips, shortcuts, icons and data table. It leaves out
 extra/zoomable, since a drag in the hall aims the throw and the whole flight should stay in view,
-and toasts, since a flight's result should stay until the next one.
+and toasts, since a flight's result, Put back and the notice of a new game each have to stay until
+the player does something that ends them.
