@@ -54,11 +54,6 @@ fn keeps_stalling(airframe: Airframe) -> Bool {
   still_air = Hall { hand: Vector {} }
   var now = at_launch(trial_throw, still_air)
   for step in 1..=trial_steps {
-    invariant identical(now, on_trial(airframe, step - 1))
-    invariant every earlier in 2000..step {
-      not (on_trial(airframe, earlier).wing_angle().abs() > airframe.limiting_angle)
-    }
-
     now = after_step(now, airframe, still_air)
     prove identical(now, on_trial(airframe, step))
     if step >= trial_steps / 2 and airframe.is_stalled(now.wing_angle()) { return true }

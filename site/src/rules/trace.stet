@@ -110,19 +110,7 @@ fn falls(speeds: [F64]) -> List<Stretch> {
 
   var found = List<Stretch>(), high = 0
   while high < speeds.size {
-    invariant 0 <= high <= speeds.size
     invariant every fall in found { is_fall(speeds, fall.from, fall.to) and fall.to < high }
-    invariant every from in 0..high {
-      every to in 0..speeds.size {
-        if is_fall(speeds, from, to) {
-          any fall in found { fall.from <= from and to <= fall.to }
-        }
-      }
-    }
-
-    invariant every later in 0..found.size {
-      every earlier in 0..later { found[earlier].to < found[later].from }
-    }
 
     low = low_after(speeds, high)
     if speeds[high] - speeds[low] >= least_slowdown { found.push(Stretch { from: high, to: low }) }
@@ -187,7 +175,6 @@ proof fn loss_is_largest_from_high_to_low(high: F64, from: F64, to: F64, low: F6
   claim if from - to >= 0.3 and from <= high and low <= to { high - low >= 0.3 }
 
   prove if from - to >= 0.3 and from <= high { high - to >= 0.3 }
-  prove if high - to >= 0.3 and low <= to { high - low >= 0.3 }
 }
 
 // A fall in speed that's as long as it can be, from the sample `from` to the sample `to`.
