@@ -39,7 +39,7 @@ it you need Node 22.15 or later.
 | A stall is marked only where the wing passed its limiting angle. | The stalls found in a flight, and the notes on them, cover just the steps at which the angle was past the limit. | Working out that angle, drawing the marks, and that the forces change at those same steps. |
 | The bench says "Glides" only after a trial. | A plane whose wing balances in a glide is thrown level at 5.0 m/s in still air, with nothing in its way, for 20 seconds. Its forecast is a swoop if the wing is past its limiting angle at any step from 10 seconds on, and otherwise a glide. The trial changes no other forecast, and no figure. | Finding where the wing balances, and the glide's figures. That the bench shows the forecast, in green and with figures only for a glide. |
 | Each challenge allows exactly five launches. | The logbook takes each of the first five, whatever the plane, refuses a sixth, and leaves other challenges alone. It only clears a challenge that has had all five, and only if those are the five that were given up. A plane takes off only if the logbook took a launch, and a launch that the page allows is always offered to it. | The page allows each of the five, and logs it once and under the open challenge, through reloads and second tabs, and with full storage until a reload. Start over gives up the launches that were on show, and asks first if they won stars. |
-| A replaced plane can be put back. | After replacements in a row, the plane that's kept is the one from before the first. Only a replacement, Put back or a change by hand can change the bench. | That patterns and Reuse count as replacements. Put back restores the folds, keel, tail and clip, and not the aim. The offer outlasts launches and a change of challenge, and is hidden while it would change nothing. It ends when it's used, at a change by hand, or at a reload. |
+| A replaced plane can be put back. | After replacements in a row, the plane that's kept is the one from before the first. The page saves the bench only for a replacement, Put back or a change by hand. | That patterns and Reuse count as replacements. Put back restores the folds, keel, tail and clip, and not the aim. The offer outlasts launches and a change of challenge, and is hidden while it would change nothing. It ends when it's used, at a change by hand, or at a reload. |
 | Refolding between launches is free, and so are the trial and Put back. | Only the Launch button and the keyboard's launch command can add to the logbook, and only the Start over button can clear it. Besides those, the page saves only the bench and the stance, which is the aim and the open challenge. | That saving those two leaves the logbook alone, and that only L gives the launch command. |
 | Radiators and open doors give the only lift. | The wind at each step of a flight is the hall's wind at that place, and it's still wherever no current from a radiator or a door reaches. | The currents reach just where they're drawn, and how hard they blow. A plane never gains energy in still air. |
 | A plane stops at the first thing that it touches. | No move before a flight's last cuts into a shelf or a banner, even at a corner, or leaves the hall. The last move meets the kind of thing that the flight says it ended on. A flight ends in the air only after 20 seconds. | A move is under 10 cm, which is too short to land on a shelf and meet something else as well. A flight that doesn't land ends on the surface that it met. |
