@@ -10,6 +10,7 @@ shelf to land on, and the only rising air comes from radiators and open doors.
    shelf wins a star, two within 60 cm of the ribbon, and three within 20 cm.
 3. **Read the trace.** Purple is where the plane slowed, and red is where it stalled. The notes
    divide each loss of speed among climbing, drag, stalled drag and moving air.
+4. **Get a hint** if you're stuck. Whatever it suggests has been flown, and lands.
 
 It's written in Stet, whose web pages are experimental. It has only been tried in Chromium. To run
 it you need Node 22.15 or later.
@@ -29,6 +30,33 @@ it you need Node 22.15 or later.
 - A flight ends at its first touch, partway through its last move. The plane is drawn there, and
   distances go by it, also for saved launches. The last speed and wing angle come from that move's
   end, up to 5 ms later, so a stall that begins in that move is marked.
+
+## Hints
+
+- "Get a hint" is offered when three or four of a challenge's launches are down, none has landed on
+  its shelf, and none is in the air. Asking is free, and can be repeated.
+- The hint is about the launch on show, whatever is on the bench. Each of its lines gives the
+  smallest change of its kind that lands on the shelf, with everything else kept, or says that none
+  does.
+  - **Throw:** the fewest steps of the angle or the speed. Ties go to the angle, then the lower value.
+  - **Trim:** the fewest steps of the keel, the tail or the clip. Ties go in that order, then to the
+    lower value, which for the clip is nearer the nose.
+  - **Folds:** the fewest presses of Unfold and the fold buttons. Ties go to the shorter list, then
+    by the buttons' order at the first difference.
+- If no line has a change, "A fresh start" gives that shelf's own plane and throw, which win one star.
+- The hint goes when another launch is shown or flown, at a change of challenge, or at a reload.
+- Pressing a suggestion sets up its whole plane and throw, and Put back works as it does after Reuse.
+  The hall draws a suggestion's path, dashed, just while the bench and the aim match it.
+- Every launch after the first request says "with help" in the logbook, in every tab, until Start
+  over. Stars count as before, and the finale says how many shelves were won without help. Games
+  that were saved before there were hints count as played without help.
+
+## What's drawn
+
+- The hall numbers the flights that aren't on show. Its labels and numbers keep clear of the aim's
+  handle, of stall lines and of each other, and can be read on an upright phone.
+- The trace lists all of its notes, and the chart fits the flight's top speed.
+- A plane that swoops is told to flatten its tail, or if that's flat or down, to slide the clip forward.
 
 ## The rules, and how they're checked
 
