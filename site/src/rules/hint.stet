@@ -3,6 +3,7 @@ import ./challenges { Challenge }
 import ./flight { Throw, ThrowAngle, ThrowSpeed }
 import ./launch { Launch, stars }
 import ./paper { Fold, Paper }
+import ./patterns { Pattern, design_of }
 import ./plane { Bend, ClipPlace, Design, Folds, Keel, most_folds }
 
 // A hint has a line for each of these.
@@ -29,11 +30,44 @@ pub fn Change.made_to(self, launch: Launch) -> Launch {
   }
 }
 
-pub fn lands(launch: Launch, challenge: Challenge) -> Bool {
+fn lands(launch: Launch, challenge: Challenge) -> Bool {
   stars(launch.flight(challenge), challenge) > 0
 }
 
-pub fn smallest_change(kind: Kind, launch: Launch, challenge: Challenge) -> Change? {
+// A line of a hint has no change if none of its kind lands.
+pub data Line { kind: Kind, change: Change? }
+
+// What's said about one launch. There's a fresh start only if no line has a change.
+pub data Hint { launch: Launch, lines: List<Line>, fresh_start: Launch? }
+
+pub fn Hint.of(launch: Launch, challenge: Challenge) -> Hint {
+  lines = Kind.all.map(kind => Line { kind, change: smallest_change(kind, launch, challenge) })
+  is_stuck = lines.all(line => line.change is none)
+  Hint { launch, lines, fresh_start: if is_stuck { fresh_start(challenge) } else { none } }
+}
+
+// Each whole plane and throw that the hint offers.
+pub fn Hint.suggestions(self) -> List<Launch> {
+  if @fresh_start is some(fresh) { return [fresh] }
+  @lines.filter_map(line => line.change.map(change => change.made_to(@launch)))
+}
+
+// Each of these wins just one star, which leaves the player the other two to find.
+table fresh_start(challenge: Challenge) -> Launch {
+  :poetry      => from_pattern(:glider, 10, 0, 55)
+  :atlases     => from_pattern(:glider, 10, -10, 70)
+  :periodicals => from_pattern(:glider, 10, -20, 50)
+  :astronomy   => from_pattern(:glider, 10, 15, 50)
+  :fables      => from_pattern(:glider, 25, -25, 70)
+  :returns     => from_pattern(:moth, 12, 65, 80)
+  :rare_books  => from_pattern(:arrow, 24, 40, 75)
+}
+
+fn from_pattern(pattern: Pattern, bend: Bend, angle: ThrowAngle, speed: ThrowSpeed) -> Launch {
+  Launch { design: Design { ..design_of(pattern), bend }, throw: Throw { angle, speed } }
+}
+
+fn smallest_change(kind: Kind, launch: Launch, challenge: Challenge) -> Change? {
   settings(kind)
     .filter(change => change.made_to(launch) != launch)
     .sorted_by(change => change.rank(launch))

@@ -1,8 +1,7 @@
 import ./launch { glider_launch }
-import ./patterns { Pattern, design_of }
 
 fn changes(launch: Launch, challenge: Challenge) -> List<Change?> {
-  Kind.all.map(kind => smallest_change(kind, launch, challenge))
+  Hint.of(launch, challenge).lines.map(line => line.change)
 }
 
 fn thrown(pattern: Pattern, angle: Int, speed: Int) -> Launch {
@@ -39,6 +38,22 @@ test "at Rare Books, the Glider, the Dart and the Arrow each get their own chang
     == [none, none, some(:folds([:tuck, :corners, :tuck, :ears]))]
   expect changes(thrown(:arrow, 30, 60), :rare_books)
     == [some(:speed(75)), some(:clip(45)), some(:folds([:corners, :corners, :hem, :tuck]))]
+}
+
+test "every shelf's fresh start can be folded on the bench, and wins exactly one star" {
+  for challenge in Challenge.all {
+    fresh = fresh_start(challenge)
+    expect stars(fresh.flight(challenge), challenge) == 1
+    expect refolded(Design { ..fresh.design, folds: [] }).has(fresh.design)
+  }
+}
+
+test "a hint has a fresh start just when none of its lines has a change" {
+  expect Hint.of(glider_launch(45, 40), :fables).suggestions() == [fresh_start(:fables)]
+
+  hint = Hint.of(thrown(:dart, 15, 60), :rare_books)
+  expect hint.fresh_start is none
+  expect hint.suggestions().map(it => it.design.folds) == [[:tuck, :corners, :tuck, :ears]]
 }
 
 // The rest is a slow model, which works the controls as a player would.
@@ -116,10 +131,10 @@ test "each line is the first landing that a patient player would come to" (
   }
 
   launch = Launch { design, throw: drawn.throw }
-  for kind in Kind.all {
-    expect smallest_change(kind, launch, challenge).map(change => change.made_to(launch))
-      == found_by_hand(kind, launch, challenge)
-  }
+  hint = Hint.of(launch, challenge)
+  expect hint.lines.map(line => line.change.map(change => change.made_to(launch)))
+    == Kind.all.map(kind => found_by_hand(kind, launch, challenge))
+  expect not hint.suggestions().is_empty() and hint.suggestions().all(it => wins(it, challenge))
 }
 
 test "the folds that are tried are just those that the bench allows, in the order of its presses" {
