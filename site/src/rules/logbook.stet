@@ -6,7 +6,11 @@ import ./launch { Launch }
 
 pub const launches_allowed = 5
 
-pub type Logbook { rounds: Map<Text, List<Launch>> = Map() }
+pub type Logbook {
+  rounds: Map<Text, List<Launch>> = Map(),
+  // How many of a challenge's launches had been made when its first hint was asked for.
+  asked_after: Map<Text, Int> = Map(),
+}
   // No challenge ever has more than five launches.
   claim every _, launches in @rounds { launches.size <= 5 }
 
@@ -26,6 +30,11 @@ pub fn Logbook.launches_left(self, challenge: Challenge) -> Int {
   launches_allowed - @launches(challenge).size
 }
 
+// Whether the launch at this index is made after a hint was asked for. It may be still to come.
+pub fn Logbook.is_helped(self, challenge: Challenge, index: Int) -> Bool {
+  @asked_after.get(challenge.name) is some(count) and index >= count
+}
+
 // Returns false if the challenge has had its five launches.
 pub fn Logbook.record(edit self, challenge: Challenge, launch: Launch) -> Bool {
   // Each of the first five is allowed, whatever the plane and however the others went.
@@ -40,8 +49,37 @@ pub fn Logbook.record(edit self, challenge: Challenge, launch: Launch) -> Bool {
     other == challenge or @launches(other) == (old self).launches(other)
   }
 
+  // No launch gains or loses its mark.
+  claim every each: Challenge {
+    every index in 0..5 { @is_helped(each, index) == (old self).is_helped(each, index) }
+  }
+
   if @launches_left(challenge) == 0 { return false }
   @rounds[challenge.name] = @launches(challenge) + [launch]
+  true
+}
+
+// Notes a request for a hint. `seen` is the page as the player saw it. If another tab has changed
+// that, the hint would be about some other state of play, and this returns false.
+pub fn Logbook.ask_for_hint(edit self, challenge: Challenge, seen: [Launch]) -> Bool {
+  claim result == ((old self).launches(challenge) == seen)
+
+  // Asking neither spends a launch nor returns one.
+  claim every each: Challenge { @launches(each) == (old self).launches(each) }
+
+  // Every launch that's still to come in this set is marked, and no other's mark changes.
+  claim every each: Challenge {
+    every index in 0..5 {
+      if result and each == challenge and index >= seen.size {
+        @is_helped(each, index)
+      } else {
+        @is_helped(each, index) == (old self).is_helped(each, index)
+      }
+    }
+  }
+
+  if @launches(challenge) != seen { return false }
+  if not @is_helped(challenge, seen.size) { @asked_after[challenge.name] = seen.size }
   true
 }
 
@@ -57,7 +95,7 @@ pub fn Logbook.start_over(edit self, challenge: Challenge, given_up: [Launch]) {
   }
 
   claim if (old self).launches(challenge) == given_up and given_up.size == 5 {
-    @launches(challenge).is_empty()
+    @launches(challenge).is_empty() and every index in 0..5 { not @is_helped(challenge, index) }
   } else {
     identical(self, old self)
   }
@@ -66,7 +104,14 @@ pub fn Logbook.start_over(edit self, challenge: Challenge, given_up: [Launch]) {
     other == challenge or @launches(other) == (old self).launches(other)
   }
 
+  claim every other: Challenge {
+    every index in 0..5 {
+      other == challenge or @is_helped(other, index) == (old self).is_helped(other, index)
+    }
+  }
+
   if @launches_left(challenge) == 0 and @launches(challenge) == given_up {
     @rounds[challenge.name] = []
+    _ = @asked_after.swap_remove(challenge.name)
   }
 }
