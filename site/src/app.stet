@@ -4,23 +4,26 @@ import widgets/shortcuts
 import widgets/tabs
 import widgets/tooltips
 import ./game
+import ./hints
 import ./rules/challenges { Challenge, briefing }
 import ./rules/logbook { Logbook }
 import ./saved_logbook
 import ./views/atrium { Atrium }
 import ./views/bench { Bench }
 import ./views/help { Help, commands }
+import ./views/hint_panel { HintButton, HintPanel }
 import ./views/launch_table { LaunchTable }
 import ./views/launcher { LaunchButton, LaunchCount, Launcher, Outcome }
 import ./views/rating { Stars }
 import ./views/trace_panel { TracePanel }
 import ./workbench
 
-// These cover every handler, including any that's added later. The page saves in just four places.
+// These cover every handler, including any that's added later. The page saves in just five places.
 // No claim knows which key is written, so that the last two keep off the logbook's is only tested.
 claim never uses Storage.set except [
   saved_logbook.record,
   saved_logbook.start_over,
+  saved_logbook.ask_for_hint,
   game.set_stance,
   workbench.put,
 ]
@@ -29,6 +32,10 @@ claim never uses Storage.set except [
 // refolding, aiming, replaying and reusing all leave the logbook alone.
 claim never uses saved_logbook.record except [LaunchButton, launch_by_key]
 claim never uses saved_logbook.start_over except [launcher.StartOverButton]
+
+// Only the hint's button marks launches as helped, and no hint is given until it has.
+claim never uses saved_logbook.ask_for_hint except [HintButton]
+claim before hints.give() { Logbook.ask_for_hint returned true }
 
 // Nothing gets at the bench's plane without deciding what becomes of the offer to put one back.
 claim never uses workbench.put except [
@@ -78,6 +85,7 @@ view Page() {
           <Atrium/>
           <Launcher/>
           <Outcome/>
+          <HintPanel/>
         </section>
         <Bench/>
         <div class="records"><TracePanel/><LaunchTable/></div>

@@ -92,8 +92,12 @@ pub fn show(index: Int) {
 // Sets up an earlier launch again, to change it or to repeat it.
 pub fn reuse(index: Int) {
   earlier = @launches.get(index) else return
-  workbench.replace(earlier.design)
-  aim(earlier.throw)
+  set_up(earlier)
+}
+
+pub fn set_up(next: Launch) {
+  workbench.replace(next.design)
+  aim(next.throw)
 }
 
 pub fn replay() {

@@ -1,5 +1,5 @@
-// The logbook that's kept in the browser. Its slot is private, so these two functions are the only
-// ways to change it, and app.stet's claims say who may call them.
+// The logbook that's kept in the browser. Its slot is private, so these three functions are the
+// only ways to change it, and app.stet's claims say who may call them.
 import storage
 import ./game
 import ./rules/challenges { Challenge }
@@ -17,6 +17,11 @@ pub live is_unreadable = @slot.is_unreadable and @slot.found is none
 // heard from.
 pub fn record(challenge: Challenge, launch: Launch) -> Bool {
   @slot.change(it => it.record(challenge, launch))
+}
+
+// Returns false if the challenge's launches are no longer those that the player saw.
+pub fn ask_for_hint(challenge: Challenge, seen: [Launch]) -> Bool {
+  @slot.change(it => it.ask_for_hint(challenge, seen))
 }
 
 pub fn start_over(challenge: Challenge, given_up: [Launch]) {

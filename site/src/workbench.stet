@@ -18,7 +18,7 @@ pub live design = @saved.value.design
 pub live shape = Shape.of(@design)
 pub live airframe = Airframe.of(@shape)
 
-// The plane from before the latest run of patterns and Reuses.
+// The plane from before the latest run of patterns, Reuses and suggestions.
 var set_aside: Design? = none
 pub live can_put_back = @set_aside is some(kept) and kept != @design
 

@@ -7,7 +7,7 @@ import ./views/words { bend_words, clip_words, fold_words }
 with test_tabs
 
 // The folds, and then the keel, the tail and the clip.
-fn plane_on(tab: BrowserTab) -> List<Text> { tab.texts(css(".made p, .trim .reading")) }
+pub fn plane_on(tab: BrowserTab) -> List<Text> { tab.texts(css(".made p, .trim .reading")) }
 
 test "Put back restores my own plane after two patterns and a launch, and returns no launch" {
   tab = open_game()

@@ -5,7 +5,7 @@ import ../game
 import ../rules/launch { stars }
 import ../rules/verdict { verdict }
 import ./rating { Stars }
-import ./words { bend_words, clip_words, fold_words, speed_words }
+import ./words { fold_words, throw_words, trim_words }
 
 data Entry { number: Int, folds: Text, trim: Text, throw: Text, result: Text, won: Int }
 Entry is fields.Fields
@@ -19,8 +19,8 @@ fn entries() -> List<Entry> {
     Entry {
       number: index + 1,
       folds: fold_words(design),
-      trim: "Keel {design.keel} mm, tail {bend_words(design)}, clip {clip_words(design)}",
-      throw: "{launch.throw.angle}° at {speed_words(launch.throw)}",
+      trim: trim_words(design),
+      throw: throw_words(launch.throw),
       result: verdict(flight, game.challenge),
       won: stars(flight, game.challenge),
     }

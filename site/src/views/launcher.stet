@@ -2,10 +2,12 @@
 import icons { Icon }
 import widgets/dialog
 import ../game
+import ../hints
 import ../rules/flight { Throw }
 import ../rules/launch { stars }
 import ../rules/logbook { launches_allowed }
 import ../rules/verdict { advice, verdict }
+import ./hint_panel { HintButton }
 import ./slider { Slider }
 import ./rating { Stars }
 import ./words { speed_words }
@@ -79,6 +81,7 @@ view StartOverButton() {
 pub view Outcome() {
   <div class="outcome">
     <div role="status"><Verdict/></div>
+    if hints.is_offered { <HintButton/> }
     if not game.is_airborne {
       if game.launches_left == 0 { <StartOverButton/> }
       if game.scores[Int(game.challenge)] > 0 and game.challenge.next() is some(next) {

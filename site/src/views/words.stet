@@ -17,4 +17,10 @@ pub fn clip_words(design: Design) -> Text {
   "{(shape.clip - shape.paper.nose()).to_fixed(0)} mm back"
 }
 
+pub fn trim_words(design: Design) -> Text {
+  "Keel {design.keel} mm, tail {bend_words(design)}, clip {clip_words(design)}"
+}
+
+pub fn throw_words(throw: Throw) -> Text { "{throw.angle}° at {speed_words(throw)}" }
+
 pub fn speed_words(throw: Throw) -> Text { "{(F64(throw.speed) / 10.0).to_fixed(1)} m/s" }

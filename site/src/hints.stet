@@ -1,0 +1,43 @@
+// The offer of a hint, and the hint that's on show.
+import ./game
+import ./rules/challenges { Challenge }
+import ./rules/hint { Hint }
+import ./rules/launch { Launch }
+import ./saved_logbook
+
+pub live is_offered =
+  3 <= game.launches.size <= 4 and not game.is_airborne and game.scores[Int(game.challenge)] == 0
+
+// A hint lasts until any of these changes.
+data Occasion { challenge: Challenge, launches: List<Launch>, shown_index: Int }
+
+live occasion = Occasion {
+  challenge: game.challenge,
+  launches: game.launches,
+  shown_index: game.shown_index,
+}
+
+var given: (Occasion, Hint)? = none
+
+pub live shown = if @given is some((asked_on, hint)) and asked_on == @occasion {
+  some(hint)
+} else {
+  none
+}
+
+// Going back to the launch that a hint was about doesn't bring it back.
+task forget {
+  run while @given is not none and @shown is none
+
+  @given = none
+}
+
+pub fn ask() {
+  // The request is logged first, so that no hint is seen without it.
+  if @is_offered and saved_logbook.ask_for_hint(game.challenge, copy game.launches) { give() }
+}
+
+fn give() {
+  @given = (@occasion, Hint.of(game.launches[game.shown_index], game.challenge))
+  Window.scroll_into_view("hint")
+}

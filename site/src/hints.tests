@@ -1,0 +1,180 @@
+import json
+import test_tabs { BrowserTab, css, wait }
+import ./game { launches_left_on, open_challenge, open_game, throw_plane, verdict_on }
+import ./rules/flight { Throw }
+import ./rules/launch { glider_launch }
+import ./rules/logbook { Logbook }
+import ./rules/patterns { design_of }
+import ./workbench { plane_on }
+
+with test_tabs
+
+const offer = "Get a hint"
+const no_throw = "No one change to the throw lands it"
+const no_trim = "No one change to the trim lands it"
+const no_folds = "No one change to the folds lands it"
+const tail_up = "Tail 22° up lands on Fables"
+
+fn lines_on(tab: BrowserTab) -> List<Text> { tab.texts(css(".hint dd > :first-child")) }
+fn aim_on(tab: BrowserTab) -> List<Text> { tab.texts(css(".launcher .reading")) }
+
+fn ask_on(tab: BrowserTab) -> List<Text> {
+  tab.click(offer)
+  lines_on(tab)
+}
+
+fn logged(challenge: Challenge, launches: [Launch]) -> Text {
+  var logbook = Logbook()
+  for launch in launches { expect logbook.record(challenge, launch) }
+  json.encode(logbook)
+}
+
+pub fn open_after(challenge: Challenge, launches: [Launch]) -> BrowserTab {
+  tab = open_game()
+  tab.store(:local, "logbook", logged(challenge, launches))
+  open_challenge(tab, challenge.target().name)
+  tab
+}
+
+fn three_misses() -> List<Launch> {
+  [glider_launch(45, 40), glider_launch(15, 60), glider_launch(0, 50)]
+}
+
+fn open_hint_at_fables() -> BrowserTab {
+  tab = open_after(:fables, three_misses())
+  tab.click(offer)
+  tab
+}
+
+test "a hint is offered once the third miss is down, and asking is free" {
+  tab = open_game()
+  open_challenge(tab, "Fables")
+  throw_plane(tab, 45, 40)
+  throw_plane(tab, 15, 60)
+  expect not tab.is_visible(offer)
+  tab.type("Angle", "0")
+  tab.type("Speed", "50")
+  tab.click("Launch")
+  expect tab.is_visible("Launch 3 is in the air…") and not tab.is_visible(offer)
+  wait(12s)
+
+  expect lines_on(tab).is_empty()
+  for _ in 0..2 {
+    expect ask_on(tab) == [no_throw, tail_up, "Corners in, Nose back lands on Fables"]
+    expect tab.texts(css(".hint dt")) == ["Throw", "Trim", "Folds"]
+    expect launches_left_on(tab) == "2 launches left"
+  }
+}
+
+test "a hint is about the launch on show, and with no change to offer it has a fresh start" {
+  tab = open_hint_at_fables()
+  tab.click("Dart")
+  tab.click("Trace launch 2")
+  expect lines_on(tab).is_empty()
+  expect ask_on(tab)
+    == [no_throw, "Tail flat lands on Fables", "Corners in, Hem, Nose back lands on Fables"]
+
+  tab.click("Trace launch 1")
+  expect ask_on(tab) == [no_throw, no_trim, no_folds, "A fresh start"]
+  tab.click("A fresh start")
+  tab.click("Launch")
+  wait(12s)
+  expect verdict_on(tab).starts_with("Launch 4: Landed on Fables,")
+  expect tab.count(css(".atrium .star")) == 1
+}
+
+test "a suggestion sets up its whole plane and throw, which can be put back, and which lands" {
+  tab = open_hint_at_fables()
+  tab.click("Dart")
+  tab.type("Keel", "30")
+  tab.type("Angle", "45")
+  mine = plane_on(tab)
+  tab.click(tail_up)
+  expect plane_on(tab)
+    == ["3 of 4 folds Corners in, Nose back, Dog-ears", "20 mm deep", "22° up", "20 mm back"]
+  expect aim_on(tab) == ["0°", "5.0 m/s"]
+
+  tab.click("Put back")
+  expect plane_on(tab) == mine and mine[1] == "30 mm deep"
+
+  tab.click(tail_up)
+  tab.click("Launch")
+  expect lines_on(tab).is_empty()
+  wait(12s)
+  expect verdict_on(tab) == "Launch 4: Landed on Fables, 82 cm past the ribbon."
+  expect tab.count(css(".atrium .star")) == 1
+  expect launches_left_on(tab) == "1 launch left" and not tab.is_visible(offer)
+}
+
+test "ties at Poetry go to the angle, the keel and the earlier button" {
+  expect ask_on(open_after(:poetry, List.filled(3, glider_launch(48, 53)))) == [
+    "Angle 47° lands on Poetry",
+    "Keel 21 mm deep lands on Poetry",
+    "Corners in, Nose back, Dog-ears, Nose back lands on Poetry",
+  ]
+}
+
+test "each line at Rare Books is in the bench's units" {
+  tab = open_after(:rare_books, [
+    glider_launch(15, 60),
+    Launch { design: design_of(:dart), throw: Throw { angle: 15, speed: 60 } },
+    Launch { design: design_of(:arrow), throw: Throw { angle: 30, speed: 60 } },
+  ])
+  answers = [
+    ["Angle -15°", "Tail 17° up", "Corners in, Nose back, Nose back"],
+    [no_throw, no_trim, "Nose back, Corners in, Nose back, Dog-ears"],
+    ["Speed 7.5 m/s", "Paper clip 89 mm back", "Corners in, Corners in, Hem, Nose back"],
+  ]
+  for index, lines in answers {
+    tab.click("Trace launch {index + 1}")
+    expect ask_on(tab) == lines.map(line => if line.starts_with("No one") {
+      "{line}"
+    } else {
+      "{line} lands on Rare Books"
+    })
+  }
+}
+
+test "there's no offer once a launch has landed, even an early one" {
+  tab = open_after(:poetry, [glider_launch(15, 60), glider_launch(45, 40), glider_launch(45, 40)])
+  expect launches_left_on(tab) == "2 launches left" and not tab.is_visible(offer)
+}
+
+test "a hint outlasts refolding, a replay and tracing its own launch" {
+  tab = open_hint_at_fables()
+  for button in ["Dart", "Put back", "Replay", "Trace launch 3", "Reuse launch 1"] {
+    tab.click(button)
+    wait(1s)
+    expect tab.is_visible(tail_up)
+  }
+}
+
+test "a hint doesn't come back with its launch or its challenge, or after a reload" {
+  tab = open_hint_at_fables()
+  for button in ["Trace launch 1", "Trace launch 3"] { tab.click(button) }
+  expect lines_on(tab).is_empty() and ask_on(tab).has(tail_up)
+  for shelf in ["Poetry", "Fables"] { open_challenge(tab, shelf) }
+  expect lines_on(tab).is_empty() and ask_on(tab).has(tail_up)
+  tab.reload()
+  expect lines_on(tab).is_empty() and tab.is_visible(offer)
+}
+
+test "a tab that hasn't heard of another's launches shows those, and gives no hint" {
+  tab = open_after(:fables, three_misses())
+  elsewhere = logged(:fables, List.filled(each(0, 3, 4, 5), glider_launch(45, 40)))
+  tab.store(:local, "logbook", elsewhere, is_heard: false)
+  expect ask_on(tab).is_empty() and tab.stored(:local, "logbook") == elsewhere
+  left = json.decode<Logbook>(elsewhere).launches_left(:fables)
+  expect launches_left_on(tab) == "{left.with_noun("launch", "launches")} left"
+}
+
+test "on a laptop and a phone, the hint comes into view and fits" {
+  tab = open_after(:fables, three_misses())
+  tab.resize(each(1366, 340), 650)
+  tab.click("Trace launch 1")
+  tab.click(offer)
+  wait(1s)
+  box = tab.bounding_box(css(".hint"))
+  expect 0.0 <= box.y and box.y + box.height <= 650.5
+  expect not tab.overflows_horizontally(css("html"))
+}
