@@ -4,6 +4,7 @@ import ./rules/challenges { Challenge }
 import ./rules/hint { Hint }
 import ./rules/launch { Launch }
 import ./saved_logbook
+import ./workbench
 
 pub live is_offered =
   3 <= game.launches.size <= 4 and not game.is_airborne and game.scores[Int(game.challenge)] == 0
@@ -21,6 +22,15 @@ var given: (Occasion, Hint)? = none
 
 pub live shown = if @given is some((asked_on, hint)) and asked_on == @occasion {
   some(hint)
+} else {
+  none
+}
+
+// The flight of the suggestion that the bench and the aim match, if there is one.
+live ready = Launch { design: workbench.design, throw: game.throw }
+
+pub live preview = if @shown is some(hint) and hint.suggestions().has(@ready) {
+  some(@ready.flight(game.challenge))
 } else {
   none
 }

@@ -5,6 +5,7 @@ import ./rules/flight { Throw }
 import ./rules/launch { glider_launch }
 import ./rules/logbook { Logbook }
 import ./rules/patterns { design_of }
+import ./views/drawing { drawn_points }
 import ./workbench { plane_on }
 
 with test_tabs
@@ -104,6 +105,51 @@ test "a suggestion sets up its whole plane and throw, which can be put back, and
   expect verdict_on(tab) == "Launch 4: Landed on Fables, 82 cm past the ribbon."
   expect tab.count(css(".atrium .star")) == 1
   expect launches_left_on(tab) == "1 launch left" and not tab.is_visible(offer)
+}
+
+fn has_preview(tab: BrowserTab) -> Bool { tab.count(css(".preview")) == 1 }
+
+test "a suggestion's path is drawn just while the bench and the aim match it" {
+  tab = open_hint_at_fables()
+  marks = css(".atrium .pin, .atrium .stall, .atrium .stall-label, .atrium .star")
+  marks_before = tab.count(marks)
+  expect not has_preview(tab)
+  tab.click("Dart")
+  tab.click(tail_up)
+
+  // The ribbon is 1010 cm from the wall, and the shelf's top is 550 cm below the roof.
+  path = drawn_points(tab, ".preview")
+  end = path[path.size - 1]
+  expect end.x.is_near(1092.0, 0.5) and end.y == 550.0 and tab.count(marks) == marks_before
+
+  tab.click("Put back")
+  expect not has_preview(tab)
+  tab.click(tail_up)
+  for (slider, off, back) in [
+    ("Angle", 1, 0), ("Speed", 51, 50), ("Keel", 21, 20), ("Tail", 23, 22), ("Paper clip", -9, -10),
+  ] {
+    tab.type(slider, "{off}")
+    expect not has_preview(tab)
+    tab.type(slider, "{back}")
+    expect has_preview(tab)
+  }
+
+  tab.click("Launch")
+  expect not has_preview(tab)
+  wait(12s)
+  expect drawn_points(tab, ".trail") == path and not has_preview(tab)
+}
+
+test "a suggestion that's made by hand has its path too, but not once its hint has gone" {
+  tab = open_hint_at_fables()
+  tab.click("Reuse launch 3")
+  expect not has_preview(tab)
+  tab.click("Unfold")
+  expect has_preview(tab)
+  tab.click("Trace launch 1")
+  expect not has_preview(tab)
+  for button in [offer, "A fresh start"] { tab.click(button) }
+  expect has_preview(tab)
 }
 
 test "ties at Poetry go to the angle, the keel and the earlier button" {

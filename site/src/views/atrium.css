@@ -8,6 +8,7 @@
   --beam: #fffbe9;
   --night: 0;
   --line: #23303d;
+  --hinted: #0b8a5f;
   --hall-text: 19px;
   display: block;
   width: 100%;
@@ -41,6 +42,7 @@
   --beam: #b9ccff;
   --night: 1;
   --line: #f6efdf;
+  --hinted: #63e6be;
   --warm: #ffa45c;
   --cool: #7cc7f2;
   --slowing: #9775fa;

@@ -7,6 +7,8 @@ polyline { fill: none; stroke-linecap: round; stroke-linejoin: round }
 .other polyline { stroke: var(--line); stroke-width: 2.5; stroke-dasharray: 1 8 }
 .other circle { fill: var(--line) }
 
+.preview { stroke: var(--hinted); stroke-width: 5; stroke-dasharray: 18 14 }
+
 .slowing { stroke: var(--slowing); stroke-width: 6 }
 
 text {

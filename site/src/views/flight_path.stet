@@ -1,5 +1,6 @@
 // The flights, as they're drawn in the hall.
 import ../game
+import ../hints
 import ../rules/flight { Flight }
 import ../rules/launch { stars }
 import ../rules/plane { Design, Shape }
@@ -26,6 +27,9 @@ fn highest_step(flight: Flight, stretch: Stretch) -> Int {
 pub view FlightPaths() {
   for index, flight in game.flights key index {
     if index != game.shown_index { <OtherFlight flight={flight}/> }
+  }
+  if hints.preview is some(flight) {
+    <polyline class="preview" points={line(flight, 0, flight.samples.size - 1)}/>
   }
   if game.flights.get(game.shown_index) is some(flight) {
     <Trail flight={flight} to={min(game.known_step, flight.samples.size - 1)}/>
