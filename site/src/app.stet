@@ -125,9 +125,11 @@ view ChallengeTabs() {
 
 view Finale() {
   if game.scores.all(score => score > 0) {
+    unaided = Challenge.all.count(each => saved_logbook.value.is_won_without_help(each))
     <p class="finale">
       <b>"There's a plane on every shelf. "</b>
-      "You have {game.scores.sum()} of the {3 * game.scores.size} stars, and the librarian will have questions."
+      "You have {game.scores.sum()} of the {3 * game.scores.size} stars, and the librarian will have questions. "
+      "{unaided} of the {game.scores.size} shelves {if unaided == 1 { "was" } else { "were" }} won without help."
     </p>
   }
 }

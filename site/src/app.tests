@@ -91,6 +91,7 @@ test "the last shelf to be won brings the day's total" {
   tab.click("Launch")
   wait(6s)
   expect tab.has_text(css(".finale"), "You have 20 of the 21 stars")
+  expect tab.has_text(css(".finale"), "7 of the 7 shelves were won without help.")
   tab.click("Next shelf")
   expect tab.has_text(css(".briefing h2"), "Land on Atlases")
 }

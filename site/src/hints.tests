@@ -2,7 +2,7 @@ import json
 import test_tabs { BrowserTab, css, wait }
 import ./game { launches_left_on, open_challenge, open_game, throw_plane, verdict_on }
 import ./rules/flight { Throw }
-import ./rules/launch { glider_launch }
+import ./rules/launch { glider_launch, winning_launch }
 import ./rules/logbook { Logbook }
 import ./rules/patterns { design_of }
 import ./views/drawing { drawn_points }
@@ -18,6 +18,11 @@ const tail_up = "Tail 22° up lands on Fables"
 
 fn lines_on(tab: BrowserTab) -> List<Text> { tab.texts(css(".hint dd > :first-child")) }
 fn aim_on(tab: BrowserTab) -> List<Text> { tab.texts(css(".launcher .reading")) }
+
+// Whether each launch in the logbook says that it had help.
+fn marks_on(tab: BrowserTab) -> List<Bool> {
+  tab.texts(css(".logbook .result")).map(result => result.ends_with("with help"))
+}
 
 fn ask_on(tab: BrowserTab) -> List<Text> {
   tab.click(offer)
@@ -105,6 +110,7 @@ test "a suggestion sets up its whole plane and throw, which can be put back, and
   expect verdict_on(tab) == "Launch 4: Landed on Fables, 82 cm past the ribbon."
   expect tab.count(css(".atrium .star")) == 1
   expect launches_left_on(tab) == "1 launch left" and not tab.is_visible(offer)
+  expect marks_on(tab) == [false, false, false, true]
 }
 
 fn has_preview(tab: BrowserTab) -> Bool { tab.count(css(".preview")) == 1 }
@@ -212,6 +218,108 @@ test "a tab that hasn't heard of another's launches shows those, and gives no hi
   expect ask_on(tab).is_empty() and tab.stored(:local, "logbook") == elsewhere
   left = json.decode<Logbook>(elsewhere).launches_left(:fables)
   expect launches_left_on(tab) == "{left.with_noun("launch", "launches")} left"
+}
+
+test "the mark outlasts a reload and holds in another tab, for that set of five alone" {
+  first = open_hint_at_fables()
+  first.reload()
+  expect lines_on(first).is_empty() and first.is_visible(offer)
+
+  second = open_game()
+  throw_plane(second, 45, 40)
+  for tab in [first, second] {
+    expect marks_on(tab) == [false, false, false, true] and tab.is_visible(offer)
+  }
+
+  // Asking again takes no mark away.
+  first.click(offer)
+  throw_plane(second, 45, 40)
+  for tab in [first, second] {
+    expect marks_on(tab) == [false, false, false, true, true]
+    expect not tab.is_visible(offer) and lines_on(tab).is_empty()
+  }
+
+  open_challenge(second, "Poetry")
+  for _ in 0..4 { throw_plane(second, -30, 20) }
+  expect marks_on(second) == [false, false, false, false]
+
+  open_challenge(second, "Fables")
+  second.click("Start over")
+  expect not second.is_visible(offer)
+  for _ in 0..4 { throw_plane(second, 45, 40) }
+  expect marks_on(second) == [false, false, false, false]
+}
+
+test "a hint after the fourth miss marks only the fifth, though it goes when another tab launches" {
+  first = open_after(:fables, three_misses())
+  second = open_game()
+  throw_plane(second, 45, 40)
+  expect not ask_on(first).is_empty() and lines_on(second).is_empty()
+  throw_plane(second, 45, 40)
+  expect marks_on(first) == [false, false, false, false, true] and lines_on(first).is_empty()
+}
+
+test "a launch is marked though its tab hadn't yet heard of the request" {
+  tab = open_after(:fables, three_misses())
+  var elsewhere = json.decode<Logbook>(logged(:fables, three_misses()))
+  expect elsewhere.ask_for_hint(:fables, three_misses())
+  tab.store(:local, "logbook", json.encode(elsewhere), is_heard: false)
+  throw_plane(tab, 45, 40)
+  expect marks_on(tab) == [false, false, false, true]
+}
+
+test "a request that couldn't be saved still marks the next launch, and is saved along with it" {
+  tab = open_after(:fables, three_misses())
+  tab.set_storage_full(true)
+  expect ask_on(tab).has(tail_up)
+  tab.set_storage_full(false)
+  throw_plane(tab, 45, 40)
+  tab.reload()
+  expect marks_on(tab) == [false, false, false, true]
+}
+
+// This is the text that the page saved before it had hints.
+fn old_game() -> Text {
+  pages = Challenge.all.map(each => {
+    launches = if each is :fables { three_misses() } else { [winning_launch(each)] }
+    "\"{each.name}\":[{launches.map(old_launch).join(",")}]"
+  })
+
+  `{"rounds":{` + pages.join(",") + `}}`
+}
+
+fn old_launch(launch: Launch) -> Text {
+  Launch { design, throw } = launch
+  folds = design.folds.map(fold => "\"{fold.name}\"").join(",")
+  `{"design":{"folds":[`
+    + folds
+    + "],\"keel\":{design.keel},\"bend\":{design.bend},\"clip\":{design.clip}"
+    + `},"throw":{`
+    + "\"angle\":{throw.angle},\"speed\":{throw.speed}"
+    + `}}`
+}
+
+test "a game from before hints opens whole and unaided, and the finale counts the help since" {
+  tab = open_game()
+  tab.store(:local, "logbook", old_game())
+  tab.reload()
+  tab.set_frame_rate(4)
+  expect tab.texts(css("[role=tab] .won")).join("") == "★".repeat(18)
+  expect tab.count(css(".unread")) == 0 and marks_on(tab) == [false]
+  open_challenge(tab, "Fables")
+  expect marks_on(tab) == [false, false, false]
+
+  for button in [offer, tail_up, "Launch"] { tab.click(button) }
+  expect tab.count(css(".finale")) == 0
+  wait(12s)
+  expect tab.has_text(css(".finale"), "You have 19 of the 21 stars")
+  expect tab.has_text(css(".finale"), " 6 of the 7 shelves were won without help.")
+}
+
+test "How to play explains hints" {
+  tab = open_game()
+  tab.click("How to play")
+  expect tab.has_text(css(".lessons"), "Get a hint") and tab.has_text(css(".lessons"), "with help")
 }
 
 test "on a laptop and a phone, the hint comes into view and fits" {

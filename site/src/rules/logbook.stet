@@ -2,7 +2,7 @@
 // cost anything.
 import json { Json }
 import ./challenges { Challenge }
-import ./launch { Launch }
+import ./launch { Launch, stars }
 
 pub const launches_allowed = 5
 
@@ -33,6 +33,14 @@ pub fn Logbook.launches_left(self, challenge: Challenge) -> Int {
 // Whether the launch at this index is made after a hint was asked for. It may be still to come.
 pub fn Logbook.is_helped(self, challenge: Challenge, index: Int) -> Bool {
   @asked_after.get(challenge.name) is some(count) and index >= count
+}
+
+pub fn Logbook.is_won_without_help(self, challenge: Challenge) -> Bool {
+  for index, launch in @launches(challenge) {
+    if not @is_helped(challenge, index) and stars(launch.flight(challenge), challenge) > 0 { return true }
+  }
+
+  false
 }
 
 // Returns false if the challenge has had its five launches.

@@ -38,6 +38,12 @@ pub view Help(on.close) {
       </dd>
       <dt>"Air"</dt>
       <dd>"Orange air rises from radiators, and blue blows in from doors. The rest is still."</dd>
+      <dt>"Hints"</dt>
+      <dd>
+        "After three or four misses and no landing, Get a hint finds the smallest change of throw, trim or folds "
+        "that lands the launch on show. Press one to set it up and see its path. Asking is free and stars count as ever, "
+        "but the rest of those five launches say “with help” in the logbook."
+      </dd>
     </dl>
     <shortcuts.Sheet commands={commands}/>
     <footer><button class="primary" on.click={on.close()}>"Got it"</button></footer>

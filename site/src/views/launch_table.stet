@@ -4,10 +4,11 @@ import extra/data_table
 import ../game
 import ../rules/launch { stars }
 import ../rules/verdict { verdict }
+import ../saved_logbook
 import ./rating { Stars }
 import ./words { fold_words, throw_words, trim_words }
 
-data Entry { number: Int, folds: Text, trim: Text, throw: Text, result: Text, won: Int }
+data Entry { number: Int, folds: Text, trim: Text, throw: Text, result: Text, won: Int, is_helped: Bool }
 Entry is fields.Fields
 
 // A launch that's still in the air has no entry yet.
@@ -23,6 +24,7 @@ fn entries() -> List<Entry> {
       throw: throw_words(launch.throw),
       result: verdict(flight, game.challenge),
       won: stars(flight, game.challenge),
+      is_helped: saved_logbook.value.is_helped(game.challenge, index),
     }
   })
 }
@@ -48,6 +50,7 @@ pub view LaunchTable() {
             "result" => <span class="result">
               {entry.result}
               if entry.won > 0 { " " <Stars count={entry.won}/> }
+              if entry.is_helped { " " <small>"with help"</small> }
             </span>
             "actions" => <Actions number={entry.number}/>
             else => "{@table.cell_text(entry, field)}"
