@@ -8,6 +8,12 @@ fn launch(folds: Folds, keel: Int, bend: Int, clip: Int, angle: Int, speed: Int)
   Launch { design: Design { folds, keel, bend, clip }, throw: Throw { angle, speed } }
 }
 
+// This one is still aloft at Returns after 20 seconds.
+pub fn endless_launch() -> Launch { launch([:hem], 12, 20, 4, -17, 22) }
+
+// This one dives to 10.9 m/s at Periodicals.
+pub fn fast_launch() -> Launch { launch([:tuck, :tuck, :hem, :corners], 36, -8, 34, 69, 79) }
+
 pub fn winning_launch(challenge: Challenge) -> Launch {
   glider: Folds = [:corners, :tuck, :ears]
   match challenge {

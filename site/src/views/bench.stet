@@ -169,7 +169,8 @@ view Figures(shape: Shape, airframe: Airframe) {
     </p>
     :swoops => <p class="habit">
       <b>"Swoops. "</b>
-      "After a firm throw it stalls again and again. For a steady glide, flatten the tail a little."
+      "After a firm throw it stalls again and again. For a steady glide, "
+      if shape.bend > 0.0 { "flatten the tail a little." } else { "slide the clip forward." }
     </p>
     :dives => <p class="habit">
       <b>"Dives. "</b>"For a glide, bend the tail up or slide the clip back."

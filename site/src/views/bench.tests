@@ -143,6 +143,22 @@ test "a plane that keeps stalling after a firm throw is said to swoop, with no f
   expect tab.count(css(".habit.good")) == 0
 }
 
+// No plane that swoops with its tail down was found among 150,000.
+test "a plane that swoops with its tail flat is told to slide the clip forward" {
+  tab = open_tab("/")
+  tab.click("Unfold")
+  swoops = "Swoops. After a firm throw it stalls again and again. For a steady glide,"
+  tab.type("Paper clip", "-35")
+  for (bend, cure) in [(1, "flatten the tail a little"), (0, "slide the clip forward")] {
+    tab.type("Tail", "{bend}")
+    expect tab.texts(css(".habit")) == ["{swoops} {cure}."]
+  }
+
+  expect tab.is_visible("69 mm back")
+  tab.type("Paper clip", "-30")
+  expect tab.is_visible("59 mm back") and tab.texts(css(".habit b")) == ["Glides"]
+}
+
 test "a tail that's bent further turns a glide into swoops and then a stall, and costs no launch" {
   tab = open_tab("/")
   words = [

@@ -5,7 +5,8 @@ import ../rules/flight { Flight, Sample, steps_a_second }
 import ../rules/vector { Vector }
 import ./drawing { moved_to, points, steps_between }
 
-const width = 520.0
+// There's room on the right for half of the last second's label.
+const width = 530.0
 const left = 40.0
 const right = 510.0
 
@@ -15,14 +16,19 @@ const speed_bottom = 124.0
 const angle_top = 156.0
 const angle_bottom = 228.0
 
-const fastest = 10.0
 const steepest = 45.0
 
 fn x_at(step: Int, last_step: Int) -> F64 {
   left + (right - left) * F64(step) / F64(max(last_step, 1))
 }
 
-fn speed_y(speed: F64) -> F64 { speed_bottom - (speed_bottom - speed_top) * speed / fastest }
+// The top of the speed's scale, which is 10 m/s unless the flight needs more. It's even, so that
+// the level halfway up is whole too.
+fn fastest_level(flight: Flight) -> F64 {
+  2.0 * (max(flight.speeds().max() else 0.0, 10.0) / 2.0).ceil()
+}
+
+fn speed_y(speed: F64, fastest: F64) -> F64 { speed_bottom - (speed_bottom - speed_top) * speed / fastest }
 
 fn angle_y(angle: F64) -> F64 {
   angle_bottom - (angle_bottom - angle_top) * min(angle.abs(), steepest) / steepest
@@ -41,6 +47,7 @@ fn scrub(event: PointerEvent) {
 
 pub view Chart(flight: Flight) {
   var is_held = false
+  live fastest = fastest_level(flight)
   live cursor = x_at(game.step, game.last_step)
 
   <svg
@@ -56,15 +63,15 @@ pub view Chart(flight: Flight) {
     on.pointerup={@is_held = false}
     on.pointercancel={@is_held = false}
   >
-    <Axes last_step={game.last_step} limit={flight.airframe.limiting_angle}/>
-    <Curves flight={flight} to={game.known_step}/>
+    <Axes last_step={game.last_step} fastest={@fastest} limit={flight.airframe.limiting_angle}/>
+    <Curves flight={flight} fastest={@fastest} to={game.known_step}/>
     <path class="cursor" d="M {@cursor.to_fixed(1)} {speed_top} V {angle_bottom}"/>
   </svg>
 }
 
-view Axes(last_step: Int, limit: F64) {
+view Axes(last_step: Int, fastest: F64, limit: F64) {
   <text class="title" x={left} y={speed_top - 9.0}>"Speed, m/s"</text>
-  for speed in [0, 5, 10] { <Level y={speed_y(F64(speed))} label="{speed}"/> }
+  for index, speed in [0.0, fastest / 2.0, fastest] key index { <Level y={speed_y(speed, fastest)} label={speed.to_fixed(0)}/> }
   <text class="title" x={left} y={angle_top - 9.0}>"Wing's angle to the air"</text>
   <Level y={angle_bottom} label="0°"/>
   <Level y={angle_top} label="45°+"/>
@@ -87,10 +94,10 @@ view Level(y: F64, label: Str) {
   <text class="level" x={left - 6.0} y={y + 4.0}>{label}</text>
 }
 
-view Curves(flight: Flight, to: Int) {
+view Curves(flight: Flight, fastest: F64, to: Int) {
   last_step = flight.samples.size - 1
 
-  <polyline class="speed" points={curve(flight, 0, to, it => speed_y(it.speed()))}/>
+  <polyline class="speed" points={curve(flight, 0, to, it => speed_y(it.speed(), fastest))}/>
   <polyline class="angle" points={curve(flight, 0, to, it => angle_y(it.wing_angle()))}/>
   for index, note in game.known_notes key index {
     match note.topic {
@@ -103,10 +110,10 @@ view Curves(flight: Flight, to: Int) {
       />
       :slowdown(number) => {
         speed = flight.samples[note.middle()].speed()
-        pin = Vector { x: x_at(note.middle(), last_step) + 8.0, y: speed_y(speed) - 15.0 }
+        pin = Vector { x: x_at(note.middle(), last_step) + 8.0, y: speed_y(speed, fastest) - 15.0 }
         <polyline
           class="slowing"
-          points={curve(flight, note.first, note.last, it => speed_y(it.speed()))}
+          points={curve(flight, note.first, note.last, it => speed_y(it.speed(), fastest))}
         />
         <g class="pin" transform={moved_to(pin)}><circle r="9"/><text y="4">"{number}"</text></g>
       }

@@ -1,7 +1,8 @@
 import test_tabs { BrowserTab, css, wait }
 import ../game { open_challenge, open_game, throw_plane }
+import ../hints { open_after }
 import ../rules/flight { Throw }
-import ../rules/launch { Launch }
+import ../rules/launch { Launch, endless_launch, fast_launch }
 import ../rules/patterns { design_of }
 import ../rules/plane { Design }
 import ../rules/trace { slowdowns, stalls }
@@ -63,6 +64,29 @@ test "the chart starts at the throw's speed, and draws the limit at the wing's a
   expect tab.attribute(css(".limit"), "d") == "M 40 192.8 H 510"
   tab.type("Time", "0")
   expect readout(tab) == ["8.0 m/s", "3.6 m", "0.0°"]
+}
+
+test "the chart's scale grows to fit a speed over 10 m/s, and only then" {
+  tab = open_after(:periodicals, [fast_launch()])
+  expect tab.texts(css(".chart .level"))[..3] == ["0", "6", "12"]
+
+  // Twelve meters a second are 100 high, from 124, and the flight's top speed is 10.93.
+  top = drawn_points(tab, ".chart .speed").map(point => point.y).min() else 0.0
+  expect top.is_near(32.9, 0.2)
+
+  throw_plane(tab, 45, 40)
+  expect tab.texts(css(".chart .level"))[..3] == ["0", "5", "10"]
+}
+
+test "the last label of a 20-second flight is inside the chart, on a laptop and a phone" {
+  tab = open_after(:returns, [endless_launch()])
+  for width in [1366, 340] {
+    tab.resize(width, 800)
+    (chart, label) =
+      (tab.bounding_box(css(".chart")), tab.bounding_box(css(".second", text: "20 s")))
+    expect label.x + label.width <= chart.x + chart.width
+    expect label.y + label.height <= chart.y + chart.height
+  }
 }
 
 test "the chart's angle is over its limit line inside the stall bands, and nowhere else" {
