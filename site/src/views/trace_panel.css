@@ -33,15 +33,7 @@ fieldset {
 .readout b { color: var(--ink) }
 .readout .stalled { color: var(--stall) }
 
-.notes {
-  display: grid;
-  gap: 0.1rem;
-  max-height: 20rem;
-  margin: 0;
-  padding: 2px;
-  overflow-y: auto;
-  list-style: none;
-}
+.notes { display: grid; gap: 0.1rem; margin: 0; padding: 2px; list-style: none }
 
 .notes li { margin: 0 }
 

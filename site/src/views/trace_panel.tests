@@ -36,6 +36,17 @@ test "the trace lists each slowdown and stall, and marks them in the hall and on
   expect tab.count(css(".atrium .stall")) == 2 and tab.count(css(".stall-band")) == 2
 }
 
+test "all of a flight's six notes show whole, on a laptop and a phone" {
+  design = Design { ..design_of(:glider), bend: 19 }
+  tab = open_after(:atlases, [Launch { design, throw: Throw { angle: 15, speed: 60 } }])
+  for width in [1366, 340] {
+    tab.resize(width, 800)
+    (list, rows) = (tab.bounding_box(css(".notes")), tab.bounding_boxes(css(".notes li")))
+    expect rows.size == 6
+    expect rows.all(row => list.y <= row.y and row.y + row.height <= list.y + list.height)
+  }
+}
+
 test "a stall's mark begins and ends just where the wing passes its limit" {
   tab = open_game()
   throw_plane(tab, 45, 40)
