@@ -9,7 +9,6 @@
   --night: 0;
   --line: #23303d;
   --hinted: #0b8a5f;
-  --hall-text: 19px;
   display: block;
   width: 100%;
   touch-action: pinch-zoom;
@@ -48,8 +47,6 @@
   --slowing: #9775fa;
   --stall: #ff6b5e;
 }
-
-@media (max-width: 40rem) { .atrium { --hall-text: 30px } }
 
 /* On a phone that's turned sideways the hall fills the screen, so a swipe on it has to scroll. */
 @media (max-height: 32rem) { .atrium { touch-action: pan-y pinch-zoom } }

@@ -9,6 +9,7 @@ import ./air { Fixture, Stream }
 import ./backdrop { Backdrop, Shell }
 import ./flight_path { FlightPaths }
 import ./furniture { Banner, Bookcase, Thrower }
+import ./lettering
 
 // The picture shows this many centimeters of wall around the hall.
 const margin = 12.0
@@ -42,7 +43,8 @@ pub view Atrium() {
   <svg
     id="atrium"
     class="atrium {game.challenge.light}"
-    viewBox="{-margin} {-margin} {width} 756"
+    viewBox="{-margin} {-margin} {width} {756 + lettering.extra_depth}"
+    font-size={lettering.size}
     role="img"
     aria-label="The atrium"
     on.pointerdown={grab(event)}

@@ -1,4 +1,6 @@
-import test_tabs { BrowserTab, css, open_blank_tab, open_tab }
+import test_tabs { BoundingBox, BrowserTab, css, open_blank_tab, open_tab, wait }
+import ../game { open_challenge, open_game, throw_plane }
+import ../rules/challenges { Challenge }
 import ../rules/vector { Vector }
 import ./drawing { drawn_points }
 
@@ -71,4 +73,32 @@ test "the bands on the shelf are as wide as the scoring" {
   for (band, x, size) in [(".target .near", "-60", "120"), (".target rect.ribbon", "-20", "40")] {
     expect tab.attribute(css(band), "x") == x and tab.attribute(css(band), "width") == size
   }
+}
+
+fn is_inside(inner: BoundingBox, outer: BoundingBox) -> Bool {
+  outer.x <= inner.x
+    and inner.x + inner.width <= outer.x + outer.width
+    and outer.y <= inner.y
+    and inner.y + inner.height <= outer.y + outer.height
+}
+
+test "on an upright phone the hall's letters are at least 12 pixels, and names fit their shelves" {
+  tab = open_game()
+  throw_plane(tab, 45, 40)
+  tab.resize(360, 740)
+  wait(1s)
+
+  // A line of text is taller than its size, by a tenth or so.
+  labels = tab.bounding_boxes(css(".atrium text"))
+  expect labels.size == 11 and labels.all(label => label.height >= 13.0)
+
+  for challenge in Challenge.all {
+    open_challenge(tab, challenge.target().name)
+    (names, cases) = (tab.bounding_boxes(css(".name")), tab.bounding_boxes(css(".case")))
+    for index, name in names { expect is_inside(name, cases[index]) }
+  }
+
+  tab.resize(1366, 740)
+  wait(1s)
+  expect tab.attribute(picture, "font-size") == "19"
 }

@@ -17,4 +17,4 @@
 .shell { fill: #2f2622 }
 .floorboards { fill: #a06f45 }
 .tick { stroke: #bfa98d; stroke-width: 2 }
-.meter { fill: #d9c7ad; font-size: var(--hall-text); text-anchor: middle }
+.meter { fill: #d9c7ad; text-anchor: middle }

@@ -1,4 +1,5 @@
 // The far wall of the atrium, and its floor and roof. None of this is in a plane's way.
+import ./lettering
 
 const bay_width = 280
 const bays = 5
@@ -77,13 +78,13 @@ pub view Shell() {
   <path
     class="shell"
     fill-rule="evenodd"
-    d="M -12 -12 H 1412 V 744 H -12 Z M 0 0 V 700 H 1400 V 0 Z"
+    d="M -12 -12 H 1412 V {744 + lettering.extra_depth} H -12 Z M 0 0 V 700 H 1400 V 0 Z"
   />
   <rect class="floorboards" y="700" width="1400" height="7"/>
   for meter in 1..14 {
     <path class="tick" d="M {meter * 100} 707 v 8"/>
     if meter % 2 == 0 {
-      <text class="meter" x={meter * 100} y="735">"{meter} m"</text>
+      <text class="meter" x={meter * 100} y={735 + lettering.extra_depth}>"{meter} m"</text>
     }
   }
 }

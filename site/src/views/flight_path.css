@@ -12,15 +12,14 @@ polyline { fill: none; stroke-linecap: round; stroke-linejoin: round }
 .slowing { stroke: var(--slowing); stroke-width: 6 }
 
 text {
-  font-size: var(--hall-text);
   font-weight: 700;
   text-anchor: middle;
   dominant-baseline: central;
 }
 
-.pin circle { r: calc(var(--hall-text) * 0.75); fill: var(--slowing) }
+.pin circle { r: 0.75em; fill: var(--slowing) }
 .pin text { fill: #fff }
-.stall-label { fill: var(--stall); stroke: var(--wall); stroke-width: 5; paint-order: stroke }
+.stall-label { fill: var(--stall); stroke: var(--wall); stroke-width: 0.26em; paint-order: stroke }
 
 .bump { stroke: #f0a020; stroke-width: 4; stroke-linecap: round }
 

@@ -7,7 +7,7 @@
 .pointer { animation: bob 1.6s ease-in-out infinite alternate }
 @keyframes bob { to { translate: 0 -7px } }
 
-.name { fill: #d8bd98; font: 600 var(--hall-text) var(--font-heading); text-anchor: middle }
+.name { fill: #d8bd98; font: 600 1em var(--font-heading); text-anchor: middle }
 .target .name { fill: #fff3cf }
 
 .color-0 { fill: #b5483a }
@@ -23,7 +23,7 @@
 
 .banner text {
   fill: #f3d999;
-  font: 600 36px var(--font-heading);
+  font: 600 max(36px, 1em) var(--font-heading);
   letter-spacing: 16px;
   text-anchor: middle;
 }

@@ -5,6 +5,7 @@ import ../rules/hall { Shelf }
 import ../rules/launch { three_star_reach, two_star_reach }
 import ../rules/vector { Vector }
 import ./drawing { hall_y, in_hall, moved_to }
+import ./lettering
 
 const book_colors = 6
 const frame = 9
@@ -32,8 +33,12 @@ fn books(width: Int, height: Int, rows: Int) -> List<Text> {
 pub view Bookcase(shelf: Shelf, is_target: Bool) {
   width = ((shelf.block.right - shelf.block.left) * 100.0).round().to_int_clamped(0, 1400)
   height = (shelf.block.top * 100.0).round().to_int_clamped(0, 700)
-  (inner_width, inner_height) = (width - 2 * frame, height - 50)
+  board = 44 + lettering.extra_depth
+  (inner_width, inner_height) = (width - 2 * frame, height - board - 6)
   rows = max(inner_height / 45, 1)
+
+  // A letter is a little over half as wide as its size. A name that's too wide is squeezed.
+  is_name_too_wide = shelf.name.size * lettering.size * 55 / 100 > inner_width
 
   <g
     class="bookcase"
@@ -41,7 +46,7 @@ pub view Bookcase(shelf: Shelf, is_target: Bool) {
     transform={moved_to(in_hall(Vector { x: shelf.block.left, y: shelf.block.top }))}
   >
     <rect class="case" width={width} height={height}/>
-    <g transform="translate({frame} 44)">
+    <g transform="translate({frame} {board})">
       <rect class="inside" width={inner_width} height={inner_height}/>
       for color, path in books(inner_width, inner_height, rows) key color {
         <path class="books color-{color}" d={path}/>
@@ -51,7 +56,8 @@ pub view Bookcase(shelf: Shelf, is_target: Bool) {
       }
     </g>
     <rect class="top" width={width} height="8"/>
-    <text class="name" x={width / 2} y="34">{shelf.name}</text>
+    <text class="name" x={width / 2} y={board - 10 - lettering.extra_depth / 5}
+      textLength={if is_name_too_wide { some(inner_width) } else { none }} lengthAdjust="spacingAndGlyphs">{shelf.name}</text>
     if is_target {
       <g transform="translate({F64(width) / 2.0})">
         <rect class="near" x={-two_star_reach} width={2 * two_star_reach} height="8"/>
