@@ -14,6 +14,9 @@ pub fn endless_launch() -> Launch { launch([:hem], 12, 20, 4, -17, 22) }
 // This one dives to 10.9 m/s at Periodicals.
 pub fn fast_launch() -> Launch { launch([:tuck, :tuck, :hem, :corners], 36, -8, 34, 69, 79) }
 
+// This one swoops in the draft at Periodicals, and has 33 notes.
+pub fn busy_launch() -> Launch { launch([:corners, :corners, :hem, :hem], 10, 39, 32, 22, 47) }
+
 pub fn winning_launch(challenge: Challenge) -> Launch {
   glider: Folds = [:corners, :tuck, :ears]
   match challenge {

@@ -9,6 +9,7 @@ import ./air { Fixture, Stream }
 import ./backdrop { Backdrop, Shell }
 import ./flight_path { FlightPaths }
 import ./furniture { Banner, Bookcase, Thrower }
+import ./labels { Labels }
 import ./lettering
 
 // The picture shows this many centimeters of wall around the hall.
@@ -57,6 +58,7 @@ pub view Atrium() {
     <Shell/>
     <FlightPaths/>
     if game.can_launch { <Aim hand={@hand}/> }
+    if game.flights.get(game.shown_index) is some(flight) { <Labels flight={flight}/> }
   </svg>
 }
 

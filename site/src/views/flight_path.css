@@ -11,16 +11,6 @@ polyline { fill: none; stroke-linecap: round; stroke-linejoin: round }
 
 .slowing { stroke: var(--slowing); stroke-width: 6 }
 
-text {
-  font-weight: 700;
-  text-anchor: middle;
-  dominant-baseline: central;
-}
-
-.pin circle { r: 0.75em; fill: var(--slowing) }
-.pin text { fill: #fff }
-.stall-label { fill: var(--stall); stroke: var(--wall); stroke-width: 0.26em; paint-order: stroke }
-
 .bump { stroke: #f0a020; stroke-width: 4; stroke-linecap: round }
 
 .star {
@@ -29,6 +19,9 @@ text {
   stroke-width: 3;
   paint-order: stroke;
   font-size: 52px;
+  font-weight: 700;
+  text-anchor: middle;
+  dominant-baseline: central;
   animation: pop 0.5s backwards;
 }
 

@@ -4,7 +4,7 @@ import ../hints
 import ../rules/flight { Flight }
 import ../rules/launch { stars }
 import ../rules/plane { Design, Shape }
-import ../rules/trace { Stretch, stalls }
+import ../rules/trace { stalls }
 import ../rules/vector { Vector }
 import ./drawing { in_hall, moved_to, points, steps_between }
 import ./paper_plane { PaperPlane }
@@ -13,15 +13,10 @@ fn line(flight: Flight, from: Int, to: Int) -> Text {
   points(steps_between(from, to).map(step => in_hall(flight.place(step))))
 }
 
-// A spot for a label, this many centimeters above the flight at some step and clear of the roof.
-fn above(flight: Flight, step: Int, rise: F64) -> Text {
-  point = in_hall(flight.place(step))
-  moved_to(Vector { x: point.x.clamp(30.0, 1370.0), y: max(point.y - rise, 20.0) })
-}
-
-fn highest_step(flight: Flight, stretch: Stretch) -> Int {
-  steps = steps_between(stretch.from, stretch.to - 1)
-  steps.max_by(step => flight.place(step).y) else stretch.from
+// A landing's stars hang above the plane, and clear of the walls.
+pub fn stars_place(flight: Flight) -> Vector {
+  end = in_hall(flight.end())
+  Vector { x: end.x.clamp(30.0, 1370.0), y: end.y - 95.0 }
 }
 
 pub view FlightPaths() {
@@ -52,19 +47,12 @@ view Trail(flight: Flight, to: Int) {
   <polyline class="halo" points={@trail}/>
   <polyline class="trail" points={@trail}/>
   for index, note in game.known_notes key index {
-    :slowdown(number) = note.topic else continue
+    if note.topic is not :slowdown(_) { continue }
     <polyline class="slowing" points={line(flight, note.first, note.last)}/>
-    <g class="pin" transform={above(flight, (2 * note.first + note.last) / 3, 36.0)}>
-      <circle/>
-      <text>"{number}"</text>
-    </g>
   }
   for stall in @marks key stall.from {
     if stall.from <= to {
       <polyline class="stall" points={line(flight, stall.from, min(stall.to - 1, to))}/>
-      <text class="stall-label" transform={above(flight, highest_step(flight, stall), 22.0)}>
-        "stall"
-      </text>
     }
   }
 }
@@ -74,7 +62,7 @@ view Ending(flight: Flight) {
   won = stars(flight, game.challenge)
 
   if won > 0 {
-    <g transform={above(flight, flight.samples.size - 1, 95.0)}>
+    <g transform={moved_to(stars_place(flight))}>
       for star in 0..won {
         <g transform="translate({(2 * star - won + 1) * 25})">
           <text class="star" style.animation-delay="{star * 140}ms">"★"</text>

@@ -1,0 +1,82 @@
+import test_tabs { BoundingBox, BrowserTab, css, wait }
+import ../game { open_game, throw_plane }
+import ../hints { open_after }
+import ../rules/launch { Launch, busy_launch }
+import ./atrium { is_inside }
+import ./drawing { drawn_points }
+
+test "every label of every flight finds room, at each size of letter" (
+  launch: Launch,
+  challenge: Challenge,
+  aim: Throw,
+) {
+  flight = launch.flight(challenge)
+  found = notes.notes(flight)
+  in_the_way = [handle_area(flight.hall.hand, aim)] + obstacles(flight, found, challenge)
+  for size in [19, 30, 50] {
+    expect arrange(found.map(note => note_label(flight, note).wish(size)), in_the_way)
+      .all(spot => spot is not none)
+  }
+}
+
+// Measures what the browser has drawn, in its pixels.
+fn expect_clear_labels(tab: BrowserTab, count: Int) {
+  labels = tab.bounding_boxes(css(".labels > :not(.leader)"))
+  others =
+    tab.bounding_boxes(css(".handle circle:not(.reach), .atrium .name, .meter, .atrium .star"))
+  wall = tab.bounding_box(css(".atrium .wall"))
+  scale = wall.width / 1400.0
+
+  // A stall's line is 9 cm wide.
+  var dots = List<BoundingBox>()
+  for index in 1..=tab.count(css(".atrium .stall")) {
+    for point in drawn_points(tab, ".atrium > :nth-child({index} of .stall)") {
+      (x, y) = (wall.x + (point.x - 4.5) * scale, wall.y + (point.y - 4.5) * scale)
+      dots.push(BoundingBox { x, y, width: 9.0 * scale, height: 9.0 * scale })
+    }
+  }
+
+  expect labels.size == count
+  for index, label in labels {
+    expect is_inside(label, wall)
+    expect not (labels[..index] + others + dots).any(other => other.overlaps(label))
+  }
+}
+
+test "a new game's first throw shows both stall labels whole, wherever the handle goes"
+    with test_tabs {
+  set_time_limit(120s)
+  tab = open_game()
+  throw_plane(tab, 45, 40)
+  for width in [1366, 600, 360] {
+    tab.resize(width, 800)
+    wait(1s)
+    for (angle, speed) in [(45, 40), (55, 45), (60, 60), (65, 35), (35, 50)] {
+      tab.type("Angle", "{angle}")
+      tab.type("Speed", "{speed}")
+      expect tab.texts(css(".stall-label")) == ["stall", "stall"]
+      expect_clear_labels(tab, 4)
+    }
+  }
+}
+
+test "a flight with 33 notes has 33 clear labels, even on a phone" with test_tabs {
+  set_time_limit(120s)
+  tab = open_after(:periodicals, [busy_launch()])
+  for width in [1366, 360] {
+    tab.resize(width, 800)
+    wait(1s)
+    expect_clear_labels(tab, 33)
+  }
+}
+
+test "a label appears as the plane gets to it, and then stays where it is" with test_tabs {
+  tab = open_game()
+  tab.click("Launch")
+  expect tab.count(css(".labels > *")) == 0
+  wait(1.5s)
+  place = tab.attribute(css(".stall-label"), "transform")
+  expect tab.count(css(".stall-label")) == 1 and tab.texts(css(".atrium .pin")) == ["1"]
+  wait(5s)
+  expect tab.attribute(css(".stall-label:first-of-type"), "transform") == place
+}
