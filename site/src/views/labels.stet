@@ -13,7 +13,7 @@ import ./drawing { in_hall, moved_to, points, steps_between }
 import ./flight_path { stars_place }
 import ./lettering
 
-type Topic = stall | slowdown(number: Int)
+type Topic = stall | slowdown(number: Int) | launch(number: Int)
 
 // A label appears once the flight on show has got to `from_step`.
 data Label { topic: Topic, anchor: Vector, from_step: Int }
@@ -33,11 +33,24 @@ fn note_label(flight: Flight, note: Note) -> Label {
   }
 }
 
+// Each flight but the one on show has its launch's number where it ended.
+fn launch_labels(flights: [Flight], shown_index: Int) -> List<Label> {
+  var labels = List<Label>()
+  for index, flight in flights {
+    if index != shown_index {
+      labels.push(Label { topic: :launch(index + 1), anchor: in_hall(flight.end()), from_step: 0 })
+    }
+  }
+
+  labels
+}
+
 // A label's half sizes are in hundredths of its letters' size, and allow for a wide font.
 fn Label.wish(self, letter_size: Int) -> Wish {
   (across, down) = match @topic {
     :stall => (135, 70)
     :slowdown(_) => (80, 80)
+    :launch(_) => (90, 70)
   }
 
   Wish {
@@ -52,7 +65,7 @@ fn block_area(block: Block) -> Area {
     .joined(Area.around(in_hall(Vector { x: block.right, y: block.bottom }), 0, 0))
 }
 
-fn plane_area(position: Vector) -> Area { Area.around(in_hall(position), 35, 25) }
+fn plane_area(position: Vector) -> Area { Area.around(in_hall(position), 50, 45) }
 
 // A stall's red line, as a small area around each of its pieces.
 fn line_areas(flight: Flight, stall: Note) -> List<Area> {
@@ -82,6 +95,7 @@ fn handle_area(hand: Vector, throw: Throw) -> Area {
 
 pub view Labels(flight: Flight) {
   live labels = game.shown_notes.map(note => note_label(flight, note))
+    + launch_labels(game.flights, game.shown_index)
   live fixed = obstacles(flight, game.shown_notes, game.challenge)
 
   // The handle is hidden during a flight, but its place is kept for it.
@@ -122,6 +136,9 @@ view Leader(anchor: Vector, spot: Area) {
 view Words(topic: Topic, center: Vector) {
   match topic {
     :stall => <text class="stall-label" transform={moved_to(center)}>"stall"</text>
+    :launch(number) => <g class="launch-number" transform={moved_to(center)}>
+      <rect/><text>"#{number}"</text>
+    </g>
     :slowdown(number) => <g class="pin" transform={moved_to(center)}>
       <circle/><text>"{number}"</text>
     </g>

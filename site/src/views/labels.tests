@@ -1,9 +1,9 @@
 import test_tabs { BoundingBox, BrowserTab, css, wait }
 import ../game { open_game, throw_plane }
 import ../hints { open_after }
-import ../rules/launch { Launch, busy_launch }
+import ../rules/launch { Launch, busy_launch, glider_launch }
 import ./atrium { is_inside }
-import ./drawing { drawn_points }
+import ./drawing { drawn_points, read_pair }
 
 test "every label of every flight finds room, at each size of letter" (
   launch: Launch,
@@ -13,9 +13,9 @@ test "every label of every flight finds room, at each size of letter" (
   flight = launch.flight(challenge)
   found = notes.notes(flight)
   in_the_way = [handle_area(flight.hall.hand, aim)] + obstacles(flight, found, challenge)
+  labels = found.map(note => note_label(flight, note)) + launch_labels(List.filled(5, flight), 0)
   for size in [19, 30, 50] {
-    expect arrange(found.map(note => note_label(flight, note).wish(size)), in_the_way)
-      .all(spot => spot is not none)
+    expect arrange(labels.map(label => label.wish(size)), in_the_way).all(spot => spot is not none)
   }
 }
 
@@ -60,13 +60,14 @@ test "a new game's first throw shows both stall labels whole, wherever the handl
   }
 }
 
-test "a flight with 33 notes has 33 clear labels, even on a phone" with test_tabs {
+test "a flight with 33 notes has 33 clear labels beside three earlier flights, even on a phone"
+    with test_tabs {
   set_time_limit(120s)
-  tab = open_after(:periodicals, [busy_launch()])
+  tab = open_after(:periodicals, List.filled(4, busy_launch()))
   for width in [1366, 360] {
     tab.resize(width, 800)
     wait(1s)
-    expect_clear_labels(tab, 33)
+    expect_clear_labels(tab, 36)
   }
 }
 
@@ -79,4 +80,21 @@ test "a label appears as the plane gets to it, and then stays where it is" with 
   expect tab.count(css(".stall-label")) == 1 and tab.texts(css(".atrium .pin")) == ["1"]
   wait(5s)
   expect tab.attribute(css(".stall-label:first-of-type"), "transform") == place
+}
+
+test "each flight that isn't on show has its launch's number where it ended" with test_tabs {
+  launches = [glider_launch(45, 40), glider_launch(0, 80), glider_launch(15, 60)]
+  tab = open_after(:poetry, launches)
+  expect tab.texts(css(".launch-number")) == ["#1", "#2"]
+  tab.click("Trace launch 2")
+  expect tab.texts(css(".launch-number")) == ["#1", "#3"]
+
+  for index in [0, 2] {
+    place = tab.attribute(css(".launch-number", showing: "#{index + 1}"), "transform") else ""
+    center = read_pair(place.replace("translate(", "").replace(")", ""))
+    expect (center - in_hall(launches[index].flight(:poetry).end())).length() < 50.0
+  }
+
+  tab.click("Launch")
+  expect tab.texts(css(".launch-number")) == ["#1", "#2", "#3"]
 }
