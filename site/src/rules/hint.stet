@@ -34,6 +34,35 @@ fn lands(launch: Launch, challenge: Challenge) -> Bool {
   stars(launch.flight(challenge), challenge) > 0
 }
 
+// Each fold's button can be pressed when its turn comes.
+spec fn can_be_folded(folds: [Fold]) -> Bool {
+  every count in 0..folds.size { takes(folds[..count], folds[count]) }
+}
+
+// Whether the controls of this kind can make the change.
+spec fn is_setting(change: Change, kind: Kind) -> Bool {
+  match change {
+    :angle(_) | :speed(_) => kind is :throw
+    :keel(_) | :bend(_) | :clip(_) => kind is :trim
+    :folds(folds) => kind is :folds and can_be_folded(folds)
+  }
+}
+
+spec fn is_cure(change: Change, kind: Kind, launch: Launch, challenge: Challenge) -> Bool {
+  is_setting(change, kind)
+    and change.made_to(launch) != launch
+    and lands(change.made_to(launch), challenge)
+}
+
+// A line's change lands, and no smaller one of its kind does. If it has none, none lands.
+spec fn is_answer(answer: Change?, kind: Kind, launch: Launch, challenge: Challenge) -> Bool {
+  (if answer is some(given) { is_cure(given, kind, launch, challenge) }) and every other: Change {
+    if is_cure(other, kind, launch, challenge) {
+      answer is some(given) and given.rank(launch) <= other.rank(launch)
+    }
+  }
+}
+
 // A line of a hint has no change if none of its kind lands.
 pub data Line { kind: Kind, change: Change? }
 
@@ -41,6 +70,13 @@ pub data Line { kind: Kind, change: Change? }
 pub data Hint { launch: Launch, lines: List<Line>, fresh_start: Launch? }
 
 pub fn Hint.of(launch: Launch, challenge: Challenge) -> Hint {
+  claim result.launch == launch and result.lines.size == 3
+  claim every index, line in result.lines {
+    line.kind == Kind.all[index] and is_answer(line.change, line.kind, launch, challenge)
+  }
+
+  claim (result.fresh_start is not none) == every line in result.lines { line.change is none }
+
   lines = Kind.all.map(kind => Line { kind, change: smallest_change(kind, launch, challenge) })
   is_stuck = lines.all(line => line.change is none)
   Hint { launch, lines, fresh_start: if is_stuck { fresh_start(challenge) } else { none } }
@@ -50,6 +86,16 @@ pub fn Hint.of(launch: Launch, challenge: Challenge) -> Hint {
 pub fn Hint.suggestions(self) -> List<Launch> {
   if @fresh_start is some(fresh) { return [fresh] }
   @lines.filter_map(line => line.change.map(change => change.made_to(@launch)))
+}
+
+// Nobody is left without a suggestion, and nobody spends a launch on one that misses. That a fresh
+// start lands is tested, for all seven.
+pub proof fn suggests_only_landings(launch: Launch, challenge: Challenge) {
+  claim if Hint.of(launch, challenge) returns hint {
+    hint.suggestions().size >= 1 and every suggestion in hint.suggestions() {
+      suggestion == fresh_start(challenge) or stars(suggestion.flight(challenge), challenge) > 0
+    }
+  }
 }
 
 // Each of these wins just one star, which leaves the player the other two to find.
@@ -68,26 +114,96 @@ fn from_pattern(pattern: Pattern, bend: Bend, angle: ThrowAngle, speed: ThrowSpe
 }
 
 fn smallest_change(kind: Kind, launch: Launch, challenge: Challenge) -> Change? {
-  settings(kind)
-    .filter(change => change.made_to(launch) != launch)
-    .sorted_by(change => change.rank(launch))
-    .first_where(change => lands(change.made_to(launch), challenge))
+  claim is_answer(result, kind, launch, challenge)
+
+  changes = settings(kind).sorted_by(change => change.rank(launch))
+  prove every change: Change { changes.has(change) == is_setting(change, kind) }
+  prove every later in 0..changes.size {
+    every earlier in 0..=later { changes[earlier].rank(launch) <= changes[later].rank(launch) }
+  }
+
+  for at, change in changes {
+    invariant every earlier in changes[..at] { not is_cure(earlier, kind, launch, challenge) }
+
+    changed = change.made_to(launch)
+    if changed != launch and lands(changed, challenge) { return change }
+  }
+
+  none
 }
 
 // Everything that the controls of one kind can be set to.
 fn settings(kind: Kind) -> List<Change> {
-  var all = List<Change>()
+  claim every change: Change { result.has(change) == is_setting(change, kind) }
+
   match kind {
-    :throw => {
-      for angle in -30..=80 { all.push(:angle(angle)) }
-      for speed in 20..=80 { all.push(:speed(speed)) }
+    :throw => throws()
+    :trim => trims()
+    :folds => refoldings()
+  }
+}
+
+fn throws() -> List<Change> {
+  claim every change: Change { result.has(change) == is_setting(change, :throw) }
+
+  var all = List<Change>()
+  for angle in -30..=80 {
+    invariant every change: Change { all.has(change) == (change is :angle(it) and it < angle) }
+
+    all.push(:angle(angle))
+  }
+
+  for speed in 20..=80 {
+    invariant every change: Change {
+      all.has(change) == (change is :angle(_) or (change is :speed(it) and it < speed))
     }
-    :trim => {
-      for keel in 10..=50 { all.push(:keel(keel)) }
-      for bend in -10..=40 { all.push(:bend(bend)) }
-      for clip in 0..=50 { all.push(:clip(clip)) }
+
+    all.push(:speed(speed))
+  }
+
+  all
+}
+
+fn trims() -> List<Change> {
+  claim every change: Change { result.has(change) == is_setting(change, :trim) }
+
+  var all = List<Change>()
+  for keel in 10..=50 {
+    invariant every change: Change { all.has(change) == (change is :keel(it) and it < keel) }
+
+    all.push(:keel(keel))
+  }
+
+  for bend in -10..=40 {
+    invariant every change: Change {
+      all.has(change) == (change is :keel(_) or (change is :bend(it) and it < bend))
     }
-    :folds => for folds in foldable(most_folds) { all.push(:folds(folds)) }
+
+    all.push(:bend(bend))
+  }
+
+  for clip in 0..=50 {
+    invariant every change: Change {
+      all.has(change) == (change is :keel(_) | :bend(_) or (change is :clip(it) and it < clip))
+    }
+
+    all.push(:clip(clip))
+  }
+
+  all
+}
+
+fn refoldings() -> List<Change> {
+  claim every change: Change { result.has(change) == is_setting(change, :folds) }
+
+  lists = foldable(most_folds)
+  var all = List<Change>()
+  for at, folds in lists {
+    invariant every change: Change {
+      all.has(change) == (change is :folds(it) and lists[..at].has(it))
+    }
+
+    all.push(:folds(folds))
   }
 
   all
@@ -95,14 +211,55 @@ fn settings(kind: Kind) -> List<Change> {
 
 // Each list of up to this many folds in which the paper takes every one.
 fn foldable(most: Int) -> List<List<Fold>> {
-  var lists: List<List<Fold>> = [[]]
-  if most <= 0 { return lists }
+  require most >= 0
+  decreases most
+  claim every folds: List<Fold> {
+    result.has(folds) == (folds.size <= most and can_be_folded(folds))
+  }
 
-  for start in foldable(most - 1) {
-    paper = Paper.folded(start)
-    for fold in Fold.all {
-      if paper.after(fold) is not none { lists.push(start + [fold]) }
+  var lists: List<List<Fold>> = [[]]
+  if most == 0 { return lists }
+
+  shorter = foldable(most - 1)
+  for at, start in shorter {
+    invariant every folds: List<Fold> {
+      lists.has(folds)
+        == (folds.is_empty() or (shorter[..at].has(folds[..folds.size - 1]) and takes_last(folds)))
     }
+
+    lists.extend(extensions(start))
+  }
+
+  prove every folds: List<Fold> {
+    folds.is_empty()
+      or can_be_folded(folds) == (can_be_folded(folds[..folds.size - 1]) and takes_last(folds))
+  }
+
+  lists
+}
+
+fn takes(made: [Fold], next: Fold) -> Bool { Paper.folded(made).after(next) is not none }
+
+spec fn takes_last(folds: [Fold]) -> Bool {
+  folds.size > 0 and takes(folds[..folds.size - 1], folds[folds.size - 1])
+}
+
+// The lists that one more fold makes of this one.
+fn extensions(start: List<Fold>) -> List<List<Fold>> {
+  claim every folds: List<Fold> {
+    result.has(folds) == (takes_last(folds) and folds[..folds.size - 1] == start)
+  }
+
+  var lists = List<List<Fold>>()
+  for at, fold in Fold.all {
+    invariant every folds: List<Fold> {
+      lists.has(folds)
+        == (takes_last(folds)
+          and folds[..folds.size - 1] == start
+          and Int(folds[folds.size - 1]) < at)
+    }
+
+    if takes(start, fold) { lists.push(start + [fold]) }
   }
 
   lists
@@ -123,6 +280,15 @@ fn Change.rank(self, launch: Launch) -> (Int, Int, List<Int>) {
 
 // Unfold goes back to where the two lists part, and the fold buttons do the rest.
 fn presses(from: [Fold], to: [Fold]) -> Int {
+  // It's the fewest, over every start that the two lists share.
+  claim any kept in 0..=min(from.size, to.size) {
+    from[..kept] == to[..kept] and result == (from.size - kept) + (to.size - kept)
+  }
+
+  claim every kept in 0..=min(from.size, to.size) {
+    if from[..kept] == to[..kept] { result <= (from.size - kept) + (to.size - kept) }
+  }
+
   var shared = 0
   while shared < min(from.size, to.size) and from[shared] == to[shared] { shared += 1 }
   from.size + to.size - 2 * shared

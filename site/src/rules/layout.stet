@@ -49,11 +49,45 @@ pub type HalfSize = Int where 1 <= it <= 700
 // A label's size, and the point that it names.
 pub data Wish { anchor: Vector, half_width: HalfSize, half_height: HalfSize }
 
+spec fn overlap(a: Area, b: Area) -> Bool {
+  max(a.left, b.left) < min(a.right, b.right) and max(a.top, b.top) < min(a.bottom, b.bottom)
+}
+
+spec fn fits(area: Area, wish: Wish) -> Bool {
+  area.right - area.left == 2 * wish.half_width
+    and area.bottom - area.top == 2 * wish.half_height
+    and 0 <= area.left
+    and area.right <= 1400
+    and 0 <= area.top
+    and area.bottom <= 700
+}
+
+// A label has all the room that it asked for, inside the hall, and covers nothing else.
+spec fn is_placed(area: Area, wish: Wish, obstacles: [Area], others: [Area?]) -> Bool {
+  fits(area, wish)
+    and (every obstacle in obstacles { not overlap(area, obstacle) })
+    and every other in others {
+      if other is some(spot) { not overlap(area, spot) }
+    }
+}
+
 // Gives each label in turn a free spot near its anchor, or none if the hall is full.
 pub fn arrange(wishes: [Wish], obstacles: [Area]) -> List<Area?> {
+  claim result.size == wishes.size
+  claim every index, spot in result {
+    if spot is some(area) { is_placed(area, wishes[index], obstacles, result[..index]) }
+  }
+
   var spots = List<Area?>(), taken = List<Area>()
   taken.extend(obstacles)
-  for wish in wishes {
+  for at, wish in wishes {
+    invariant spots.size == at and every obstacle in obstacles { taken.has(obstacle) }
+    invariant every index, earlier in spots {
+      if earlier is some(area) {
+        taken.has(area) and is_placed(area, wishes[index], obstacles, spots[..index])
+      }
+    }
+
     spot = free_spot(wish, taken)
     if spot is some(area) { taken.push(area) }
     spots.push(spot)
@@ -64,6 +98,10 @@ pub fn arrange(wishes: [Wish], obstacles: [Area]) -> List<Area?> {
 
 // Tries wider and wider rings around the anchor, each from its top and down both of its sides.
 fn free_spot(wish: Wish, taken: [Area]) -> Area? {
+  claim if result is some(area) {
+    fits(area, wish) and every other in taken { not overlap(area, other) }
+  }
+
   for ring in 0..room.right / wish.half_height {
     gap = least_gap + ring * wish.half_height
     turns = 6 + 2 * ring

@@ -36,8 +36,14 @@ pub fn Logbook.is_helped(self, challenge: Challenge, index: Int) -> Bool {
 }
 
 pub fn Logbook.is_won_without_help(self, challenge: Challenge) -> Bool {
+  claim result == any index, launch in @launches(challenge) {
+    not @is_helped(challenge, index) and stars(launch.flight(challenge), challenge) > 0
+  }
+
   for index, launch in @launches(challenge) {
-    if not @is_helped(challenge, index) and stars(launch.flight(challenge), challenge) > 0 { return true }
+    if not @is_helped(challenge, index) and stars(launch.flight(challenge), challenge) > 0 {
+      return true
+    }
   }
 
   false

@@ -28,7 +28,9 @@ fn fastest_level(flight: Flight) -> F64 {
   2.0 * (max(flight.speeds().max() else 0.0, 10.0) / 2.0).ceil()
 }
 
-fn speed_y(speed: F64, fastest: F64) -> F64 { speed_bottom - (speed_bottom - speed_top) * speed / fastest }
+fn speed_y(speed: F64, fastest: F64) -> F64 {
+  speed_bottom - (speed_bottom - speed_top) * speed / fastest
+}
 
 fn angle_y(angle: F64) -> F64 {
   angle_bottom - (angle_bottom - angle_top) * min(angle.abs(), steepest) / steepest
@@ -71,7 +73,9 @@ pub view Chart(flight: Flight) {
 
 view Axes(last_step: Int, fastest: F64, limit: F64) {
   <text class="title" x={left} y={speed_top - 9.0}>"Speed, m/s"</text>
-  for index, speed in [0.0, fastest / 2.0, fastest] key index { <Level y={speed_y(speed, fastest)} label={speed.to_fixed(0)}/> }
+  for index, speed in [0.0, fastest / 2.0, fastest] key index {
+    <Level y={speed_y(speed, fastest)} label={speed.to_fixed(0)}/>
+  }
   <text class="title" x={left} y={angle_top - 9.0}>"Wing's angle to the air"</text>
   <Level y={angle_bottom} label="0°"/>
   <Level y={angle_top} label="45°+"/>

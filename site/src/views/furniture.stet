@@ -56,8 +56,15 @@ pub view Bookcase(shelf: Shelf, is_target: Bool) {
       }
     </g>
     <rect class="top" width={width} height="8"/>
-    <text class="name" x={width / 2} y={board - 10 - lettering.extra_depth / 5}
-      textLength={if is_name_too_wide { some(inner_width) } else { none }} lengthAdjust="spacingAndGlyphs">{shelf.name}</text>
+    <text
+      class="name"
+      x={width / 2}
+      y={board - 10 - lettering.extra_depth / 5}
+      textLength={if is_name_too_wide { some(inner_width) } else { none }}
+      lengthAdjust="spacingAndGlyphs"
+    >
+      {shelf.name}
+    </text>
     if is_target {
       <g transform="translate({F64(width) / 2.0})">
         <rect class="near" x={-two_star_reach} width={2 * two_star_reach} height="8"/>

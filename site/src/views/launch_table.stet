@@ -8,7 +8,16 @@ import ../saved_logbook
 import ./rating { Stars }
 import ./words { fold_words, throw_words, trim_words }
 
-data Entry { number: Int, folds: Text, trim: Text, throw: Text, result: Text, won: Int, is_helped: Bool }
+data Entry {
+  number: Int,
+  folds: Text,
+  trim: Text,
+  throw: Text,
+  result: Text,
+  won: Int,
+  is_helped: Bool,
+}
+
 Entry is fields.Fields
 
 // A launch that's still in the air has no entry yet.
