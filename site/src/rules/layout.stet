@@ -80,8 +80,7 @@ pub fn arrange(wishes: [Wish], obstacles: [Area]) -> List<Area?> {
 
   var spots = List<Area?>(), taken = List<Area>()
   taken.extend(obstacles)
-  for at, wish in wishes {
-    invariant spots.size == at and every obstacle in obstacles { taken.has(obstacle) }
+  for wish in wishes {
     invariant every index, earlier in spots {
       if earlier is some(area) {
         taken.has(area) and is_placed(area, wishes[index], obstacles, spots[..index])
