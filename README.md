@@ -5,7 +5,8 @@ shelf to land on, and the only rising air comes from radiators and open doors.
 
 1. **Fold.** Start from a pattern, or make up to four folds of your own. Set the keel, bend the tail
    and slide the clip. The bench gives the wing area and the balance, and says whether the plane
-   will glide, swoop, dive or stall. If a pattern or Reuse replaces your plane, Put back restores it.
+   will glide, swoop, dive or stall. If a pattern, Reuse or a hint replaces your plane, Put back
+   restores it.
 2. **Aim and launch.** Drag the arrow or use the sliders, and press Launch or L. A landing on the
    shelf wins a star, two within 60 cm of the ribbon, and three within 20 cm.
 3. **Read the trace.** Purple is where the plane slowed, and red is where it stalled. The notes
@@ -34,7 +35,8 @@ it you need Node 22.15 or later.
 ## Hints
 
 - "Get a hint" is offered when three or four of a challenge's launches are down, none has landed on
-  its shelf, and none is in the air. Asking is free, and can be repeated.
+  its shelf, and none is in the air. Asking is free, and can be repeated. The slowest hint that was
+  found took 0.4 seconds in Chromium.
 - The hint is about the launch on show, whatever is on the bench. Each of its lines gives the
   smallest change of its kind that lands on the shelf, with everything else kept, or says that none
   does.
@@ -67,8 +69,11 @@ it you need Node 22.15 or later.
 | A stall is marked only where the wing passed its limiting angle. | The stalls found in a flight, and the notes on them, cover just the steps at which the angle was past the limit. | Working out that angle, drawing the marks, and that the forces change at those same steps. |
 | The bench says "Glides" only after a trial. | A plane whose wing balances in a glide is thrown level at 5.0 m/s in still air, with nothing in its way, for 20 seconds. Its forecast is a swoop if the wing is past its limiting angle at any step from 10 seconds on, and otherwise a glide. The trial changes no other forecast, and no figure. | Finding where the wing balances, and the glide's figures. That the bench shows the forecast, in green and with figures only for a glide. |
 | Each challenge allows exactly five launches. | The logbook takes each of the first five, whatever the plane, refuses a sixth, and leaves other challenges alone. It only clears a challenge that has had all five, and only if those are the five that were given up. A plane takes off only if the logbook took a launch, and a launch that the page allows is always offered to it. | The page allows each of the five, and logs it once and under the open challenge, through reloads and second tabs, and with full storage until a reload. Start over gives up the launches that were on show, and asks first if they won stars. |
-| A replaced plane can be put back. | After replacements in a row, the plane that's kept is the one from before the first. The page saves the bench only for a replacement, Put back or a change by hand. | That patterns and Reuse count as replacements. Put back restores the folds, keel, tail and clip, and not the aim. The offer outlasts launches and a change of challenge, and is hidden while it would change nothing. It ends when it's used, at a change by hand, or at a reload. |
-| Refolding between launches is free, and so are the trial and Put back. | Only the Launch button and the keyboard's launch command can add to the logbook, and only the Start over button can clear it. Besides those, the page saves only the bench and the stance, which is the aim and the open challenge. | That saving those two leaves the logbook alone, and that only L gives the launch command. |
+| A replaced plane can be put back. | After replacements in a row, the plane that's kept is the one from before the first. The page saves the bench only for a replacement, Put back or a change by hand. | That patterns, Reuse and suggestions count as replacements. Put back restores the folds, keel, tail and clip, and not the aim. The offer outlasts launches and a change of challenge, and is hidden while it would change nothing. It ends when it's used, at a change by hand, or at a reload. |
+| Refolding between launches is free, and so are the trial, Put back and hints. | Only the Launch button and the keyboard's launch command can add to the logbook, and only the Start over button can clear it. A request for a hint leaves every challenge's launches as they were. Besides those, the page saves only the bench and the stance, which is the aim and the open challenge. | That saving those two leaves the logbook alone, and that only L gives the launch command. |
+| Every suggestion lands, and no line denies a change that would. | A line's change is one that the controls can make, and it scores when it's flown. No other change of its kind that scores ranks before it, and a line has no change only if none scores. There's a fresh start just when no line has a change, so every hint has a suggestion. | That the ranks are the order given above, and that a change keeps the other settings, both against a slow model. That each of the seven fresh starts wins one star. When a hint is offered and when it goes, which launch it's about, its words, what pressing it sets up, and the dashed path. |
+| Launches after a hint say "with help", and no others do. | A request marks every launch that's still to come in its set, and changes no other mark. Making a launch changes no mark, and Start over clears only its own challenge's. Only "Get a hint" makes a request, and it gives a hint only if the logbook took that. A shelf counts as won without help just if an unmarked launch scored there. | That the marks outlast reloads and hold in other tabs, that older games have none, and that the logbook and the finale show them. |
+| The hall's labels keep clear. | A label that's given a place has the room that it asked for, inside the hall, and overlaps no other label and nothing that it was told to avoid. | That every label finds a place, and that it's told to avoid the handle, the stall lines and the shelves. That the drawn labels fit their places, and their size on a phone. |
 | Radiators and open doors give the only lift. | The wind at each step of a flight is the hall's wind at that place, and it's still wherever no current from a radiator or a door reaches. | The currents reach just where they're drawn, and how hard they blow. A plane never gains energy in still air. |
 | A plane stops at the first thing that it touches. | No move before a flight's last cuts into a shelf or a banner, even at a corner, or leaves the hall. The last move meets the kind of thing that the flight says it ended on. A flight ends in the air only after 20 seconds. | A move is under 10 cm, which is too short to land on a shelf and meet something else as well. A flight that doesn't land ends on the surface that it met. |
 | Only a landing on the named shelf scores. | A launch scores if one of its moves comes down through the top of the challenge's shelf, and not otherwise. That move is its last. No other shelf in the hall has that shelf's name. It gets two stars if it touched down within 60 cm of the shelf's middle, to the nearest centimeter, and three within 20. | The page names that shelf, draws it where it is, and scores each flight against its own challenge. The distance that the verdict gives, and that every challenge can be won with three stars. |
@@ -80,8 +85,8 @@ Where the proofs stop:
   cutting into things allows a nanometer for rounding, and covers places within 100 m of the hall's
   corner. That flights stay so near is only tested.
 - The claims and the code share `Vector.toward`, `Sample.wing_angle`, `Flight.speeds`,
-  `Throw.velocity`, `Current.reaches`, `at_launch`, `after_step` and the list of halls, so a slip in
-  one of those is for the tests to find.
+  `Throw.velocity`, `Current.reaches`, `at_launch`, `after_step`, the list of halls, and a hint's
+  `Change.made_to`, `Change.rank` and `takes`, so a slip in one of those is for the tests to find.
 - The claims on handlers are at the top of site/src/app.stet, and cover any that are added later.
   The compiler checks who may call what, and the rest rely on Stet's experimental model of a page.
 - Anyone can clear or edit what their browser has saved.
@@ -107,6 +112,14 @@ A notice then says so at the top of the window until the next launch, and the te
   no change by hand, so Put back is still on offer afterward.
 - Tabs share one bench, but each has its own Put back. Any change to the plane in another tab ends
   the offer, since taking it would erase that tab's work.
+- Tracing a hint's own launch, or replaying it, keeps the hint. One that has gone doesn't come back
+  with its launch, and has to be asked for again.
+- If another tab has just changed a challenge's launches, "Get a hint" shows those, gives no hint and
+  marks nothing. With full storage it still gives a hint, and the request is kept until a reload, or
+  saved with the next launch that can be.
+- A suggestion's folds keep the clip's share of the plane's length, as refolding by hand does.
+- A label that has to stand off from what it names is tied to it by a thin line. One with no room
+  anywhere in the hall would be left out, though no flight that was tried needed that.
 - A fold is refused if its flap would be tiny, or would hang over the paper's edge.
 - A plane stops at the first thing that it touches, however fast it's going, or after 20 seconds.
   It's flown as a point, and drawn at about three times its size. Only shelves, the banner, the walls,
@@ -117,14 +130,14 @@ A notice then says so at the top of the window until the next launch, and the te
 
 ## The code
 
-- site/src/rules has the folding, the flight, the forecast, the trace and the logbook, with no vars
-  or views.
-- site/src/workbench.stet, game.stet and saved_logbook.stet have the state, and site/src/views
-  draws it.
+- site/src/rules has the folding, the flight, the forecast, the trace, the logbook, the hints and the
+  labels' layout, with no vars or views.
+- site/src/workbench.stet, game.stet, hints.stet and saved_logbook.stet have the state, and
+  site/src/views draws it.
 - Match a `Contact?` with `is`. In this version of Stet's browser build, `contact == some(:roof)` is
   true of any contact.
 
 The page uses Stet's look, tabs, dialog, tooltips, shortcuts, icons and data table. It leaves out
 extra/zoomable, since a drag in the hall aims the throw and the whole flight should stay in view,
-and toasts, since a flight's result, Put back and the notice of a new game each have to stay until
-the player does something that ends them.
+and toasts, since a flight's result, a hint, Put back and the notice of a new game each have to stay
+until the player does something that ends them.

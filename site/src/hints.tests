@@ -2,6 +2,7 @@ import json
 import test_tabs { BrowserTab, css, wait }
 import ./game { launches_left_on, open_challenge, open_game, throw_plane, verdict_on }
 import ./rules/flight { Throw }
+import ./rules/hint { fresh_starts }
 import ./rules/launch { glider_launch, winning_launch }
 import ./rules/logbook { Logbook }
 import ./rules/patterns { design_of }
@@ -87,6 +88,15 @@ test "a hint is about the launch on show, and with no change to offer it has a f
   wait(12s)
   expect verdict_on(tab).starts_with("Launch 4: Landed on Fables,")
   expect tab.count(css(".atrium .star")) == 1
+}
+
+// The rules' tests run natively, and a browser might round a flight differently.
+test "on the page too, every shelf's fresh start wins exactly one star" {
+  var logbook = Logbook()
+  for index, fresh in fresh_starts() { expect logbook.record(Challenge.all[index], fresh) }
+  tab = open_game()
+  tab.store(:local, "logbook", json.encode(logbook))
+  expect tab.texts(css("[role=tab] .won")) == List.filled(7, Text("★"))
 }
 
 test "a suggestion sets up its whole plane and throw, which can be put back, and which lands" {

@@ -40,6 +40,8 @@ test "at Rare Books, the Glider, the Dart and the Arrow each get their own chang
     == [some(:speed(75)), some(:clip(45)), some(:folds([:corners, :corners, :hem, :tuck]))]
 }
 
+pub fn fresh_starts() -> List<Launch> { Challenge.all.map(fresh_start) }
+
 test "every shelf's fresh start can be folded on the bench, and wins exactly one star" {
   for challenge in Challenge.all {
     fresh = fresh_start(challenge)
