@@ -326,9 +326,12 @@ test "a game from before hints opens whole and unaided, and the finale counts th
   expect tab.has_text(css(".finale"), " 6 of the 7 shelves were won without help.")
 }
 
-test "How to play explains hints" {
+test "How to play explains hints, and still opens at its top on a phone" {
   tab = open_game()
+  tab.resize(360, 640)
   tab.click("How to play")
+  wait(1s)
+  expect tab.bounding_box(css(".help h2")).y >= 0.0
   expect tab.has_text(css(".lessons"), "Get a hint") and tab.has_text(css(".lessons"), "with help")
 }
 

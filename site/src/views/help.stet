@@ -13,7 +13,8 @@ pub const commands: List<shortcuts.Command<Shortcut>> = [
 
 pub view Help(on.close) {
   <dialog.Dialog class="help" aria-label="How to play" on.close={on.close()}>
-    <h2>"How to play"</h2>
+    // With the focus on the button, a phone would open this scrolled to its end.
+    <h2 tabindex="-1" autofocus>"How to play"</h2>
     <p>
       "Each shelf gives you five launches, and you can refold as you like between them. "
       "A landing on top wins a star. Within {two_star_reach} cm of the ribbon it wins two, "
