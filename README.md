@@ -11,7 +11,8 @@ shelf to land on, and the only rising air comes from radiators and open doors.
    shelf wins a star, two within 60 cm of the ribbon, and three within 20 cm.
 3. **Read the trace.** Purple is where the plane slowed, and red is where it stalled. The notes
    divide each loss of speed among climbing, drag, stalled drag and moving air.
-4. **Get a hint** if you're stuck. Whatever it suggests has been flown, and lands.
+4. **Get a hint** if you're stuck. Whatever it suggests has been flown, and wins one or two stars.
+   The third is left to you.
 
 It's written in Stet, whose web pages are experimental. It has only been tried in Chromium. To run
 it you need Node 22.15 or later.
@@ -20,6 +21,15 @@ it you need Node 22.15 or later.
     stet prove          # proves the claims
     stet test           # runs the tests, some of them in Chromium
     stet release        # writes the site to site/dist
+
+## A question for the owner
+
+What should a hint's line say when changes of its kind do land, but all of them win three stars? You
+asked that a line with nothing to suggest read as before: "No one change to the throw lands it".
+There that would be false, and would break your earlier rule that no line denies a change that would
+land. So the rule is kept, and just those lines read "Only a three-star change to the throw lands
+it, and that's yours to find". The Arrow at Rare Books, at 30° and 6.0 m/s, gets one, as did 22 of 560
+ordinary misses. The words are in site/src/views/hint_panel.stet.
 
 ## What the owner has decided
 
@@ -31,6 +41,11 @@ it you need Node 22.15 or later.
 - A flight ends at its first touch, partway through its last move. The plane is drawn there, and
   distances go by it, also for saved launches. The last speed and wing angle come from that move's
   end, up to 5 ms later, so a stall that begins in that move is marked.
+- Tracing a hint's own launch, or replaying it, keeps the hint. One that has gone doesn't come back
+  with its launch, and has to be asked for again.
+- If another tab has just changed a challenge's launches, "Get a hint" shows those, gives no hint and
+  marks nothing. With full storage it still gives a hint, and the request is kept until a reload, or
+  saved with the next launch that can be.
 
 ## Hints
 
@@ -38,17 +53,21 @@ it you need Node 22.15 or later.
   its shelf, and none is in the air. Asking is free, and can be repeated. The slowest hint that was
   found took 0.4 seconds in Chromium.
 - The hint is about the launch on show, whatever is on the bench. Each of its lines gives the
-  smallest change of its kind that lands on the shelf, with everything else kept, or says that none
-  does.
+  smallest change of its kind that wins one or two stars, with everything else kept. It passes over
+  any that would win three, counted as for a real launch. With nothing to suggest, it says that no
+  change lands, or that only a three-star one does, whichever is true.
   - **Throw:** the fewest steps of the angle or the speed. Ties go to the angle, then the lower value.
   - **Trim:** the fewest steps of the keel, the tail or the clip. Ties go in that order, then to the
     lower value, which for the clip is nearer the nose.
   - **Folds:** the fewest presses of Unfold and the fold buttons. Ties go to the shorter list, then
     by the buttons' order at the first difference.
-- If no line has a change, "A fresh start" gives that shelf's own plane and throw, which win one star.
+- If no line has a suggestion, "A fresh start" gives that shelf's own plane and throw, which win one
+  star.
 - The hint goes when another launch is shown or flown, at a change of challenge, or at a reload.
 - Pressing a suggestion sets up its whole plane and throw, and Put back works as it does after Reuse.
   The hall draws a suggestion's path, dashed, just while the bench and the aim match it.
+- A change that was passed over isn't a suggestion, so it has no dashed path. Set up by hand, it
+  still wins its three stars, with help.
 - Every launch after the first request says "with help" in the logbook, in every tab, until Start
   over. Stars count as before, and the finale says how many shelves were won without help. Games
   that were saved before there were hints count as played without help.
@@ -112,11 +131,6 @@ A notice then says so at the top of the window until the next launch, and the te
   no change by hand, so Put back is still on offer afterward.
 - Tabs share one bench, but each has its own Put back. Any change to the plane in another tab ends
   the offer, since taking it would erase that tab's work.
-- Tracing a hint's own launch, or replaying it, keeps the hint. One that has gone doesn't come back
-  with its launch, and has to be asked for again.
-- If another tab has just changed a challenge's launches, "Get a hint" shows those, gives no hint and
-  marks nothing. With full storage it still gives a hint, and the request is kept until a reload, or
-  saved with the next launch that can be.
 - A suggestion's folds keep the clip's share of the plane's length, as refolding by hand does.
 - A label that has to stand off from what it names is tied to it by a thin line. One with no room
   anywhere in the hall would be left out, though no flight that was tried needed that.
