@@ -2,7 +2,7 @@ import json
 import test_tabs { BrowserTab, css, wait }
 import ./game { launches_left_on, open_challenge, open_game, throw_plane, verdict_on }
 import ./rules/flight { Throw }
-import ./rules/hint { fresh_starts }
+import ./rules/hint { fresh_starts, thrown }
 import ./rules/launch { glider_launch, winning_launch }
 import ./rules/logbook { Logbook }
 import ./rules/patterns { design_of }
@@ -67,7 +67,7 @@ test "a hint is offered once the third miss is down, and asking is free" {
 
   expect lines_on(tab).is_empty()
   for _ in 0..2 {
-    expect ask_on(tab) == [no_throw, tail_up, "Corners in, Nose back lands on Fables"]
+    expect ask_on(tab) == [no_throw, tail_up, "Corners in, Nose back, Nose back lands on Fables"]
     expect tab.texts(css(".hint dt")) == ["Throw", "Trim", "Folds"]
     expect launches_left_on(tab) == "2 launches left"
   }
@@ -78,8 +78,7 @@ test "a hint is about the launch on show, and with no change to offer it has a f
   tab.click("Dart")
   tab.click("Trace launch 2")
   expect lines_on(tab).is_empty()
-  expect ask_on(tab)
-    == [no_throw, "Tail flat lands on Fables", "Corners in, Hem, Nose back lands on Fables"]
+  expect ask_on(tab) == [no_throw, "Tail flat lands on Fables", "Hem, Hem lands on Fables"]
 
   tab.click("Trace launch 1")
   expect ask_on(tab) == [no_throw, no_trim, no_folds, "A fresh start"]
@@ -160,12 +159,64 @@ test "a suggestion that's made by hand has its path too, but not once its hint h
   tab = open_hint_at_fables()
   tab.click("Reuse launch 3")
   expect not has_preview(tab)
-  tab.click("Unfold")
+  for button in ["Unfold", "Nose back"] { tab.click(button) }
   expect has_preview(tab)
   tab.click("Trace launch 1")
   expect not has_preview(tab)
   for button in [offer, "A fresh start"] { tab.click(button) }
   expect has_preview(tab)
+}
+
+test "the folds that are suggested at Fables win two stars, with help" {
+  tab = open_hint_at_fables()
+  for button in ["Corners in, Nose back, Nose back lands on Fables", "Launch"] { tab.click(button) }
+  wait(12s)
+  expect verdict_on(tab) == "Launch 4: Landed on Fables, 34 cm short of the ribbon."
+  expect tab.count(css(".atrium .star")) == 2 and marks_on(tab) == [false, false, false, true]
+}
+
+test "a change that was passed over has no path, and still wins its three stars, with help" {
+  tab = open_hint_at_fables()
+  for button in ["Reuse launch 3", "Unfold"] { tab.click(button) }
+  expect plane_on(tab)[0] == "2 of 4 folds Corners in, Nose back"
+  expect tab.is_visible(tail_up) and not has_preview(tab)
+  tab.click("Launch")
+  wait(12s)
+  expect verdict_on(tab) == "Launch 4: Landed on Fables, 11 cm past the ribbon."
+  expect tab.count(css(".atrium .star")) == 3 and marks_on(tab) == [false, false, false, true]
+}
+
+test "each line passes over the changes that would win three stars" {
+  (challenge, miss, changes) = each(
+    (
+      Challenge.periodicals,
+      thrown(:glider, 12, 59),
+      ["Angle -17°", "Tail 8° up", "Corners in, Nose back, Dog-ears, Nose back"],
+    ),
+    (
+      Challenge.astronomy,
+      thrown(:dart, 2, 55),
+      ["Angle 17°", "Tail 30° up", "Corners in, Corners in, Nose back"],
+    ),
+    (
+      Challenge.rare_books,
+      thrown(:arrow, 27, 71),
+      ["Angle 39°", "Keel 13 mm deep", "Nose back, Corners in"],
+    ),
+  )
+  expect ask_on(open_after(challenge, List.filled(3, miss)))
+    == changes.map(change => "{change} lands on {challenge.target().name}")
+}
+
+fn only_three_stars(kind: Str) -> Text {
+  "Only a three-star change to the {kind} lands it, and that's yours to find"
+}
+
+test "a line that has passed over every landing says so, and doesn't keep the fresh start away" {
+  tab = open_after(:fables, List.filled(3, thrown(:dart, 60, 60)))
+  expect ask_on(tab)
+    == [only_three_stars("throw"), no_trim, only_three_stars("folds"), "A fresh start"]
+  expect tab.texts(css(".hint button")) == ["A fresh start"]
 }
 
 test "ties at Poetry go to the angle, the keel and the earlier button" {
@@ -182,19 +233,24 @@ test "each line at Rare Books is in the bench's units" {
     Launch { design: design_of(:dart), throw: Throw { angle: 15, speed: 60 } },
     Launch { design: design_of(:arrow), throw: Throw { angle: 30, speed: 60 } },
   ])
-  answers = [
+  answers: List<List<Text>> = [
     ["Angle -15°", "Tail 17° up", "Corners in, Nose back, Nose back"],
     [no_throw, no_trim, "Nose back, Corners in, Nose back, Dog-ears"],
-    ["Speed 7.5 m/s", "Paper clip 89 mm back", "Corners in, Corners in, Hem, Nose back"],
+    [only_three_stars("throw"), "Paper clip 89 mm back", "Corners in, Corners in, Hem, Nose back"],
   ]
   for index, lines in answers {
     tab.click("Trace launch {index + 1}")
-    expect ask_on(tab) == lines.map(line => if line.starts_with("No one") {
+    expect ask_on(tab) == lines.map(line => if line.contains("lands it") {
       "{line}"
     } else {
       "{line} lands on Rare Books"
     })
   }
+}
+
+test "a change of speed is in meters a second" {
+  expect ask_on(open_after(:poetry, List.filled(3, glider_launch(15, 20))))[0]
+    == "Speed 2.8 m/s lands on Poetry"
 }
 
 test "there's no offer once a launch has landed, even an early one" {

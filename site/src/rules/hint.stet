@@ -1,4 +1,5 @@
-// Finds the smallest changes that would have landed a launch, by flying them.
+// Finds the smallest changes that would have landed a launch, by flying them. Those that would win
+// three stars are left for the player to find.
 import ./challenges { Challenge }
 import ./flight { Throw, ThrowAngle, ThrowSpeed }
 import ./launch { Launch, stars }
@@ -30,8 +31,8 @@ pub fn Change.made_to(self, launch: Launch) -> Launch {
   }
 }
 
-fn lands(launch: Launch, challenge: Challenge) -> Bool {
-  stars(launch.flight(challenge), challenge) > 0
+fn stars_won(launch: Launch, challenge: Challenge) -> Int {
+  stars(launch.flight(challenge), challenge)
 }
 
 // Each fold's button can be pressed when its turn comes.
@@ -48,52 +49,70 @@ spec fn is_setting(change: Change, kind: Kind) -> Bool {
   }
 }
 
+// A change of this kind that lands the launch, for any number of stars.
 spec fn is_cure(change: Change, kind: Kind, launch: Launch, challenge: Challenge) -> Bool {
   is_setting(change, kind)
     and change.made_to(launch) != launch
-    and lands(change.made_to(launch), challenge)
+    and stars_won(change.made_to(launch), challenge) > 0
 }
 
-// A line's change lands, and no smaller one of its kind does. If it has none, none lands.
-spec fn is_answer(answer: Change?, kind: Kind, launch: Launch, challenge: Challenge) -> Bool {
-  (if answer is some(given) { is_cure(given, kind, launch, challenge) }) and every other: Change {
-    if is_cure(other, kind, launch, challenge) {
-      answer is some(given) and given.rank(launch) <= other.rank(launch)
+spec fn can_be_suggested(change: Change, kind: Kind, launch: Launch, challenge: Challenge) -> Bool {
+  is_cure(change, kind, launch, challenge) and stars_won(change.made_to(launch), challenge) < 3
+}
+
+// A suggestion wins one or two stars, and no smaller change of its kind does. What a line says when
+// it has none is true too.
+spec fn is_answer(answer: Answer, kind: Kind, launch: Launch, challenge: Challenge) -> Bool {
+  match answer {
+    :suggests(given) => can_be_suggested(given, kind, launch, challenge) and every other: Change {
+      if can_be_suggested(other, kind, launch, challenge) {
+        given.rank(launch) <= other.rank(launch)
+      }
     }
+    :only_three_stars => (any other: Change { is_cure(other, kind, launch, challenge) })
+      and every other: Change { not can_be_suggested(other, kind, launch, challenge) }
+    :nothing_lands => every other: Change { not is_cure(other, kind, launch, challenge) }
   }
 }
 
-// A line of a hint has no change if none of its kind lands.
-pub data Line { kind: Kind, change: Change? }
+// With nothing to suggest, a line still mustn't deny a change that it has passed over.
+pub type Answer = suggests(Change) | only_three_stars | nothing_lands
 
-// What's said about one launch. There's a fresh start only if no line has a change.
+pub data Line { kind: Kind, answer: Answer }
+
+// What's said about one launch. There's a fresh start only if no line has a suggestion.
 pub data Hint { launch: Launch, lines: List<Line>, fresh_start: Launch? }
 
 pub fn Hint.of(launch: Launch, challenge: Challenge) -> Hint {
   claim result.launch == launch and result.lines.size == 3
   claim every index, line in result.lines {
-    line.kind == Kind.all[index] and is_answer(line.change, line.kind, launch, challenge)
+    line.kind == Kind.all[index] and is_answer(line.answer, line.kind, launch, challenge)
   }
 
-  claim (result.fresh_start is not none) == every line in result.lines { line.change is none }
+  claim (result.fresh_start is not none)
+    == every line in result.lines { line.answer is not :suggests(_) }
 
-  lines = Kind.all.map(kind => Line { kind, change: smallest_change(kind, launch, challenge) })
-  is_stuck = lines.all(line => line.change is none)
+  lines = Kind.all.map(kind => Line { kind, answer: smallest_change(kind, launch, challenge) })
+  is_stuck = lines.all(line => line.answer is not :suggests(_))
   Hint { launch, lines, fresh_start: if is_stuck { fresh_start(challenge) } else { none } }
 }
 
 // Each whole plane and throw that the hint offers.
 pub fn Hint.suggestions(self) -> List<Launch> {
   if @fresh_start is some(fresh) { return [fresh] }
-  @lines.filter_map(line => line.change.map(change => change.made_to(@launch)))
+  @lines.filter_map(line => match line.answer {
+    :suggests(change) => some(change.made_to(@launch))
+    :only_three_stars | :nothing_lands => none
+  })
 }
 
-// Nobody is left without a suggestion, and nobody spends a launch on one that misses. That a fresh
-// start lands is tested, for all seven.
-pub proof fn suggests_only_landings(launch: Launch, challenge: Challenge) {
+// Nobody is left without a suggestion, spends a launch on one that misses, or is handed the third
+// star. That a fresh start wins one star is tested, for all seven.
+pub proof fn suggests_only_one_or_two_stars(launch: Launch, challenge: Challenge) {
   claim if Hint.of(launch, challenge) returns hint {
     hint.suggestions().size >= 1 and every suggestion in hint.suggestions() {
-      suggestion == fresh_start(challenge) or stars(suggestion.flight(challenge), challenge) > 0
+      suggestion == fresh_start(challenge)
+        or 1 <= stars(suggestion.flight(challenge), challenge) <= 2
     }
   }
 }
@@ -113,7 +132,7 @@ fn from_pattern(pattern: Pattern, bend: Bend, angle: ThrowAngle, speed: ThrowSpe
   Launch { design: Design { ..design_of(pattern), bend }, throw: Throw { angle, speed } }
 }
 
-fn smallest_change(kind: Kind, launch: Launch, challenge: Challenge) -> Change? {
+fn smallest_change(kind: Kind, launch: Launch, challenge: Challenge) -> Answer {
   claim is_answer(result, kind, launch, challenge)
 
   changes = settings(kind).sorted_by(change => change.rank(launch))
@@ -122,14 +141,22 @@ fn smallest_change(kind: Kind, launch: Launch, challenge: Challenge) -> Change? 
     every earlier in 0..=later { changes[earlier].rank(launch) <= changes[later].rank(launch) }
   }
 
+  var has_passed_over = false
   for at, change in changes {
-    invariant every earlier in changes[..at] { not is_cure(earlier, kind, launch, challenge) }
+    invariant every earlier in changes[..at] {
+      not can_be_suggested(earlier, kind, launch, challenge)
+    }
+
+    invariant has_passed_over
+      == any earlier in changes[..at] { is_cure(earlier, kind, launch, challenge) }
 
     changed = change.made_to(launch)
-    if changed != launch and lands(changed, challenge) { return change }
+    if changed == launch { continue }
+    won = stars_won(changed, challenge)
+    if won == 3 { has_passed_over = true } else if won > 0 { return :suggests(change) }
   }
 
-  none
+  if has_passed_over { :only_three_stars } else { :nothing_lands }
 }
 
 // Everything that the controls of one kind can be set to.

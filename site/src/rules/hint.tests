@@ -1,25 +1,64 @@
-import ./launch { glider_launch }
+import ./launch { centimeters_from_ribbon, glider_launch }
 
-fn changes(launch: Launch, challenge: Challenge) -> List<Change?> {
-  Hint.of(launch, challenge).lines.map(line => line.change)
+fn answers(launch: Launch, challenge: Challenge) -> List<Answer> {
+  Hint.of(launch, challenge).lines.map(line => line.answer)
 }
 
-fn thrown(pattern: Pattern, angle: Int, speed: Int) -> Launch {
+fn stars_after(changes: [Change], launch: Launch, challenge: Challenge) -> List<Int> {
+  changes.map(change => stars_won(change.made_to(launch), challenge))
+}
+
+pub fn thrown(pattern: Pattern, angle: Int, speed: Int) -> Launch {
   Launch { design: design_of(pattern), throw: Throw { angle, speed } }
 }
 
 test "at Fables, each of three misses gets its own changes, or none" {
-  expect changes(glider_launch(0, 50), :fables)
-    == [none, some(:bend(22)), some(:folds([:corners, :tuck]))]
-  expect changes(glider_launch(15, 60), :fables)
-    == [none, some(:bend(0)), some(:folds([:corners, :hem, :tuck]))]
-  expect changes(glider_launch(45, 40), :fables) == [none, none, none]
+  expect answers(glider_launch(0, 50), :fables)
+    == [:nothing_lands, :suggests(:bend(22)), :suggests(:folds([:corners, :tuck, :tuck]))]
+  expect answers(glider_launch(15, 60), :fables)
+    == [:nothing_lands, :suggests(:bend(0)), :suggests(:folds([:hem, :hem]))]
+  expect answers(glider_launch(45, 40), :fables) == [:nothing_lands, :nothing_lands, :nothing_lands]
+}
+
+test "a landing 20 cm from the ribbon is passed over, and one at 21 cm isn't" {
+  passed_over = Change.folds([:corners, :hem, :tuck]).made_to(glider_launch(15, 60))
+  expect centimeters_from_ribbon(passed_over.flight(:fables), :fables) == 20
+  expect not Hint.of(glider_launch(15, 60), :fables).suggestions().has(passed_over)
+
+  miss = glider_launch(12, 59)
+  for angle in -16..=2 {
+    expect stars_won(glider_launch(angle, 59), :periodicals) == 3
+  }
+
+  expect centimeters_from_ribbon(glider_launch(-17, 59).flight(:periodicals), :periodicals) == -21
+  expect answers(miss, :periodicals) == [
+    :suggests(:angle(-17)),
+    :suggests(:bend(8)),
+    :suggests(:folds([:corners, :tuck, :ears, :tuck])),
+  ]
+}
+
+test "a three-star change doesn't take a tie" {
+  miss = thrown(:dart, 2, 55)
+  expect stars_after([:keel(14)], miss, :astronomy) == [3]
+  expect answers(miss, :astronomy)
+    == [:suggests(:angle(17)), :suggests(:bend(30)), :suggests(:folds([:corners, :corners, :tuck]))]
+}
+
+test "past a three-star change, the next may be on another slider, or many presses away" {
+  miss = thrown(:arrow, 27, 71)
+  expect stars_after([:speed(76)], miss, :rare_books) == [3]
+  expect answers(miss, :rare_books)
+    == [:suggests(:angle(39)), :suggests(:keel(13)), :suggests(:folds([:tuck, :corners]))]
 }
 
 test "of changes that are as small as each other, the first control's is chosen" {
   miss = glider_launch(48, 53)
-  expect changes(miss, :poetry)
-    == [some(:angle(47)), some(:keel(21)), some(:folds([:corners, :tuck, :ears, :tuck]))]
+  expect answers(miss, :poetry) == [
+    :suggests(:angle(47)),
+    :suggests(:keel(21)),
+    :suggests(:folds([:corners, :tuck, :ears, :tuck])),
+  ]
 
   others: List<Change> = [
     :speed(52),
@@ -28,16 +67,19 @@ test "of changes that are as small as each other, the first control's is chosen"
     :clip(9),
     :folds([:corners, :tuck, :ears, :hem]),
   ]
-  expect others.all(change => lands(change.made_to(miss), :poetry))
+  expect stars_after(others, miss, :poetry).all(won => 1 <= won <= 2)
 }
 
 test "at Rare Books, the Glider, the Dart and the Arrow each get their own changes" {
-  expect changes(thrown(:glider, 15, 60), :rare_books)
-    == [some(:angle(-15)), some(:bend(17)), some(:folds([:corners, :tuck, :tuck]))]
-  expect changes(thrown(:dart, 15, 60), :rare_books)
-    == [none, none, some(:folds([:tuck, :corners, :tuck, :ears]))]
-  expect changes(thrown(:arrow, 30, 60), :rare_books)
-    == [some(:speed(75)), some(:clip(45)), some(:folds([:corners, :corners, :hem, :tuck]))]
+  expect answers(thrown(:glider, 15, 60), :rare_books)
+    == [:suggests(:angle(-15)), :suggests(:bend(17)), :suggests(:folds([:corners, :tuck, :tuck]))]
+  expect answers(thrown(:dart, 15, 60), :rare_books)
+    == [:nothing_lands, :nothing_lands, :suggests(:folds([:tuck, :corners, :tuck, :ears]))]
+  expect answers(thrown(:arrow, 30, 60), :rare_books) == [
+    :only_three_stars,
+    :suggests(:clip(45)),
+    :suggests(:folds([:corners, :corners, :hem, :tuck])),
+  ]
 }
 
 pub fn fresh_starts() -> List<Launch> { Challenge.all.map(fresh_start) }
@@ -50,7 +92,7 @@ test "every shelf's fresh start can be folded on the bench, and wins exactly one
   }
 }
 
-test "a hint has a fresh start just when none of its lines has a change" {
+test "a hint has a fresh start just when none of its lines has a suggestion" {
   expect Hint.of(glider_launch(45, 40), :fables).suggestions() == [fresh_start(:fables)]
 
   hint = Hint.of(thrown(:dart, 15, 60), :rare_books)
@@ -58,10 +100,22 @@ test "a hint has a fresh start just when none of its lines has a change" {
   expect hint.suggestions().map(it => it.design.folds) == [[:tuck, :corners, :tuck, :ears]]
 }
 
+test "where only three-star changes land, no line denies them, and there's the fresh start" {
+  miss = thrown(:dart, 60, 60)
+  expect answers(miss, :fables) == [:only_three_stars, :nothing_lands, :only_three_stars]
+  expect Hint.of(miss, :fables).suggestions() == [fresh_start(:fables)]
+  expect_as_by_hand(miss, :fables)
+}
+
 // The rest is a slow model, which works the controls as a player would.
 
 fn wins(launch: Launch, challenge: Challenge) -> Bool {
   launch.flight(challenge).contact is some(:shelf_top(0))
+}
+
+fn leaves_a_star(launch: Launch, challenge: Challenge) -> Bool {
+  wins(launch, challenge)
+    and centimeters_from_ribbon(launch.flight(challenge), challenge).abs() >= 21
 }
 
 // Every launch that's this many steps of one slider away, in the order that settles ties.
@@ -110,17 +164,32 @@ fn refolded(start: Design) -> List<Design> {
   seen[1..]
 }
 
-fn found_by_hand(kind: Kind, launch: Launch, challenge: Challenge) -> Launch? {
-  tries = if kind is :folds {
+fn tried_by_hand(kind: Kind, launch: Launch) -> List<Launch> {
+  if kind is :folds {
     refolded(launch.design).map(design => Launch { design, throw: launch.throw })
   } else {
     List.filled_by(110, steps => slid(kind, launch, steps + 1)).flat_map(it => it)
   }
-
-  tries.first_where(it => wins(it, challenge))
 }
 
-test "each line is the first landing that a patient player would come to" (
+fn expect_as_by_hand(launch: Launch, challenge: Challenge) {
+  hint = Hint.of(launch, challenge)
+  expect hint.lines.map(line => line.kind) == Kind.all
+  for line in hint.lines {
+    landings = tried_by_hand(line.kind, launch).filter(it => wins(it, challenge))
+    first = landings.first_where(it => leaves_a_star(it, challenge))
+    expect match line.answer {
+      :suggests(change) => first == some(change.made_to(launch))
+      :only_three_stars => first is none and not landings.is_empty()
+      :nothing_lands => landings.is_empty()
+    }
+  }
+
+  expect not hint.suggestions().is_empty()
+  expect hint.suggestions().all(it => leaves_a_star(it, challenge))
+}
+
+test "each line is the first landing short of three stars that a patient player would come to" (
   drawn: Launch,
   challenge: Challenge,
 ) {
@@ -132,11 +201,7 @@ test "each line is the first landing that a patient player would come to" (
     if design.can_add(fold) { design = Design { ..design, folds: design.folds + [fold] } }
   }
 
-  launch = Launch { design, throw: drawn.throw }
-  hint = Hint.of(launch, challenge)
-  expect hint.lines.map(line => line.change.map(change => change.made_to(launch)))
-    == Kind.all.map(kind => found_by_hand(kind, launch, challenge))
-  expect not hint.suggestions().is_empty() and hint.suggestions().all(it => wins(it, challenge))
+  expect_as_by_hand(Launch { design, throw: drawn.throw }, challenge)
 }
 
 test "the folds that are tried are just those that the bench allows, in the order of its presses" {
