@@ -389,6 +389,7 @@ test "How to play explains hints, and still opens at its top on a phone" {
   wait(1s)
   expect tab.bounding_box(css(".help h2")).y >= 0.0
   expect tab.has_text(css(".lessons"), "Get a hint") and tab.has_text(css(".lessons"), "with help")
+  expect tab.has_text(css(".lessons"), "A hint leaves the third star to you.")
 }
 
 test "on a laptop and a phone, the hint comes into view and fits" {

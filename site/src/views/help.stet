@@ -42,7 +42,8 @@ pub view Help(on.close) {
       <dt>"Hints"</dt>
       <dd>
         "After three or four misses and no landing, Get a hint finds the smallest change of throw, trim or folds "
-        "that lands the launch on show. Press one to set it up and see its path. Asking is free and stars count as ever, "
+        "that lands the launch on show for one or two stars. A hint leaves the third star to you. "
+        "Press a suggestion to set it up and see its path. Asking is free and stars count as ever, "
         "but the rest of those five launches say “with help” in the logbook."
       </dd>
     </dl>
