@@ -90,7 +90,7 @@ ordinary misses. The words are in site/src/views/hint_panel.stet.
 | Each challenge allows exactly five launches. | The logbook takes each of the first five, whatever the plane, refuses a sixth, and leaves other challenges alone. It only clears a challenge that has had all five, and only if those are the five that were given up. A plane takes off only if the logbook took a launch, and a launch that the page allows is always offered to it. | The page allows each of the five, and logs it once and under the open challenge, through reloads and second tabs, and with full storage until a reload. Start over gives up the launches that were on show, and asks first if they won stars. |
 | A replaced plane can be put back. | After replacements in a row, the plane that's kept is the one from before the first. The page saves the bench only for a replacement, Put back or a change by hand. | That patterns, Reuse and suggestions count as replacements. Put back restores the folds, keel, tail and clip, and not the aim. The offer outlasts launches and a change of challenge, and is hidden while it would change nothing. It ends when it's used, at a change by hand, or at a reload. |
 | Refolding between launches is free, and so are the trial, Put back and hints. | Only the Launch button and the keyboard's launch command can add to the logbook, and only the Start over button can clear it. A request for a hint leaves every challenge's launches as they were. Besides those, the page saves only the bench and the stance, which is the aim and the open challenge. | That saving those two leaves the logbook alone, and that only L gives the launch command. |
-| Every suggestion lands, and no line denies a change that would. | A line's change is one that the controls can make, and it scores when it's flown. No other change of its kind that scores ranks before it, and a line has no change only if none scores. There's a fresh start just when no line has a change, so every hint has a suggestion. | That the ranks are the order given above, and that a change keeps the other settings, both against a slow model. That each of the seven fresh starts wins one star. When a hint is offered and when it goes, which launch it's about, its words, what pressing it sets up, and the dashed path. |
+| Every suggestion wins one or two stars, and no line denies a change that would land. | A line's suggestion is a change that the controls can make, and it wins one or two stars when it's flown. No other change of its kind that does ranks before it, and a line has no suggestion only if none does. Its answer is then that nothing lands if no change of its kind scores, and otherwise that only a three-star one does. There's a fresh start just when no line has a suggestion, so every hint has one. | That the ranks are the order given above, and that a change keeps the other settings, both against a slow model. That each of the seven fresh starts wins one star. When a hint is offered and when it goes, which launch it's about, the words for each answer, what pressing it sets up, and the dashed path, which a change that was passed over doesn't get. |
 | Launches after a hint say "with help", and no others do. | A request marks every launch that's still to come in its set, and changes no other mark. Making a launch changes no mark, and Start over clears only its own challenge's. Only "Get a hint" makes a request, and it gives a hint only if the logbook took that. A shelf counts as won without help just if an unmarked launch scored there. | That the marks outlast reloads and hold in other tabs, that older games have none, and that the logbook and the finale show them. |
 | The hall's labels keep clear. | A label that's given a place has the room that it asked for, inside the hall, and overlaps no other label and nothing that it was told to avoid. | That every label finds a place, and that it's told to avoid the handle, the stall lines and the shelves. That the drawn labels fit their places, and their size on a phone. |
 | Radiators and open doors give the only lift. | The wind at each step of a flight is the hall's wind at that place, and it's still wherever no current from a radiator or a door reaches. | The currents reach just where they're drawn, and how hard they blow. A plane never gains energy in still air. |
@@ -105,7 +105,8 @@ Where the proofs stop:
   corner. That flights stay so near is only tested.
 - The claims and the code share `Vector.toward`, `Sample.wing_angle`, `Flight.speeds`,
   `Throw.velocity`, `Current.reaches`, `at_launch`, `after_step`, the list of halls, and a hint's
-  `Change.made_to`, `Change.rank` and `takes`, so a slip in one of those is for the tests to find.
+  `Change.made_to`, `Change.rank`, `stars_won` and `takes`, so a slip in one of those is for the
+  tests to find.
 - The claims on handlers are at the top of site/src/app.stet, and cover any that are added later.
   The compiler checks who may call what, and the rest rely on Stet's experimental model of a page.
 - Anyone can clear or edit what their browser has saved.
