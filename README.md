@@ -51,7 +51,7 @@ ordinary misses. The words are in site/src/views/hint_panel.stet.
 
 - "Get a hint" is offered when three or four of a challenge's launches are down, none has landed on
   its shelf, and none is in the air. Asking is free, and can be repeated. The slowest hint that was
-  found took 0.4 seconds in Chromium.
+  found took 0.4 to 0.7 seconds in Chromium.
 - The hint is about the launch on show, whatever is on the bench. Each of its lines gives the
   smallest change of its kind that wins one or two stars, with everything else kept. It passes over
   any that would win three, counted as for a real launch. With nothing to suggest, it says that no
