@@ -48,12 +48,17 @@ view Lines(hint: Hint) {
           match line.answer {
             :suggests(change) => {
               changed = change.made_to(hint.launch)
-              <Suggestion launch={changed} words="{change_words(change, changed)} lands on {shelf}"/>
+              <Suggestion
+                launch={changed}
+                words="{change_words(change, changed)} lands on {shelf}"
+              />
             }
             :only_three_stars => <span class="quiet">
               "Only a three-star change to the {line.kind.name} lands it, and that's yours to find"
             </span>
-            :nothing_lands => <span class="quiet">"No one change to the {line.kind.name} lands it"</span>
+            :nothing_lands => <span class="quiet">
+              "No one change to the {line.kind.name} lands it"
+            </span>
           }
         </dd>
       }
