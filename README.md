@@ -86,27 +86,33 @@ ordinary misses. The words are in site/src/views/hint_panel.stet.
 | Folding never changes the paper's weight. | After any folds, the pieces' weights add up to the flat sheet's 4.9896 g. Every plane is flown with a mass of 6.1896 g, which is that and the clip. | Each piece's weight matches its area, for every list of up to four folds. The air's forces are divided by that mass. |
 | Flight comes from the shape shown. | A launch is flown with the measurements of its own design's shape, and keeps them for every step. It starts at the hand, with the throw's velocity. | The measurements themselves, the forces, and turning an angle and a speed into a velocity. That the page launches the plane on the bench, and that the drawings match it. |
 | A stall is marked only where the wing passed its limiting angle. | The stalls found in a flight, and the notes on them, cover just the steps at which the angle was past the limit. | Working out that angle, drawing the marks, and that the forces change at those same steps. |
-| The bench says "Glides" only after a trial. | A plane whose wing balances in a glide is thrown level at 5.0 m/s in still air, with nothing in its way, for 20 seconds. Its forecast is a swoop if the wing is past its limiting angle at any step from 10 seconds on, and otherwise a glide. The trial changes no other forecast, and no figure. | Finding where the wing balances, and the glide's figures. That the bench shows the forecast, in green and with figures only for a glide. |
+| The bench says "Glides" only after a trial. | A plane whose wing balances in a glide is thrown level at 5.0 m/s in still air, with nothing in its way, for 20 seconds. It "Swoops" if it stalls at any time in the last 10 seconds, and otherwise it "Glides". The trial changes no figure, and "Dives" and "Stalls" are said without one. | Finding where the wing balances, and the glide's figures. That the bench shows the forecast, in green and with figures only for a glide. |
 | Each challenge allows exactly five launches. | The logbook takes each of the first five, whatever the plane, refuses a sixth, and leaves other challenges alone. It only clears a challenge that has had all five, and only if those are the five that were given up. A plane takes off only if the logbook took a launch, and a launch that the page allows is always offered to it. | The page allows each of the five, and logs it once and under the open challenge, through reloads and second tabs, and with full storage until a reload. Start over gives up the launches that were on show, and asks first if they won stars. |
 | A replaced plane can be put back. | After replacements in a row, the plane that's kept is the one from before the first. The page saves the bench only for a replacement, Put back or a change by hand. | That patterns, Reuse and suggestions count as replacements. Put back restores the folds, keel, tail and clip, and not the aim. The offer outlasts launches and a change of challenge, and is hidden while it would change nothing. It ends when it's used, at a change by hand, or at a reload. |
 | Refolding between launches is free, and so are the trial, Put back and hints. | Only the Launch button and the keyboard's launch command can add to the logbook, and only the Start over button can clear it. A request for a hint leaves every challenge's launches as they were. Besides those, the page saves only the bench and the stance, which is the aim and the open challenge. | That saving those two leaves the logbook alone, and that only L gives the launch command. |
-| Every suggestion wins one or two stars, and no line denies a change that would land. | A line's suggestion is a change that the controls can make, and it wins one or two stars when it's flown. No other change of its kind that does ranks before it, and a line has no suggestion only if none does. Its answer is then that nothing lands if no change of its kind scores, and otherwise that only a three-star one does. There's a fresh start just when no line has a suggestion, so every hint has one. | That the ranks are the order given above, and that a change keeps the other settings, both against a slow model. That each of the seven fresh starts wins one star. When a hint is offered and when it goes, which launch it's about, the words for each answer, what pressing it sets up, and the dashed path, which a change that was passed over doesn't get. |
-| Launches after a hint say "with help", and no others do. | A request marks every launch that's still to come in its set, and changes no other mark. Making a launch changes no mark, and Start over clears only its own challenge's. Only "Get a hint" makes a request, and it gives a hint only if the logbook took that. A shelf counts as won without help just if an unmarked launch scored there. | That the marks outlast reloads and hold in other tabs, that older games have none, and that the logbook and the finale show them. |
+| Every suggestion wins one or two stars, and no line denies a change that would land. | If any change of a line's kind wins one or two stars, the line suggests the one of those that's ranked smallest. Otherwise it says, truly, that nothing lands or that only a three-star change does. There's a fresh start just when no line has a suggestion, so every hint suggests something. | That changes are ranked as "Hints" says above, and that a change keeps the other settings, both against a slow model. That each of the seven fresh starts wins one star. When a hint is offered and when it goes, which launch it's about, the words for each answer, what pressing it sets up, and the dashed path, which a change that was passed over doesn't get. |
+| Launches after a hint say "with help", and no others do. | A request marks every launch that's still to come in its set, and changes no other mark. Making a launch changes no mark, and Start over clears only its own challenge's. Only "Get a hint" makes a request, and no hint is given until the logbook has noted the request. A shelf counts as won without help just if an unmarked launch scored there. | That the marks outlast reloads and hold in other tabs, that new games and those from before hints have none, and that the logbook and the finale show them. |
 | The hall's labels keep clear. | A label that's given a place has the room that it asked for, inside the hall, and overlaps no other label and nothing that it was told to avoid. | That every label finds a place, and that it's told to avoid the handle, the stall lines and the shelves. That the drawn labels fit their places, and their size on a phone. |
-| Radiators and open doors give the only lift. | The wind at each step of a flight is the hall's wind at that place, and it's still wherever no current from a radiator or a door reaches. | The currents reach just where they're drawn, and how hard they blow. A plane never gains energy in still air. |
+| Radiators and open doors give the only lift. | The wind at each step of a flight is the hall's wind at that place, and there's no wind outside the currents from radiators and doors. | The currents reach just where they're drawn, and how hard they blow. A plane never gains energy in still air. |
 | A plane stops at the first thing that it touches. | No move before a flight's last cuts into a shelf or a banner, even at a corner, or leaves the hall. The last move meets the kind of thing that the flight says it ended on. A flight ends in the air only after 20 seconds. | A move is under 10 cm, which is too short to land on a shelf and meet something else as well. A flight that doesn't land ends on the surface that it met. |
 | Only a landing on the named shelf scores. | A launch scores if one of its moves comes down through the top of the challenge's shelf, and not otherwise. That move is its last. No other shelf in the hall has that shelf's name. It gets two stars if it touched down within 60 cm of the shelf's middle, to the nearest centimeter, and three within 20. | The page names that shelf, draws it where it is, and scores each flight against its own challenge. The distance that the verdict gives, and that every challenge can be won with three stars. |
-| The trace explains where speed was lost. | A slowdown runs from a high in speed to a low at least 0.3 m/s beneath it. No speed between them is above the first or below the last, and none is 0.1 m/s or more above an earlier one. Every such fall is within a slowdown, and no two slowdowns share a step, so each is as long as it can be. The notes take in every such fall, and call nothing else a slowdown. | A slowdown's causes add up to the speed lost, and the page lists and draws it. The page says that there's nothing to explain only of a flight with no notes. |
+| The trace explains where speed was lost. | A slowdown runs from a high in speed to a low at least 0.3 m/s beneath it. No speed between them is above the first or below the last, and none is 0.1 m/s or more above an earlier one. Every such fall is noted, at its full length, and nothing else is called a slowdown. So smaller dips get no note, even if they add up to more. | Which causes a slowdown is put down to, and that they add up to the speed lost. The page lists and draws each slowdown. The page says that there's nothing to explain only of a flight with no notes. |
 
 Where the proofs stop:
 
+- What's proved of the five launches and of "with help" is about the logbook as one tab holds it.
+  Saving it, and keeping it the same in every tab, are only tested, and have a known fault. If a save
+  fails and another tab then launches, the first tab stops saving and counts its own five launches,
+  until it's reloaded. REVIEWS.md has the case.
 - A plane goes in a straight line from each step to the next, 200 times a second. What's proved of
   cutting into things allows a nanometer for rounding, and covers places within 100 m of the hall's
   corner. That flights stay so near is only tested.
-- The claims and the code share `Vector.toward`, `Sample.wing_angle`, `Flight.speeds`,
-  `Throw.velocity`, `Current.reaches`, `at_launch`, `after_step`, the list of halls, and a hint's
-  `Change.made_to`, `Change.rank`, `stars_won` and `takes`, so a slip in one of those is for the
-  tests to find.
+- The claims use these parts of the code as they are, so only the tests would find a slip in them:
+  - the physics (`Throw.velocity`, `at_launch`, `after_step` and `Vector.toward`);
+  - the wing's angle and the plane's speed (`Sample.wing_angle` and `Flight.speeds`);
+  - the halls, and where their currents reach (`Current.reaches`);
+  - how a hint makes, ranks and scores a change, and which folds it may use (`Change.made_to`,
+    `Change.rank`, `stars_won` and `takes`).
 - The claims on handlers are at the top of site/src/app.stet, and cover any that are added later.
   The compiler checks who may call what, and the rest rely on Stet's experimental model of a page.
 - Anyone can clear or edit what their browser has saved.
