@@ -60,3 +60,71 @@ that "Glides" went within 20% of the distance promised. Each case below was seen
 - **The advice can ask for what the controls can't do.** The Glider at Astronomy, at -30° and 4.5 m/s,
   is told "Throw lower", at the lowest angle. Corners in, Nose back, with its tail flat and the clip
   99 mm back, is told by the bench to "flatten the tail", though it's also told to move the weight.
+
+## 2027-01-09, at 4699ebf
+
+This review looked where the last one didn't. The code hasn't changed, so that one's bugs still stand.
+
+**Tried on the built site in Chromium, with emulated touch:** swipes and pinches on the sliders, the
+mat and the arrow, on a phone held both ways, and double presses of buttons that move or vanish. Also
+the keys, a held Enter, a frozen tab, the Back button, blocked storage, dark mode, high contrast, and
+the logbook at widths from 320 to 1360 pixels. No real phone was used.
+
+**The page against a native build of the rules:** the verdicts and notes of 490 launches, and the
+suggestions of 200 hints, were all the same. Each suggestion had its dashed path. After tracing from
+launch to launch, the hall and the trace were drawn just as after a reload. Natively, I also tried
+100,000 random launches, and the bench's speed and advice for 6,000 planes. Nothing panicked.
+
+### Bugs, worst first
+
+1. **Pinching to zoom in on the plane moves its clip, and loses the plane that Put back was keeping.**
+   - Input: on a phone (390 × 800), in a new game, press Unfold and Hem, set the keel to 30 mm, and
+     press Moth. Put one finger on the mat, on the clip or 70 pixels below it. Put a second finger 60
+     pixels to its right, and spread them.
+   - Right: the page zooms, as it does for a pinch on the hall. The Moth is unchanged, and Put back is
+     still on offer, as after a scroll. README.md only lets a change by hand end the offer here.
+   - Seen: no zoom. The clip goes from 13 to 46 mm back, and Put back is gone, so the player's own
+     plane can't be had again. With `test_tabs`, `finger_down(css(".mat"), 119.0, 60.0)` and a second
+     finger show it too.
+
+2. **A hint can suggest the very setting that has just missed.**
+   - Input: at Fables, fold Nose back three times and then Hem, with keel 19 mm and the tail 14° up.
+     Put the clip at 37%, the further back of two steps that both read "23 mm back". Throw three times
+     at 58° and 3.9 m/s, and ask.
+   - Right: the trim line names a change, which can be told from the launch and set up from its words.
+   - Seen: each launch "Hit Law" with "clip 23 mm back", and the hint says "Paper clip 23 mm back lands
+     on Fables". Pressing it changes no reading or figure on the bench, and it does land. The logbook
+     then has four rows with the same plane and throw, of which three miss and one wins a star. A
+     player who sets "23 mm back" by hand can miss again. This needs a plane under 100 mm long, and
+     is rare: none of 5,785 hints for random misses had it.
+
+3. **On a phone that's held sideways, the arrow can't be dragged up or down.**
+   - Input: at 844 × 390 or 667 × 375, in a new game, put a finger on the middle of the arrow's handle
+     and move it 40 pixels up, or 50 down.
+   - Right: the aim follows, since the page says "drag the arrow to aim". It does on an upright phone
+     and on a tablet. A swipe elsewhere in the hall is meant to scroll, but this one is on the handle.
+   - Seen: the page scrolls, and the aim stays at 45° and 4.0 m/s. Only a drag that starts out mostly
+     sideways takes hold. The sliders still work.
+
+4. **A double click on Put back can change the plane that it has just restored.**
+   - Input: at 1366 × 768, press Dart, slide the clip to 30 mm back, and press Moth. Double-click the
+     middle of Put back, with the mouse slipping one pixel during the second press.
+   - Right: the Dart, with its clip 30 mm back, as after one click or a double click with no slip.
+   - Seen: the clip is 33 mm back, with no warning and nothing left to put back. A double tap on a
+     tablet does the same. It only happens to a long plane, whose clip lies below the button.
+
+### Gaps for the owner to decide
+
+- **A second press of Replay can spend a launch.** Replay scrolls the page, which can put Launch under
+  the pointer, as it does at 1366 × 768 with Replay 540 pixels down the window. A quick double press
+  is ignored, but a second one after 0.8 s, or a second tap after 0.5 s, launches. "Next shelf" can
+  likewise give way to "Get a hint", which marks the rest of that set "with help".
+- **With the tail down, half of the advice for "Dives" didn't work once.** The Glider with its tail 2°
+  down is told to "bend the tail up or slide the clip back", and dives wherever the clip is slid back
+  to. No place for the clip gave a glide to any of 771 such planes.
+- **Every miss at Returns got the same advice,** in 13,586 random misses, whatever the throw and the
+  tail. It only repeats the briefing.
+- **Tabs share the aim and the open challenge.** Moving the aim in one sends the other back to its
+  latest launch, and ends a hint about an earlier one. Opening a shelf in one opens it in both.
+- **In dark high contrast, the chart's titles and lines can hardly be seen,** as they stay dark on
+  black. The purple, the hall and the notes can still be read.
