@@ -37,7 +37,7 @@ pub fn open_challenge(tab: BrowserTab, shelf: Str) { tab.click(css("[role=tab]",
 pub fn launches_left_on(tab: BrowserTab) -> Text { tab.texts(css(".count")).join("") }
 pub fn verdict_on(tab: BrowserTab) -> Text { tab.texts(css(".verdict > :first-child")).join("") }
 
-fn stars_on(tab: BrowserTab) -> Text {
+pub fn stars_on(tab: BrowserTab) -> Text {
   tab.attribute(css("[role=tab][aria-selected=true] .stars"), "aria-label") else ""
 }
 

@@ -21,7 +21,7 @@ fn lines_on(tab: BrowserTab) -> List<Text> { tab.texts(css(".hint dd > :first-ch
 fn aim_on(tab: BrowserTab) -> List<Text> { tab.texts(css(".launcher .reading")) }
 
 // Whether each launch in the logbook says that it had help.
-fn marks_on(tab: BrowserTab) -> List<Bool> {
+pub fn marks_on(tab: BrowserTab) -> List<Bool> {
   tab.texts(css(".logbook .result")).map(result => result.ends_with("with help"))
 }
 

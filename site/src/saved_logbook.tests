@@ -1,6 +1,7 @@
 import json
 import test_tabs { BrowserTab, css }
-import ./game { launches_left_on, open_challenge, open_game }
+import ./game { launches_left_on, open_challenge, open_game, stars_on, throw_plane, verdict_on }
+import ./hints { marks_on }
 import ./rules/launch { glider_launch }
 
 with test_tabs
@@ -93,5 +94,76 @@ test "the notice is in view on a laptop and a phone, however far the page is scr
       expect 0.0 <= box.y and box.y + box.height <= 650.0
       expect (tab.bounding_box(css("h1")).y < 0.0) == (down > 0.0)
     }
+  }
+}
+
+// A new game, whose one launch was made while there was no room to save it. Now there is.
+fn open_after_failed_save() -> BrowserTab {
+  tab = open_game()
+  tab.set_storage_full(true)
+  throw_plane(tab, 45, 40)
+  tab.set_storage_full(false)
+  tab.click("Dismiss")
+  tab
+}
+
+test "stars that are won after a failed save and another tab's launch outlast a reload" {
+  first = open_after_failed_save()
+  second = open_game()
+  throw_plane(second, 0, 30)
+  second.close()
+  expect launches_left_on(first) == "4 launches left"
+  expect verdict_on(first) == "Launch 1: Hit the wall, 1.6 m past Poetry."
+
+  throw_plane(first, 15, 60)
+  open_challenge(first, "Fables")
+  first.type("Tail", "22")
+  throw_plane(first, 0, 50)
+  first.reload()
+  expect stars_on(first) == "1 of 3 stars" and launches_left_on(first) == "4 launches left"
+  open_challenge(first, "Poetry")
+  expect stars_on(first) == "2 of 3 stars" and launches_left_on(first) == "3 launches left"
+}
+
+test "a tab whose save failed has no launches left once another has made all five" {
+  first = open_after_failed_save()
+  second = open_game()
+  for _ in 0..5 { throw_plane(second, 0, 30) }
+  expect first.texts(css(".logbook .result"))
+    == List.filled(5, Text("Hit the wall, 1.6 m past Poetry"))
+  expect launches_left_on(first) == "0 launches left"
+  first.press_in("Launch", "enter")
+  expect verdict_on(first) == "Launch 5: Hit the wall, 1.6 m past Poetry."
+}
+
+test "an unsaved launch is saved with the next, if another tab has only moved its aim" {
+  first = open_after_failed_save()
+  open_game().type("Angle", "10")
+  throw_plane(first, 15, 60)
+  first.reload()
+  expect first.texts(css(".logbook .result"))
+    == ["Hit Poetry, 10 cm below the top", "Landed on Poetry, 43 cm past the ribbon ★★☆"]
+  expect stars_on(first) == "2 of 3 stars" and launches_left_on(first) == "3 launches left"
+}
+
+test "an unsaved request for a hint is dropped when another tab launches, and can be made again" {
+  first = open_game()
+  open_challenge(first, "Fables")
+  for (angle, speed) in [(45, 40), (15, 60), (0, 50)] { throw_plane(first, angle, speed) }
+  first.set_storage_full(true)
+  first.click("Get a hint")
+  first.set_storage_full(false)
+  second = open_game()
+  throw_plane(second, 45, 40)
+  for tab in [first, second] {
+    expect marks_on(tab) == [false, false, false, false]
+    expect launches_left_on(tab) == "1 launch left"
+  }
+
+  first.click("Get a hint")
+  throw_plane(first, 45, 40)
+  for tab in [first, second] {
+    tab.reload()
+    expect marks_on(tab) == [false, false, false, false, true]
   }
 }
