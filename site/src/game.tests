@@ -169,7 +169,7 @@ test "refolding, aiming, tracing, replaying and reusing leave the saved logbook 
 }
 
 // Another tab has made these launches at Poetry, and the browser hasn't yet told this one.
-fn launch_unheard(tab: BrowserTab, count: Int) {
+pub fn launch_unheard(tab: BrowserTab, count: Int) {
   var elsewhere = Logbook()
   for _ in 0..count { expect elsewhere.record(:poetry, glider_launch(15, 60)) }
   tab.store(:local, "logbook", json.encode(elsewhere), is_heard: false)

@@ -344,6 +344,18 @@ test "a request that couldn't be saved still marks the next launch, and is saved
   expect marks_on(tab) == [false, false, false, true]
 }
 
+test "a hint goes when its unsaved request is dropped, though its own launches are the same" {
+  tab = open_after(:fables, three_misses())
+  tab.set_storage_full(true)
+  expect ask_on(tab).has(tail_up)
+  tab.set_storage_full(false)
+
+  var elsewhere = json.decode<Logbook>(logged(:fables, three_misses()))
+  expect elsewhere.record(:poetry, glider_launch(45, 40))
+  tab.store(:local, "logbook", json.encode(elsewhere))
+  expect lines_on(tab).is_empty() and tab.is_visible(offer)
+}
+
 // This is the text that the page saved before it had hints.
 fn old_game() -> Text {
   pages = Challenge.all.map(each => {

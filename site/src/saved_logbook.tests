@@ -1,8 +1,13 @@
 import json
-import test_tabs { BrowserTab, css }
-import ./game { launches_left_on, open_challenge, open_game, stars_on, throw_plane, verdict_on }
+import random
+import test_tabs { BrowserTab, css, wait }
+import ./game {
+  launch_unheard, launches_left_on, open_challenge, open_game, stars_on, throw_plane, verdict_on,
+}
 import ./hints { marks_on }
+import ./rules/flight { Throw }
 import ./rules/launch { glider_launch }
+import ./views/words { throw_words }
 
 with test_tabs
 
@@ -166,4 +171,95 @@ test "an unsaved request for a hint is dropped when another tab launches, and ca
     tab.reload()
     expect marks_on(tab) == [false, false, false, false, true]
   }
+}
+
+test "a launch after a failed save is added to those that this tab hasn't yet heard of" {
+  tab = open_after_failed_save()
+  launch_unheard(tab, 4)
+  throw_plane(tab, 0, 30)
+  tab.reload()
+  expect verdict_on(tab) == "Launch 5: Hit the wall, 1.6 m past Poetry."
+  expect stars_on(tab) == "2 of 3 stars"
+}
+
+test "an unsaved launch is saved with the next, if the saved text was cleared or spoiled" {
+  tab = open_game()
+  throw_plane(tab, 15, 60)
+  tab.set_storage_full(true)
+  throw_plane(tab, 45, 40)
+  tab.set_storage_full(false)
+  text = each(none, some("nonsense"))
+  tab.store(:local, "logbook", text, is_heard: each(true, false))
+  throw_plane(tab, 0, 30)
+  tab.reload()
+  expect stars_on(tab) == "2 of 3 stars" and launches_left_on(tab) == "2 launches left"
+  expect tab.stored(:local, "logbook.unread") == text.map(it => Text(it))
+}
+
+// One challenge's launches, each with whether it had help.
+data Round { launches: List<(Throw, Bool)> = [], has_asked: Bool = false }
+
+fn is_shown_on(tab: BrowserTab, round: Round) -> Bool {
+  tab.texts(css(".logbook td")).filter(cell => cell.ends_with(" m/s"))
+      == round.launches.map(((throw, _)) => throw_words(throw))
+    and marks_on(tab) == round.launches.map(((_, is_helped)) => is_helped)
+    and launches_left_on(tab) == "{(5 - round.launches.size).with_noun("launch", "launches")} left"
+}
+
+// Launches, asks for a hint or starts over, and returns the round that should come of it.
+fn play_on(tab: BrowserTab, round: Round, throw: Throw, wants_hint: Bool) -> Round {
+  if round.launches.size == 5 {
+    tab.click("Start over")
+    return Round {}
+  }
+
+  if wants_hint and round.launches.size >= 3 {
+    tab.click("Get a hint")
+    return Round { ..round, has_asked: true }
+  }
+
+  tab.type("Speed", "{throw.speed}")
+  tab.click("Launch")
+  wait(3s)
+  Round { ..round, launches: round.launches + [(throw, round.has_asked)] }
+}
+
+test "whatever fails to be saved, all that's done with room is kept, and every tab shows it" {
+  set_time_limit(120s)
+  var rng = random.new(each(1..=4))
+  tabs = [open_game(), open_game()]
+
+  // This plane dives to the floor at once, and each launch is known by its speed.
+  tabs[0].type("Tail", "0")
+  tabs[0].type("Angle", "-30")
+
+  var saved = Round {}, shown = [Round {}, Round {}], is_full = false
+  for speed in 20..65 {
+    at = rng.below(2)
+    tab = tabs[at]
+    match rng.below(10) {
+      0..=2 => {
+        is_full = not is_full
+        tab.set_storage_full(is_full)
+      }
+      3 => {
+        tab.reload()
+        tab.set_frame_rate(4)
+        shown[at] = saved
+      }
+      else => {
+        text = tab.stored(:local, "logbook")
+        shown[at] = play_on(tab, shown[at], Throw { angle: -30, speed }, rng.below(3) == 0)
+
+        // Start over makes room, so it may be saved even with full storage.
+        is_new = tab.stored(:local, "logbook") != text
+        if is_new or not is_full { saved = shown[at] }
+        if is_new { shown[1 - at] = saved }
+      }
+    }
+
+    for index, each in tabs { expect is_shown_on(each, shown[index]) }
+  }
+
+  expect is_shown_on(open_game(), saved)
 }
