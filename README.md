@@ -37,6 +37,9 @@ ordinary misses. The words are in site/src/views/hint_panel.stet.
   lose. It erases the old launches and their stars, so a score comes from one set of five.
 - With full storage the page warns and plays on, and a reload gives the unsaved launches back. Two
   tabs that launch at once may lose a launch.
+- When another tab saves a launch, a request for a hint or a Start over, every tab shows what's saved
+  and goes on saving. Launches and requests that couldn't be saved before then are dropped, as at a
+  reload. Otherwise they're saved with the next launch that can be.
 - Radiators stand behind the flight, like the ladder and the doors, and aren't solid.
 - A flight ends at its first touch, partway through its last move. The plane is drawn there, and
   distances go by it, also for saved launches. The last speed and wing angle come from that move's
@@ -44,8 +47,8 @@ ordinary misses. The words are in site/src/views/hint_panel.stet.
 - Tracing a hint's own launch, or replaying it, keeps the hint. One that has gone doesn't come back
   with its launch, and has to be asked for again.
 - If another tab has just changed a challenge's launches, "Get a hint" shows those, gives no hint and
-  marks nothing. With full storage it still gives a hint, and the request is kept until a reload, or
-  saved with the next launch that can be.
+  marks nothing. With full storage it still gives a hint, and the request is kept like an unsaved
+  launch.
 
 ## Hints
 
@@ -63,7 +66,8 @@ ordinary misses. The words are in site/src/views/hint_panel.stet.
     by the buttons' order at the first difference.
 - If no line has a suggestion, "A fresh start" gives that shelf's own plane and throw, which win one
   star.
-- The hint goes when another launch is shown or flown, at a change of challenge, or at a reload.
+- The hint goes when another launch is shown or flown, at a change of challenge, at a reload, or if
+  its request is dropped unsaved.
 - Pressing a suggestion sets up its whole plane and throw, and Put back works as it does after Reuse.
   The hall draws a suggestion's path, dashed, just while the bench and the aim match it.
 - A change that was passed over isn't a suggestion, so it has no dashed path. Set up by hand, it
@@ -87,9 +91,9 @@ ordinary misses. The words are in site/src/views/hint_panel.stet.
 | Flight comes from the shape shown. | A launch is flown with the measurements of its own design's shape, and keeps them for every step. It starts at the hand, with the throw's velocity. | The measurements themselves, the forces, and turning an angle and a speed into a velocity. That the page launches the plane on the bench, and that the drawings match it. |
 | A stall is marked only where the wing passed its limiting angle. | The stalls found in a flight, and the notes on them, cover just the steps at which the angle was past the limit. | Working out that angle, drawing the marks, and that the forces change at those same steps. |
 | The bench says "Glides" only after a trial. | A plane whose wing balances in a glide is thrown level at 5.0 m/s in still air, with nothing in its way, for 20 seconds. It "Swoops" if it stalls at any time in the last 10 seconds, and otherwise it "Glides". The trial changes no figure, and "Dives" and "Stalls" are said without one. | Finding where the wing balances, and the glide's figures. That the bench shows the forecast, in green and with figures only for a glide. |
-| Each challenge allows exactly five launches. | The logbook takes each of the first five, whatever the plane, refuses a sixth, and leaves other challenges alone. It only clears a challenge that has had all five, and only if those are the five that were given up. A plane takes off only if the logbook took a launch, and a launch that the page allows is always offered to it. | The page allows each of the five, and logs it once and under the open challenge, through reloads and second tabs, and with full storage until a reload. Start over gives up the launches that were on show, and asks first if they won stars. |
-| A replaced plane can be put back. | After replacements in a row, the plane that's kept is the one from before the first. The page saves the bench only for a replacement, Put back or a change by hand. | That patterns, Reuse and suggestions count as replacements. Put back restores the folds, keel, tail and clip, and not the aim. The offer outlasts launches and a change of challenge, and is hidden while it would change nothing. It ends when it's used, at a change by hand, or at a reload. |
-| Refolding between launches is free, and so are the trial, Put back and hints. | Only the Launch button and the keyboard's launch command can add to the logbook, and only the Start over button can clear it. A request for a hint leaves every challenge's launches as they were. Besides those, the page saves only the bench and the stance, which is the aim and the open challenge. | That saving those two leaves the logbook alone, and that only L gives the launch command. |
+| Each challenge allows exactly five launches. | The logbook takes each of the first five, whatever the plane, refuses a sixth, and leaves other challenges alone. It only clears a challenge that has had all five, and only if those are the five that were given up. A plane takes off only if the logbook took a launch, and a launch that the page allows is always offered to it. | The page allows each of the five, and logs it once and under the open challenge, through reloads, second tabs and failed saves. With full storage it counts them until a reload or another tab's save. Start over gives up the launches that were on show, and asks first if they won stars. |
+| A replaced plane can be put back. | After replacements in a row, the plane that's kept is the one from before the first. Apart from catching up with another tab, the page saves the bench only for a replacement, Put back or a change by hand. | That patterns, Reuse and suggestions count as replacements. Put back restores the folds, keel, tail and clip, and not the aim. The offer outlasts launches and a change of challenge, and is hidden while it would change nothing. It ends when it's used, at a change by hand, or at a reload. |
+| Refolding between launches is free, and so are the trial, Put back and hints. | Only the Launch button and the keyboard's launch command can add to the logbook, and only the Start over button can clear it. A request for a hint leaves every challenge's launches as they were. Besides those, the page saves only the bench and the stance, which is the aim and the open challenge, and what it writes back to catch up with another tab. | That saving those two leaves the logbook alone, that what's written back is just what the other tab saved, and that only L gives the launch command. |
 | Every suggestion wins one or two stars, and no line denies a change that would land. | If any change of a line's kind wins one or two stars, the line suggests the one of those that's ranked smallest. Otherwise it says, truly, that nothing lands or that only a three-star change does. There's a fresh start just when no line has a suggestion, so every hint suggests something. | That changes are ranked as "Hints" says above, and that a change keeps the other settings, both against a slow model. That each of the seven fresh starts wins one star. When a hint is offered and when it goes, which launch it's about, the words for each answer, what pressing it sets up, and the dashed path, which a change that was passed over doesn't get. |
 | Launches after a hint say "with help", and no others do. | A request marks every launch that's still to come in its set, and changes no other mark. Making a launch changes no mark, and Start over clears only its own challenge's. Only "Get a hint" makes a request, and no hint is given until the logbook has noted the request. A shelf counts as won without help just if an unmarked launch scored there. | That the marks outlast reloads and hold in other tabs, that new games and those from before hints have none, and that the logbook and the finale show them. |
 | The hall's labels keep clear. | A label that's given a place has the room that it asked for, inside the hall, and overlaps no other label and nothing that it was told to avoid. | That every label finds a place, and that it's told to avoid the handle, the stall lines and the shelves. That the drawn labels fit their places, and their size on a phone. |
@@ -101,9 +105,8 @@ ordinary misses. The words are in site/src/views/hint_panel.stet.
 Where the proofs stop:
 
 - What's proved of the five launches and of "with help" is about the logbook as one tab holds it.
-  Saving it, and keeping it the same in every tab, are only tested, and have a known fault. If a save
-  fails and another tab then launches, the first tab stops saving and counts its own five launches,
-  until it's reloaded. REVIEWS.md has the case.
+  Saving it, and keeping it the same in every tab, are only tested, against a model of two tabs
+  whose storage fills and empties at random.
 - A plane goes in a straight line from each step to the next, 200 times a second. What's proved of
   cutting into things allows a nanometer for rounding, and covers places within 100 m of the hall's
   corner. That flights stay so near is only tested.
@@ -138,6 +141,9 @@ A notice then says so at the top of the window until the next launch, and the te
   no change by hand, so Put back is still on offer afterward.
 - Tabs share one bench, but each has its own Put back. Any change to the plane in another tab ends
   the offer, since taking it would erase that tab's work.
+- A plane or an aim that couldn't be saved stays until a reload, or until another tab saves its own.
+- Clearing or spoiling the saved text isn't another tab's save. A tab with unsaved launches keeps its
+  whole logbook, and saves it with its next launch.
 - A suggestion's folds keep the clip's share of the plane's length, as refolding by hand does.
 - A label that has to stand off from what it names is tied to it by a thin line. One with no room
   anywhere in the hall would be left out, though no flight that was tried needed that.
@@ -154,7 +160,7 @@ A notice then says so at the top of the window until the next launch, and the te
 - site/src/rules has the folding, the flight, the forecast, the trace, the logbook, the hints and the
   labels' layout, with no vars or views.
 - site/src/workbench.stet, game.stet, hints.stet and saved_logbook.stet have the state, and
-  site/src/views draws it.
+  site/src/views draws it. Each saved value needs a follower from other_tabs.stet.
 - Match a `Contact?` with `is`. In this version of Stet's browser build, `contact == some(:roof)` is
   true of any contact.
 

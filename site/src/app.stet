@@ -5,6 +5,7 @@ import widgets/tabs
 import widgets/tooltips
 import ./game
 import ./hints
+import ./other_tabs
 import ./rules/challenges { Challenge, briefing }
 import ./rules/logbook { Logbook }
 import ./saved_logbook
@@ -18,14 +19,16 @@ import ./views/rating { Stars }
 import ./views/trace_panel { TracePanel }
 import ./workbench
 
-// These cover every handler, including any that's added later. The page saves in just five places.
-// No claim knows which key is written, so that the last two keep off the logbook's is only tested.
+// These cover every handler, including any that's added later. The page saves in just six places.
+// No claim knows what's written, so it's only tested that the stance and the bench keep off the
+// logbook's key, and that a tab only writes back what another has saved.
 claim never uses Storage.set except [
   saved_logbook.record,
   saved_logbook.start_over,
   saved_logbook.ask_for_hint,
   game.set_stance,
   workbench.put,
+  other_tabs.write_back,
 ]
 
 // Only the Launch button and its key can spend a launch, and only Start over gives any back. So

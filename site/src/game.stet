@@ -1,6 +1,7 @@
 // The challenge that's open, its launches, and the flight that's on show.
 import json { Json }
 import storage
+import ./other_tabs
 import ./rules/challenges { Challenge }
 import ./rules/flight { Flight, Throw, steps_a_second }
 import ./rules/launch { Launch, stars }
@@ -15,6 +16,7 @@ data Stance { challenge: Challenge = :poetry, throw: Throw = Throw { angle: 45, 
 Stance is Json
 
 live stance = storage.slot("stance", Stance {}, on.outside_change: show_latest())
+live follower = other_tabs.follower(@stance, "stance", on.outside_change: show_latest())
 
 pub live challenge = @stance.value.challenge
 pub live throw = @stance.value.throw

@@ -9,13 +9,15 @@ import ./workbench
 pub live is_offered =
   3 <= game.launches.size <= 4 and not game.is_airborne and game.scores[Int(game.challenge)] == 0
 
-// A hint lasts until any of these changes.
-data Occasion { challenge: Challenge, launches: List<Launch>, shown_index: Int }
+// A hint lasts until any of these changes. Its request is dropped if it couldn't be saved before
+// another tab saved the logbook.
+data Occasion { challenge: Challenge, launches: List<Launch>, shown_index: Int, is_requested: Bool }
 
 live occasion = Occasion {
   challenge: game.challenge,
   launches: game.launches,
   shown_index: game.shown_index,
+  is_requested: saved_logbook.value.is_helped(game.challenge, game.launches.size),
 }
 
 var given: (Occasion, Hint)? = none

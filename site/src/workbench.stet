@@ -1,6 +1,7 @@
 // The plane that's being folded. Nothing here knows about launches, so refolding is always free.
 import json { Json }
 import storage
+import ./other_tabs
 import ./rules/airframe { Airframe }
 import ./rules/paper { Fold, Paper }
 import ./rules/patterns { design_of }
@@ -13,6 +14,8 @@ Bench is Json
 // Put back would erase another tab's work, so a change from there ends the offer.
 live saved =
   storage.slot("bench", Bench { design: design_of(:glider) }, on.outside_change: @set_aside = none)
+
+live follower = other_tabs.follower(@saved, "bench", on.outside_change: @set_aside = none)
 
 pub live design = @saved.value.design
 pub live shape = Shape.of(@design)
