@@ -273,6 +273,19 @@ test "the page gives the verdict and the advice that the rules do, whatever was 
   }
 }
 
+test "a dive that curls under into the floor is told to bend the tail up" {
+  tab = open_game()
+  for button in ["Unfold", "Unfold", "Unfold", "Nose back"] { tab.click(button) }
+  for (slider, amount) in [("Keel", 29), ("Tail", -7), ("Paper clip", -24)] {
+    tab.type(slider, "{amount}")
+  }
+
+  throw_plane(tab, 0, 56)
+  expect tab.is_visible("Keel 29 mm, tail 7° down, clip 48 mm back")
+  expect verdict_on(tab) == "Launch 1: Came down on the floor, 5.0 m short of Poetry."
+  expect tab.texts(css(".advice")) == ["It nosed over. Bend the tail up."]
+}
+
 test "the game can be played when the browser won't save it" {
   tab = open_game()
   tab.set_storage_full(true)

@@ -4,7 +4,7 @@ import ./patterns { design_of }
 import ./plane { Folds }
 import ./vector { Vector }
 
-fn launch(folds: Folds, keel: Int, bend: Int, clip: Int, angle: Int, speed: Int) -> Launch {
+pub fn launch(folds: Folds, keel: Int, bend: Int, clip: Int, angle: Int, speed: Int) -> Launch {
   Launch { design: Design { folds, keel, bend, clip }, throw: Throw { angle, speed } }
 }
 

@@ -1,5 +1,5 @@
 import ./flight { Throw }
-import ./launch { Launch, glider_launch }
+import ./launch { Launch, glider_launch, launch }
 import ./patterns { Pattern, design_of }
 import ./plane { Design }
 
@@ -58,6 +58,21 @@ test "a plane that comes down at the foot of the shelf isn't said to be above it
 test "a plane that loops back into the wall behind the thrower isn't told to throw harder" {
   expect words(:rare_books, 24, 65, 80)
     == ("Hit the wall, 11.6 m away from Rare Books", "It went over backward")
+}
+
+const nosed_over = "It nosed over. Bend the tail up."
+const went_over_backward = "It went over backward. Throw lower."
+
+test "a plane that curls under is told that it nosed over, and one that loops that it went over" {
+  floor = launch([:tuck], 29, -7, 24, 0, 56).flight(:poetry)
+  expect verdict(floor, :poetry) == "Came down on the floor, 5.0 m short of Poetry"
+  expect advice(floor, :poetry) == nosed_over
+
+  wall = launch([:hem, :tuck], 39, -10, 23, 56, 33).flight(:fables)
+  expect verdict(wall, :fables) == "Hit the wall, 8.8 m away from Fables"
+  expect advice(wall, :fables) == nosed_over
+
+  expect advice(dart_flight(:poetry, 24, 80, 80), :poetry) == went_over_backward
 }
 
 test "only a plane that sank to the floor or a shelf is said to have run out of height" {
