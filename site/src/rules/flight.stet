@@ -26,7 +26,8 @@ pub fn Throw.velocity(self) -> Vector { heading(F64(@angle).to_radians()) * (F64
 pub data Losses { climb: F64 = 0.0, drag: F64 = 0.0, stall: F64 = 0.0, wind: F64 = 0.0 }
 pub Losses is vector
 
-// The plane at one instant. Its pitch is in radians, and its losses are counted from the launch.
+// The plane at one instant. Its pitch is in radians above level, and runs on through a loop without
+// wrapping. Its losses are counted from the launch.
 pub data Sample {
   position: Vector,
   velocity: Vector,

@@ -1,4 +1,5 @@
 // Says how a flight ended, and what might do better.
+import math { pi }
 import ./challenges { Challenge }
 import ./flight { Flight, longest_seconds }
 import ./launch { centimeters_from_ribbon, stars }
@@ -49,6 +50,11 @@ pub fn verdict(flight: Flight, challenge: Challenge) -> Text {
 }
 
 pub fn advice(flight: Flight, challenge: Challenge) -> Str {
+  // Neither way of turning over is ever taken for the other, whose cure would make it worse.
+  spec has_tipped_back = any sample in flight.samples { sample.pitch > pi / 2.0 }
+  claim if result == "It went over backward. Throw lower." { has_tipped_back }
+  claim if result == "It nosed over. Bend the tail up." { not has_tipped_back }
+
   if stars(flight, challenge) == 3 { return "It couldn't be shelved more neatly." }
   if stars(flight, challenge) > 0 { return "Land nearer the ribbon for more stars." }
   if flight.contact is some(:roof) { return "Throw lower or more gently." }

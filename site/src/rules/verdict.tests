@@ -75,6 +75,13 @@ test "a plane that curls under is told that it nosed over, and one that loops th
   expect advice(dart_flight(:poetry, 24, 80, 80), :poetry) == went_over_backward
 }
 
+// The claims tell a nose that came up and over from one that went down and round by its pitch.
+test "a pitch begins short of straight up, and never wraps" (attempt: Launch, place: Challenge) {
+  pitches = attempt.flight(place).samples.map(sample => sample.pitch.to_degrees())
+  expect pitches[0].abs() < 90.0
+  for step in 1..pitches.size { expect (pitches[step] - pitches[step - 1]).abs() < 90.0 }
+}
+
 test "only a plane that sank to the floor or a shelf is said to have run out of height" {
   (pattern, challenge) = (Pattern.all[each(0..4)], Challenge.all[each(0..7)])
   for angle in -30..=80 by 5 {
