@@ -81,6 +81,8 @@ ordinary misses. The words are in site/src/views/hint_panel.stet.
 - The hall numbers the flights that aren't on show. Its labels and numbers keep clear of the aim's
   handle, of stall lines and of each other, and can be read on an upright phone.
 - The trace lists all of its notes, and the chart fits the flight's top speed.
+- A plane that falls short and ends up going backward is told "It went over backward. Throw lower."
+  if its nose tipped back past straight up at some time, and otherwise "It nosed over. Bend the tail up."
 - A plane that swoops is told to flatten its tail, or if that's flat or down, to slide the clip forward.
 
 ## The rules, and how they're checked
@@ -100,6 +102,7 @@ ordinary misses. The words are in site/src/views/hint_panel.stet.
 | Radiators and open doors give the only lift. | The wind at each step of a flight is the hall's wind at that place, and there's no wind outside the currents from radiators and doors. | The currents reach just where they're drawn, and how hard they blow. A plane never gains energy in still air. |
 | A plane stops at the first thing that it touches. | No move before a flight's last cuts into a shelf or a banner, even at a corner, or leaves the hall. The last move meets the kind of thing that the flight says it ended on. A flight ends in the air only after 20 seconds. | A move is under 10 cm, which is too short to land on a shelf and meet something else as well. A flight that doesn't land ends on the surface that it met. |
 | Only a landing on the named shelf scores. | A launch scores if one of its moves comes down through the top of the challenge's shelf, and not otherwise. That move is its last. No other shelf in the hall has that shelf's name. It gets two stars if it touched down within 60 cm of the shelf's middle, to the nearest centimeter, and three within 20. | The page names that shelf, draws it where it is, and scores each flight against its own challenge. The distance that the verdict gives, and that every challenge can be won with three stars. |
+| A dive isn't taken for a loop. | "It went over backward" is only said of a flight whose nose tipped back past straight up, and "It nosed over" never is. | Which flights get one of the two, and all other advice. That the nose's angle runs on through a loop without wrapping. |
 | The trace explains where speed was lost. | A slowdown runs from a high in speed to a low at least 0.3 m/s beneath it. No speed between them is above the first or below the last, and none is 0.1 m/s or more above an earlier one. Every such fall is noted, at its full length, and nothing else is called a slowdown. So smaller dips get no note, even if they add up to more. | Which causes a slowdown is put down to, and that they add up to the speed lost. The page lists and draws each slowdown. The page says that there's nothing to explain only of a flight with no notes. |
 
 Where the proofs stop:
@@ -135,6 +138,8 @@ A notice then says so at the top of the window until the next launch, and the te
   from their settings when they're shown, so a change to the physics would change old results.
 - If another tab has just used the last launch, Launch shows that tab's result, and flies nothing.
 - A wing stalls when the air meets it too steeply from either side, and the bench goes by that too.
+- A nose has tipped back past straight up if it rose there from the throw. A plane that tumbles
+  forward has nosed over, even if its nose comes round to straight up that way, and rocks back.
 - "Glides" speaks for the trial's throw alone. Such a plane may still stall on its way to settling,
   after another throw, or in moving air.
 - A touch that turns into a scroll, or is interrupted, puts a slider, the clip or the arrow back. It's

@@ -71,7 +71,11 @@ pub fn advice(flight: Flight, challenge: Challenge) -> Str {
 
   // The flight fell short, so a wall can only be the one behind the thrower.
   if flight.last().velocity.x < -1.0 or flight.contact is some(:wall) {
-    return "It went over backward. Throw lower."
+    if flight.samples.any(sample => sample.pitch > pi / 2.0) {
+      return "It went over backward. Throw lower."
+    }
+
+    return "It nosed over. Bend the tail up."
   }
 
   if stalls(flight).is_empty() {

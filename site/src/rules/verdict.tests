@@ -75,6 +75,12 @@ test "a plane that curls under is told that it nosed over, and one that loops th
   expect advice(dart_flight(:poetry, 24, 80, 80), :poetry) == went_over_backward
 }
 
+test "a plane that tumbles forward has nosed over, even if its nose comes round to straight up" {
+  flight = launch([:hem, :hem, :tuck, :ears], 12, -10, 45, 42, 62).flight(:periodicals)
+  expect flight.samples.any(sample => sample.pitch.to_degrees() < -270.0)
+  expect advice(flight, :periodicals) == nosed_over
+}
+
 // The claims tell a nose that came up and over from one that went down and round by its pitch.
 test "a pitch begins short of straight up, and never wraps" (attempt: Launch, place: Challenge) {
   pitches = attempt.flight(place).samples.map(sample => sample.pitch.to_degrees())
