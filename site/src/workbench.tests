@@ -245,3 +245,25 @@ test "a finger that's lifted has changed the plane, and a later scroll brings no
   tab.cancel_touch()
   expect tab.value("Tail") == "24" and not tab.is_visible("Put back")
 }
+
+test "a pinch on the mat zooms the page, and leaves the plane and Put back alone" {
+  tab = open_phone()
+  for button in ["Unfold", "Hem"] { tab.click(button) }
+  tab.type("Keel", "30")
+  tab.click("Moth")
+
+  // The Moth's clip is at 119, and one of the mat's units is about a pixel.
+  (mat, y) = (css(".mat"), each(0.0, 64.0))
+  width = tab.bounding_box(mat).width
+  tab.finger_down(mat, 119.0, y)
+  tab.finger_down(mat, 174.0, y, finger: 2)
+  tab.finger_move(mat, 70.0, y)
+  tab.finger_move(mat, 220.0, y, finger: 2)
+  expect tab.bounding_box(mat).width > 1.2 * width
+  for finger in [1, 2] { tab.finger_up(finger: finger) }
+
+  expect plane_on(tab)[3] == "13 mm back"
+  tab.click("Put back")
+  expect plane_on(tab)
+    == ["3 of 4 folds Corners in, Nose back, Hem", "30 mm deep", "10° up", "17 mm back"]
+}
