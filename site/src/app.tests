@@ -1,6 +1,6 @@
 import json
 import test_tabs { css, open_tab, role, wait }
-import ./game { launches_left_on, open_challenge, open_game, open_phone, verdict_on }
+import ./game { launches_left_on, open_challenge, open_game, open_phone, throw_plane, verdict_on }
 import ./rules/launch { winning_launch }
 import ./rules/logbook { Logbook }
 import ./rules/vector { Vector }
@@ -143,6 +143,64 @@ test "a touch that's canceled changes no setting, wherever it began and whicheve
       expect tab.texts(css(".reading")) == settings
     }
   }
+}
+
+// A place for a finger to come down, and how far it goes in one move, in its target's units.
+data Spot { target: Text, x: F64, y: F64, stride: F64 = 50.0, is_slider: Bool = false }
+
+fn slider_spot(label: Str) -> Spot { Spot { target: label, x: 60.0, y: 6.0, is_slider: true } }
+
+// The first finger may have set out sideways, as a drag, or upward, as a scroll.
+test "a pinch changes no setting and keeps Put back, wherever and whenever the fingers come down" {
+  set_time_limit(120s)
+  (across, down) = each((0.0, 0.0), (-0.6, 0.0), (0.0, -0.8))
+  tab = open_phone()
+
+  // The whole page is on this screen, so that any two spots can be touched at once.
+  tab.resize(390, 2400)
+  throw_plane(tab, 45, 40)
+  tab.click("Moth")
+  settings = css(".bench .reading, .launcher .reading")
+  (before, width) = (tab.texts(settings), tab.bounding_box(css(".mat")).width)
+
+  clip = Spot { target: css(".mat"), x: 119.0, y: 0.0 }
+  arrow = Spot { target: css(".atrium"), x: 215.0, y: 255.0, stride: 130.0 }
+  chart = Spot { target: css(".chart"), x: 200.0, y: 100.0, stride: 75.0 }
+  pairs = [
+    (clip, Spot { ..clip, x: 135.0, y: 60.0 }),
+    (clip, Spot { target: css(".made"), x: 200.0, y: 10.0 }),
+    (clip, slider_spot("Paper clip")),
+    (Spot { ..clip, x: 70.0 }, clip),
+    (Spot { ..clip, x: 70.0 }, Spot { target: "Put back", x: 10.0, y: 10.0, stride: 20.0 }),
+    (Spot { ..clip, x: 70.0 }, slider_spot("Tail")),
+    (slider_spot("Keel"), clip),
+    (slider_spot("Keel"), Spot { ..slider_spot("Keel"), x: 130.0 }),
+    (slider_spot("Angle"), slider_spot("Speed")),
+    (arrow, Spot { ..arrow, x: 450.0 }),
+    (chart, Spot { ..chart, x: 300.0 }),
+  ]
+  for (one, two) in pairs {
+    tab.finger_down(one.target, one.x, one.y)
+    (x, y) = (one.x + across * one.stride, one.y + down * one.stride)
+    tab.finger_move(one.target, x, y)
+    tab.finger_down(two.target, two.x, two.y, finger: 2)
+    tab.finger_move(two.target, two.x + 3.0 * two.stride, two.y, finger: 2)
+
+    // The browser doesn't zoom for a finger on one of its sliders.
+    if not (one.is_slider or two.is_slider) { expect tab.bounding_box(css(".mat")).width > width }
+
+    // Neither finger becomes a drag, even once the other has lifted.
+    tab.finger_move(one.target, x - one.stride, y)
+    tab.finger_up()
+    tab.finger_move(two.target, two.x + two.stride, two.y, finger: 2)
+    tab.finger_up(finger: 2)
+    expect tab.texts(settings) == before and tab.is_visible("Put back")
+    expect ["Angle", "Speed", "Keel", "Tail"].map(it => tab.value(it)) == ["45", "40", "15", "12"]
+  }
+
+  // Once the pinch is over, the controls work again.
+  tab.press_in("Keel", "right")
+  expect tab.value("Keel") == "16" and not tab.is_visible("Put back")
 }
 
 test "a finger that's lifted leaves a slider or the clip where it put them" {
