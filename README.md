@@ -94,7 +94,7 @@ ordinary misses. The words are in site/src/views/hint_panel.stet.
 | A stall is marked only where the wing passed its limiting angle. | The stalls found in a flight, and the notes on them, cover just the steps at which the angle was past the limit. | Working out that angle, drawing the marks, and that the forces change at those same steps. |
 | The bench says "Glides" only after a trial. | A plane whose wing balances in a glide is thrown level at 5.0 m/s in still air, with nothing in its way, for 20 seconds. It "Swoops" if it stalls at any time in the last 10 seconds, and otherwise it "Glides". The trial changes no figure, and "Dives" and "Stalls" are said without one. | Finding where the wing balances, and the glide's figures. That the bench shows the forecast, in green and with figures only for a glide. |
 | Each challenge allows exactly five launches. | The logbook takes each of the first five, whatever the plane, refuses a sixth, and leaves other challenges alone. It only clears a challenge that has had all five, and only if those are the five that were given up. A plane takes off only if the logbook took a launch, and a launch that the page allows is always offered to it. | The page allows each of the five, and logs it once and under the open challenge, through reloads, second tabs and failed saves. With full storage it counts them until a reload or another tab's save. Start over gives up the launches that were on show, and asks first if they won stars. |
-| A replaced plane can be put back. | After replacements in a row, the plane that's kept is the one from before the first. Apart from catching up with another tab, the page saves the bench only for a replacement, Put back or a change by hand. | That patterns, Reuse and suggestions count as replacements. Put back restores the folds, keel, tail and clip, and not the aim. The offer outlasts launches and a change of challenge, and is hidden while it would change nothing. It ends when it's used, at a change by hand, or at a reload. |
+| A replaced plane can be put back. | After replacements in a row, the plane that's kept is the one from before the first. Apart from catching up with another tab, the page saves the bench only for a replacement, Put back, or a change by hand or its undoing. | That patterns, Reuse and suggestions count as replacements. Put back restores the folds, keel, tail and clip, and not the aim. The offer outlasts launches, scrolls, pinches and a change of challenge, and is hidden while it would change nothing. It ends when it's used, at a change by hand, or at a reload. |
 | Refolding between launches is free, and so are the trial, Put back and hints. | Only the Launch button and the keyboard's launch command can add to the logbook, and only the Start over button can clear it. A request for a hint leaves every challenge's launches as they were. Besides those, the page saves only the bench and the stance, which is the aim and the open challenge, and what it writes back to catch up with another tab. | That saving those two leaves the logbook alone, that what's written back is just what the other tab saved, and that only L gives the launch command. |
 | Every suggestion wins one or two stars, and no line denies a change that would land. | If any change of a line's kind wins one or two stars, the line suggests the one of those that's ranked smallest. Otherwise it says, truly, that nothing lands or that only a three-star change does. There's a fresh start just when no line has a suggestion, so every hint suggests something. | That changes are ranked as "Hints" says above, and that a change keeps the other settings, both against a slow model. That each of the seven fresh starts wins one star. When a hint is offered and when it goes, which launch it's about, the words for each answer, what pressing it sets up, and the dashed path, which a change that was passed over doesn't get. |
 | Launches after a hint say "with help", and no others do. | A request marks every launch that's still to come in its set, and changes no other mark. Making a launch changes no mark, and Start over clears only its own challenge's. Only "Get a hint" makes a request, and no hint is given until the logbook has noted the request. A shelf counts as won without help just if an unmarked launch scored there. | That the marks outlast reloads and hold in other tabs, that new games and those from before hints have none, and that the logbook and the finale show them. |
@@ -142,8 +142,11 @@ A notice then says so at the top of the window until the next launch, and the te
   forward has nosed over, even if its nose comes round to straight up that way, and rocks back.
 - "Glides" speaks for the trial's throw alone. Such a plane may still stall on its way to settling,
   after another throw, or in moving air.
-- A touch that turns into a scroll, or is interrupted, puts a slider, the clip or the arrow back. It's
+- A touch that turns into a scroll or a pinch, or is interrupted, puts the plane and the aim back. It's
   no change by hand, so Put back is still on offer afterward.
+- A second finger anywhere makes a pinch, even partway through a drag, and the plane and the aim then
+  take no changes until the last finger lifts. A pinch zooms the page, unless a finger is on a slider,
+  where Chromium doesn't.
 - Tabs share one bench, but each has its own Put back. Any change to the plane in another tab ends
   the offer, since taking it would erase that tab's work.
 - A plane or an aim that couldn't be saved stays until a reload, or until another tab saves its own.
@@ -165,7 +168,8 @@ A notice then says so at the top of the window until the next launch, and the te
 - site/src/rules has the folding, the flight, the forecast, the trace, the logbook, the hints and the
   labels' layout, with no vars or views.
 - site/src/workbench.stet, game.stet, hints.stet and saved_logbook.stet have the state, and
-  site/src/views draws it. Each saved value needs a follower from other_tabs.stet.
+  site/src/views draws it. Each saved value needs a follower from other_tabs.stet, and gestures.stet
+  undoes what a scroll or a pinch did to a control.
 - Match a `Contact?` with `is`. In this version of Stet's browser build, `contact == some(:roof)` is
   true of any contact.
 

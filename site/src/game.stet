@@ -1,6 +1,7 @@
 // The challenge that's open, its launches, and the flight that's on show.
 import json { Json }
 import storage
+import ./gestures
 import ./other_tabs
 import ./rules/challenges { Challenge }
 import ./rules/flight { Flight, Throw, steps_a_second }
@@ -57,7 +58,9 @@ pub fn open(next: Challenge) {
   show_latest()
 }
 
-pub fn aim(next: Throw) { set_stance(Stance { challenge: @challenge, throw: next }) }
+pub fn aim(next: Throw) {
+  if not gestures.is_pinching { set_stance(Stance { challenge: @challenge, throw: next }) }
+}
 
 fn set_stance(next: Stance) { @stance.set(next) }
 

@@ -1,6 +1,7 @@
 // The plane that's being folded. Nothing here knows about launches, so refolding is always free.
 import json { Json }
 import storage
+import ./gestures
 import ./other_tabs
 import ./rules/airframe { Airframe }
 import ./rules/paper { Fold, Paper }
@@ -11,11 +12,10 @@ import ./rules/polygon { Line }
 data Bench { design: Design }
 Bench is Json
 
-// Put back would erase another tab's work, so a change from there ends the offer.
 live saved =
-  storage.slot("bench", Bench { design: design_of(:glider) }, on.outside_change: @set_aside = none)
+  storage.slot("bench", Bench { design: design_of(:glider) }, on.outside_change: let_go())
 
-live follower = other_tabs.follower(@saved, "bench", on.outside_change: @set_aside = none)
+live follower = other_tabs.follower(@saved, "bench", on.outside_change: let_go())
 
 pub live design = @saved.value.design
 pub live shape = Shape.of(@design)
@@ -25,9 +25,9 @@ pub live airframe = Airframe.of(@shape)
 var set_aside: Design? = none
 pub live can_put_back = @set_aside is some(kept) and kept != @design
 
-// While a pointer is down on the bench, this is the plane that it found there, and the one that was
-// set aside.
-var before_gesture: (Design, Design)? = none
+// While a pointer is down, this is the plane that it found on the bench, and any that was set
+// aside.
+var before_gesture: (Design, Design?)? = none
 
 // For a moment after a fold, this is the paper as it was and the crease, so that the flap can be
 // seen to turn.
@@ -39,6 +39,12 @@ action show_turning(before: Paper, crease: Line) {
   @turning = (before, crease)
   await sleep(500ms)
   @turning = none
+}
+
+// Going back to an earlier plane would erase another tab's work, so a change from there ends that.
+fn let_go() {
+  @set_aside = none
+  end_gesture()
 }
 
 fn put(next: Design) {
@@ -60,23 +66,19 @@ pub fn put_back() {
 }
 
 fn change_by_hand(next: Design) {
+  if gestures.is_pinching { return }
   if next != @design { @set_aside = none }
   put(next)
 }
 
-pub fn begin_gesture() {
-  if @set_aside is some(kept) { @before_gesture = (@design, kept) }
-}
-
+pub fn begin_gesture() { @before_gesture = (@design, @set_aside) }
 pub fn end_gesture() { @before_gesture = none }
 
-// A finger moves a slider even if it only came down to scroll. Once the controls have undone that,
-// the plane hasn't been changed by hand, so the offer stands.
+// A gesture that's undone is no change by hand, so the offer stands.
 pub fn cancel_gesture() {
-  if @before_gesture is some((found, kept)) and found == @design {
-    @set_aside = kept
-    end_gesture()
-  }
+  (found, kept) = @before_gesture.take() else return
+  if found != @design { change_by_hand(found) }
+  @set_aside = kept
 }
 
 pub fn add_fold(fold: Fold) {

@@ -1,7 +1,6 @@
 // The picture of the hall.
 import ../game
 import ../rules/challenges { Challenge }
-import ../rules/flight { Throw }
 import ../rules/hall { hall_height, hall_width }
 import ../rules/vector { Vector }
 import ./aim { Aim, arrow_tip, throw_toward }
@@ -25,20 +24,17 @@ fn pointed_at(event: PointerEvent) -> Vector {
 }
 
 pub view Atrium() {
-  // While the arrow is held, this is the throw to go back to if the gesture is canceled.
-  var throw_before: Throw? = none
+  var is_held = false
   live hand = game.challenge.hall().hand
 
   fn grab(event: PointerEvent) {
     meters = (pointed_at(event) - arrow_tip(@hand, game.throw)).length()
     is_near = meters * 100.0 * event.width / width <= grip
-    if is_near and event.button == 0 and game.can_launch { @throw_before = game.throw }
+    if is_near and event.button == 0 and game.can_launch { @is_held = true }
   }
 
   fn drag(event: PointerEvent) {
-    if @throw_before is not none and game.can_launch {
-      game.aim(throw_toward(@hand, pointed_at(event)))
-    }
+    if @is_held and game.can_launch { game.aim(throw_toward(@hand, pointed_at(event))) }
   }
 
   <svg
@@ -50,8 +46,8 @@ pub view Atrium() {
     aria-label="The atrium"
     on.pointerdown={grab(event)}
     on.pointermove={drag(event)}
-    on.pointerup={@throw_before = none}
-    on.pointercancel={if @throw_before.take() is some(throw) { game.aim(throw) }}
+    on.pointerup={@is_held = false}
+    on.pointercancel={@is_held = false}
   >
     <Backdrop/>
     <Setting challenge={game.challenge}/>

@@ -12,13 +12,7 @@ import ./slider { Slider }
 import ./words { bend_words, clip_words, fold_words }
 
 pub view Bench() {
-  <section
-    class="sheet bench"
-    aria-label="Your plane"
-    on.pointerdown={workbench.begin_gesture()}
-    on.pointerup={workbench.end_gesture()}
-    on.pointercancel={workbench.cancel_gesture()}
-  >
+  <section class="sheet bench" aria-label="Your plane">
     <Patterns/>
     <div class="drawing">
       <Mat

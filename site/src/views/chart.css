@@ -1,4 +1,11 @@
-.chart { display: block; width: 100%; cursor: ew-resize; touch-action: pan-y; user-select: none }
+.chart {
+  display: block;
+  width: 100%;
+  cursor: ew-resize;
+  touch-action: pan-y pinch-zoom;
+  user-select: none;
+}
+
 
 text { fill: var(--faded); font-size: 12px }
 .title { fill: var(--ink); font-weight: 700 }

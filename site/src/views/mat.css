@@ -1,4 +1,11 @@
-.mat { display: block; width: 100%; background: #24584c; touch-action: pan-y; user-select: none }
+.mat {
+  display: block;
+  width: 100%;
+  background: #24584c;
+  touch-action: pan-y pinch-zoom;
+  user-select: none;
+}
+
 .grid { fill: none; stroke: #ffffff1f }
 .flat-sheet { fill: none; stroke: #ffffff66; stroke-dasharray: 4 4 }
 

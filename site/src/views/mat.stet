@@ -23,16 +23,15 @@ fn clip_place(shape: Shape, y: F64) -> ClipPlace {
 }
 
 pub view Mat(shape: Shape, turning: (Paper, Line)?, on.slide_clip: ClipPlace) {
-  // While the clip is held, this is the place to go back to if the gesture is canceled.
-  var place_before: ClipPlace? = none
+  var is_held = false
 
   fn grab(event: PointerEvent) {
     is_near = (pointed_y(event) - shape.clip).abs() < 24.0
-    if is_near and event.button == 0 { @place_before = clip_place(shape, shape.clip) }
+    if is_near and event.button == 0 { @is_held = true }
   }
 
   fn drag(event: PointerEvent) {
-    if @place_before is not none { on.slide_clip(clip_place(shape, pointed_y(event))) }
+    if @is_held { on.slide_clip(clip_place(shape, pointed_y(event))) }
   }
 
   <svg
@@ -42,8 +41,8 @@ pub view Mat(shape: Shape, turning: (Paper, Line)?, on.slide_clip: ClipPlace) {
     aria-label="Your plane"
     on.pointerdown={grab(event)}
     on.pointermove={drag(event)}
-    on.pointerup={@place_before = none}
-    on.pointercancel={if @place_before.take() is some(place) { on.slide_clip(place) }}
+    on.pointerup={@is_held = false}
+    on.pointercancel={@is_held = false}
   >
     <pattern id="mat-grid" width="20" height="20" patternUnits="userSpaceOnUse">
       <path class="grid" d="M 0 20 V 0 H 20"/>
