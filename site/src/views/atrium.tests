@@ -1,5 +1,5 @@
 import test_tabs { BoundingBox, BrowserTab, css, open_blank_tab, open_tab, wait }
-import ../game { open_challenge, open_game, throw_plane }
+import ../game { open_challenge, open_game, open_phone, throw_plane }
 import ../rules/challenges { Challenge }
 import ../rules/vector { Vector }
 import ./drawing { drawn_points }
@@ -48,6 +48,30 @@ test "a touch that's canceled puts the aim back" {
   expect readings(tab) == ["0°", "6.0 m/s"]
   tab.cancel_touch()
   expect readings(tab) == ["45°", "4.0 m/s"]
+}
+
+fn page_top(tab: BrowserTab) -> F64 { tab.bounding_box(css(".page")).y }
+
+// A test's first touch scrolls the hall into view, so that's done here with a tap.
+fn open_hall(size: (Int, Int)) -> BrowserTab {
+  tab = open_phone()
+  tab.resize(size.0, size.1)
+  tab.tap(picture)
+  tab
+}
+
+test "on a sideways phone the arrow can be dragged straight down, and a swipe beside it scrolls" {
+  tab = open_hall(each((844, 390), (667, 375)))
+  top = page_top(tab)
+  tab.finger_down(picture, 215.0, 255.0)
+  tab.finger_move(picture, 215.0, 340.0)
+  tab.finger_up()
+  expect readings(tab) == ["0°", "2.8 m/s"] and page_top(tab) == top
+
+  tab.finger_down(picture, 700.0, 350.0)
+  tab.finger_move(picture, 700.0, 200.0)
+  tab.finger_up()
+  expect readings(tab) == ["0°", "2.8 m/s"] and page_top(tab) < top
 }
 
 test "the arrow and the plane in the hand point the way of the throw" {
