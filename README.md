@@ -147,6 +147,8 @@ A notice then says so at the top of the window until the next launch, and the te
 - A second finger anywhere makes a pinch, even partway through a drag, and the plane and the aim then
   take no changes until the last finger lifts. A pinch zooms the page, unless a finger is on a slider,
   where Chromium doesn't.
+- A drag that begins within 32 pixels of the arrow's tip aims, and never scrolls. In a short window,
+  such as a sideways phone's, a swipe elsewhere in the hall scrolls.
 - Tabs share one bench, but each has its own Put back. Any change to the plane in another tab ends
   the offer, since taking it would erase that tab's work.
 - A plane or an aim that couldn't be saved stays until a reload, or until another tab saves its own.

@@ -1,5 +1,6 @@
 // The picture of the hall.
 import ../game
+import ../gestures
 import ../rules/challenges { Challenge }
 import ../rules/hall { hall_height, hall_width }
 import ../rules/vector { Vector }
@@ -37,6 +38,8 @@ pub view Atrium() {
     if @is_held and game.can_launch { game.aim(throw_toward(@hand, pointed_at(event))) }
   }
 
+  // A finger that holds the arrow mustn't scroll. A `touch-action` on the handle wouldn't do, since
+  // Chromium ignores one on a shape inside an svg.
   <svg
     id="atrium"
     class="atrium {game.challenge.light}"
@@ -46,6 +49,7 @@ pub view Atrium() {
     aria-label="The atrium"
     on.pointerdown={grab(event)}
     on.pointermove={drag(event)}
+    on.touchmove={if @is_held and not gestures.is_pinching { event.prevent_default() }}
     on.pointerup={@is_held = false}
     on.pointercancel={@is_held = false}
   >
