@@ -125,10 +125,30 @@ test "scrolling a phone with a finger on the mat doesn't move the clip" {
   expect tab.value("Paper clip") == "-10"
 }
 
-test "a tail-heavy plane that stalls from below is told to move its weight forward, and not back" {
+const tail_down = "It can't glide with its tail down. Bend the tail up."
+
+test "a plane with its tail down is told to bend it up, and isn't sent to the clip" {
+  tab = open_tab("/")
+  tab.type("Tail", "-2")
+  expect tab.texts(css(".habit")) == ["Dives. {tail_down}"]
+  tab.type("Tail", "0")
+  expect tab.texts(css(".habit"))
+    == ["Dives. For a glide, bend the tail up or slide the clip back."]
+
+  for button in ["Unfold", "Unfold", "Unfold", "Nose back"] { tab.click(button) }
+  for (slider, amount) in [("Keel", 29), ("Tail", -7), ("Paper clip", -24)] {
+    tab.type(slider, "{amount}")
+  }
+
+  expect tab.is_visible("48 mm back") and tab.texts(css(".habit")) == ["Stalls. {tail_down}"]
+}
+
+test "a tail-heavy plane that stalls is told to move its weight forward, once its tail isn't down" {
   tab = open_flat_sheet()
   tab.type("Tail", "-5")
   tab.type("Paper clip", "-45")
+  expect tab.texts(css(".habit")) == ["Stalls. {tail_down}"]
+  tab.type("Tail", "0")
   expect tab.texts(css(".habit b")) == ["Stalls."]
   expect tab.has_text(css(".habit"), "clip more weight into the nose")
 }
