@@ -1,3 +1,4 @@
+import json
 import random
 import test_tabs { BrowserTab, css, wait }
 import ./game { launches_left_on, open_challenge, open_game, open_phone, throw_plane }
@@ -8,6 +9,8 @@ with test_tabs
 
 // The folds, and then the keel, the tail and the clip.
 pub fn plane_on(tab: BrowserTab) -> List<Text> { tab.texts(css(".made p, .trim .reading")) }
+
+pub fn saved_bench(design: Design) -> Text { json.encode(Bench { design }) }
 
 test "Put back restores my own plane after two patterns and a launch, and returns no launch" {
   tab = open_game()

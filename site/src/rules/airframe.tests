@@ -22,6 +22,13 @@ test "one plane dives, glides or stalls as its tail is bent" {
   expect airframe([:corners, :tuck, :ears], 40).habit() == :stalls
 }
 
+test "no place for the clip lets a plane glide with its tail down" (design: Design) {
+  bend = -1 - design.bend.floor_mod(10)
+  for clip in 0..=50 {
+    expect Airframe.of(Shape.of(Design { ..design, bend, clip })).habit() is :dives | :stalls
+  }
+}
+
 test "sliding the clip back turns a glide into a stall" {
   expect airframe([:corners], 10, clip: 0).habit() is :glides(_, _)
   expect airframe([:corners], 10, clip: 50).habit() == :stalls

@@ -1,9 +1,13 @@
+import random
 import test_tabs { BrowserTab, css, open_tab, wait }
 import ../game { launches_left_on, open_phone }
 import ../rules/airframe { Airframe }
+import ../rules/forecast { forecast }
+import ../rules/paper { fold_lists }
 import ../rules/patterns { design_of }
-import ../rules/plane { Shape }
+import ../rules/plane { Design, Shape, most_folds }
 import ../rules/polygon { Polygon }
+import ../workbench { saved_bench }
 import ./drawing { drawn_points }
 
 with test_tabs
@@ -141,6 +145,25 @@ test "a plane with its tail down is told to bend it up, and isn't sent to the cl
   }
 
   expect tab.is_visible("48 mm back") and tab.texts(css(".habit")) == ["Stalls. {tail_down}"]
+}
+
+test "any plane that dives or stalls is told of its tail alone, just when that's down" {
+  tab = open_tab("/")
+  var rng = random.new(1)
+  lists = fold_lists(most_folds)
+  for turn in 0..126 {
+    folds = lists[rng.below(lists.size)]
+    design = Design { folds, keel: 10 + rng.below(41), bend: turn % 21 - 10, clip: rng.below(51) }
+    (word, cure) = match forecast(Airframe.of(Shape.of(design))) {
+      :dives => ("Dives.", "bend the tail up or slide the clip back")
+      :stalls => ("Stalls.", "flatten the tail, or fold or clip more weight into the nose")
+      else => continue
+    }
+
+    tab.store(:local, "bench", saved_bench(design))
+    expect tab.texts(css(".habit"))
+      == [if design.bend < 0 { "{word} {tail_down}" } else { "{word} For a glide, {cure}." }]
+  }
 }
 
 test "a tail-heavy plane that stalls is told to move its weight forward, once its tail isn't down" {
