@@ -81,6 +81,8 @@ ordinary misses. The words are in site/src/views/hint_panel.stet.
 - The hall numbers the flights that aren't on show. Its labels and numbers keep clear of the aim's
   handle, of stall lines and of each other, and can be read on an upright phone.
 - The trace lists all of its notes, and the chart fits the flight's top speed.
+- With the tail down, "Dives." and "Stalls." are followed by "It can't glide with its tail down. Bend
+  the tail up."
 - A plane that falls short and ends up going backward is told "It went over backward. Throw lower."
   if its nose tipped back past straight up at some time, and otherwise "It nosed over. Bend the tail up."
 - A plane that swoops is told to flatten its tail, or if that's flat or down, to slide the clip forward.
@@ -92,7 +94,7 @@ ordinary misses. The words are in site/src/views/hint_panel.stet.
 | Folding never changes the paper's weight. | After any folds, the pieces' weights add up to the flat sheet's 4.9896 g. Every plane is flown with a mass of 6.1896 g, which is that and the clip. | Each piece's weight matches its area, for every list of up to four folds. The air's forces are divided by that mass. |
 | Flight comes from the shape shown. | A launch is flown with the measurements of its own design's shape, and keeps them for every step. It starts at the hand, with the throw's velocity. | The measurements themselves, the forces, and turning an angle and a speed into a velocity. That the page launches the plane on the bench, and that the drawings match it. |
 | A stall is marked only where the wing passed its limiting angle. | The stalls found in a flight, and the notes on them, cover just the steps at which the angle was past the limit. | Working out that angle, drawing the marks, and that the forces change at those same steps. |
-| The bench says "Glides" only after a trial. | A plane whose wing balances in a glide is thrown level at 5.0 m/s in still air, with nothing in its way, for 20 seconds. It "Swoops" if it stalls at any time in the last 10 seconds, and otherwise it "Glides". The trial changes no figure, and "Dives" and "Stalls" are said without one. | Finding where the wing balances, and the glide's figures. That the bench shows the forecast, in green and with figures only for a glide. |
+| The bench says "Glides" only after a trial. | A plane whose wing balances in a glide is thrown level at 5.0 m/s in still air, with nothing in its way, for 20 seconds. It "Swoops" if it stalls at any time in the last 10 seconds, and otherwise it "Glides". The trial changes no figure, and "Dives" and "Stalls" are said without one. | Finding where the wing balances, and the glide's figures. That the bench shows the forecast, in green and with figures only for a glide. Its advice, and that no plane glides with its tail down. |
 | Each challenge allows exactly five launches. | The logbook takes each of the first five, whatever the plane, refuses a sixth, and leaves other challenges alone. It only clears a challenge that has had all five, and only if those are the five that were given up. A plane takes off only if the logbook took a launch, and a launch that the page allows is always offered to it. | The page allows each of the five, and logs it once and under the open challenge, through reloads, second tabs and failed saves. With full storage it counts them until a reload or another tab's save. Start over gives up the launches that were on show, and asks first if they won stars. |
 | A replaced plane can be put back. | After replacements in a row, the plane that's kept is the one from before the first. Apart from catching up with another tab, the page saves the bench only for a replacement, Put back, or a change by hand or its undoing. | That patterns, Reuse and suggestions count as replacements. Put back restores the folds, keel, tail and clip, and not the aim. The offer outlasts launches, scrolls, pinches and a change of challenge, and is hidden while it would change nothing. It ends when it's used, at a change by hand, or at a reload. |
 | Refolding between launches is free, and so are the trial, Put back and hints. | Only the Launch button and the keyboard's launch command can add to the logbook, and only the Start over button can clear it. A request for a hint leaves every challenge's launches as they were. Besides those, the page saves only the bench and the stance, which is the aim and the open challenge, and what it writes back to catch up with another tab. | That saving those two leaves the logbook alone, that what's written back is just what the other tab saved, and that only L gives the launch command. |

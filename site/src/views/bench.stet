@@ -138,6 +138,15 @@ fn balance_words(airframe: Airframe) -> Text {
   if ahead > 0 { "{ahead} mm ahead of lift" } else { "{-ahead} mm behind lift" }
 }
 
+// With the tail down, nothing else that's done to a plane makes it glide.
+fn cure(shape: Shape, usual: Str) -> Text {
+  if shape.bend < 0.0 {
+    return "It can't glide with its tail down. Bend the tail up."
+  }
+
+  "For a glide, {usual}."
+}
+
 view Figures(shape: Shape, airframe: Airframe) {
   <dl class="figures">
     <div>
@@ -167,10 +176,10 @@ view Figures(shape: Shape, airframe: Airframe) {
       if shape.bend > 0.0 { "flatten the tail a little." } else { "slide the clip forward." }
     </p>
     :dives => <p class="habit">
-      <b>"Dives. "</b>"For a glide, bend the tail up or slide the clip back."
+      <b>"Dives. "</b>{cure(shape, "bend the tail up or slide the clip back")}
     </p>
     :stalls => <p class="habit">
-      <b>"Stalls. "</b>"For a glide, flatten the tail, or fold or clip more weight into the nose."
+      <b>"Stalls. "</b>{cure(shape, "flatten the tail, or fold or clip more weight into the nose")}
     </p>
   }
 }
