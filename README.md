@@ -22,15 +22,6 @@ it you need Node 22.15 or later.
     stet test           # runs the tests, some of them in Chromium
     stet release        # writes the site to site/dist
 
-## A question for the owner
-
-What should a hint's line say when changes of its kind do land, but all of them win three stars? You
-asked that a line with nothing to suggest read as before: "No one change to the throw lands it".
-There that would be false, and would break your earlier rule that no line denies a change that would
-land. So the rule is kept, and just those lines read "Only a three-star change to the throw lands
-it, and that's yours to find". The Arrow at Rare Books, at 30° and 6.0 m/s, gets one, as did 22 of 560
-ordinary misses. The words are in site/src/views/hint_panel.stet.
-
 ## What the owner has decided
 
 - After the fifth launch, Start over gives five more, and asks first only if there are stars to
@@ -46,6 +37,9 @@ ordinary misses. The words are in site/src/views/hint_panel.stet.
   end, up to 5 ms later, so a stall that begins in that move is marked.
 - Tracing a hint's own launch, or replaying it, keeps the hint. One that has gone doesn't come back
   with its launch, and has to be asked for again.
+- A hint's line whose only landings win three stars reads "Only a three-star change to the throw lands
+  it, and that's yours to find", or its like for the trim and the folds. It has no button or path, and
+  doesn't keep the fresh start away.
 - If another tab has just changed a challenge's launches, "Get a hint" shows those, gives no hint and
   marks nothing. With full storage it still gives a hint, and the request is kept like an unsaved
   launch.
