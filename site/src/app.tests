@@ -145,6 +145,30 @@ test "a touch that's canceled changes no setting, wherever it began and whicheve
   }
 }
 
+// At exactly 45°, Chromium scrolls the page and has its slider follow the finger too.
+test "a swipe that scrolls changes no setting and keeps Put back, however it slants" {
+  set_time_limit(120s)
+  tab = open_phone()
+  tab.click("Moth")
+  settings = tab.texts(css(".reading"))
+  for slider in ["Angle", "Speed", "Keel", "Tail", "Paper clip"] {
+    for across in [-64.0, -32.0, 0.0, 32.0, 64.0] {
+      tab.scroll_by(css(".page"), 0.0, -2000.0)
+
+      // The finger keeps to whole pixels, so that no rounding breaks the tie.
+      box = tab.bounding_box(slider)
+      (x, y) = (box.x.ceil() - box.x + 80.0, box.y.ceil() - box.y + 6.0)
+      tab.finger_down(slider, x, y)
+      top = tab.bounding_box(slider).y
+      tab.finger_move(slider, x + across, y - 64.0)
+      expect tab.bounding_box(slider).y < top
+      tab.finger_move(slider, 20.0, 6.0)
+      tab.finger_up()
+      expect tab.texts(css(".reading")) == settings and tab.is_visible("Put back")
+    }
+  }
+}
+
 // A place for a finger to come down, and how far it goes in one move, in its target's units.
 data Spot { target: Text, x: F64, y: F64, stride: F64 = 50.0, is_slider: Bool = false }
 
