@@ -140,9 +140,9 @@ A notice then says so at the top of the window until the next launch, and the te
   after another throw, or in moving air.
 - A touch that turns into a scroll or a pinch, or is interrupted, puts the plane and the aim back. It's
   no change by hand, so Put back is still on offer afterward.
-- A second finger anywhere makes a pinch, even partway through a drag, and the plane and the aim then
-  take no changes until the last finger lifts. A pinch zooms the page, unless a finger is on a slider,
-  where Chromium doesn't.
+- A second finger anywhere makes a pinch, even partway through a drag. Once a pinch or a scroll has
+  begun, the plane and the aim take no changes until the last finger lifts. A pinch zooms the page,
+  unless a finger is on a slider, where Chromium doesn't.
 - A drag that begins within 32 pixels of the arrow's tip aims, and never scrolls. In a short window,
   such as a sideways phone's, a swipe elsewhere in the hall scrolls.
 - Tabs share one bench, but each has its own Put back. Any change to the plane in another tab ends

@@ -59,7 +59,7 @@ pub fn open(next: Challenge) {
 }
 
 pub fn aim(next: Throw) {
-  if not gestures.is_pinching { set_stance(Stance { challenge: @challenge, throw: next }) }
+  if not gestures.is_taken_over { set_stance(Stance { challenge: @challenge, throw: next }) }
 }
 
 fn set_stance(next: Stance) { @stance.set(next) }

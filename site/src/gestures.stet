@@ -5,28 +5,29 @@ import ./game
 import ./rules/flight { Throw }
 import ./workbench
 
-// This lasts from a second finger's coming down until the last one lifts. Meanwhile the plane and
-// the aim take no changes.
-pub var is_pinching = false
+// Whether the touch has turned out to be a scroll or a pinch. From then until the last finger
+// lifts, the plane and the aim take no changes.
+pub var is_taken_over = false
 
 var throw_before: Throw? = none
 
 task listen {
   document.on_pointerdown(event => if event.is_primary { begin() })
   document.on_pointerup(_ => end())
-  document.on_pointercancel(_ => undo())
+  document.on_pointercancel(_ => take_over())
 
   // Pointer events stop once the browser scrolls or zooms, but its sliders still follow a finger.
   document.on_touchstart(event => count(event.touches.size), passive: true)
   document.on_touchend(event => count(event.touches.size), passive: true)
   document.on_touchcancel(event => count(event.touches.size), passive: true)
 
-  // A finger's lifting is never heard if what it came down on has left the page.
-  document.on_keydown(_ => @is_pinching = false)
+  // The keys work even if no lifting was heard, as when what a finger came down on has left the
+  // page.
+  document.on_keydown(_ => @is_taken_over = false)
 }
 
 fn begin() {
-  @is_pinching = false
+  @is_taken_over = false
   @throw_before = game.throw
   workbench.begin_gesture()
 }
@@ -36,15 +37,13 @@ fn end() {
   workbench.end_gesture()
 }
 
-fn undo() {
+fn take_over() {
   if @throw_before.take() is some(throw) and throw != game.throw { game.aim(throw) }
   workbench.cancel_gesture()
+  @is_taken_over = true
 }
 
 fn count(fingers: Int) {
-  if fingers == 0 { @is_pinching = false }
-  if fingers >= 2 {
-    undo()
-    @is_pinching = true
-  }
+  if fingers == 0 { @is_taken_over = false }
+  if fingers >= 2 { take_over() }
 }

@@ -66,7 +66,7 @@ pub fn put_back() {
 }
 
 fn change_by_hand(next: Design) {
-  if gestures.is_pinching { return }
+  if gestures.is_taken_over { return }
   if next != @design { @set_aside = none }
   put(next)
 }

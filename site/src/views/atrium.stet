@@ -49,7 +49,7 @@ pub view Atrium() {
     aria-label="The atrium"
     on.pointerdown={grab(event)}
     on.pointermove={drag(event)}
-    on.touchmove={if @is_held and not gestures.is_pinching { event.prevent_default() }}
+    on.touchmove={if @is_held and not gestures.is_taken_over { event.prevent_default() }}
     on.pointerup={@is_held = false}
     on.pointercancel={@is_held = false}
   >
