@@ -1,8 +1,7 @@
 import json
 import test_tabs { css, open_tab, role, wait }
 import ./game { launches_left_on, open_challenge, open_game, open_phone, throw_plane, verdict_on }
-import ./rules/launch { winning_launch }
-import ./rules/logbook { Logbook }
+import ./rules/examples { logbook_of, winning_launch }
 import ./rules/vector { Vector }
 import ./views/drawing { drawn_points, moved_to }
 
@@ -20,8 +19,7 @@ test "each challenge names its shelf, and draws it where the flight will find it
 }
 
 test "in every challenge, a winning flight ends on the drawn shelf that the heading names" {
-  var logbook = Logbook()
-  for challenge in Challenge.all { expect logbook.record(challenge, winning_launch(challenge)) }
+  logbook = logbook_of(Challenge.all.map(each => (each, winning_launch(each))))
   tab = open_game()
   tab.store(:local, "logbook", json.encode(logbook))
 
@@ -76,11 +74,7 @@ test "L launches once however long it's held, and not from behind the help" {
 }
 
 test "the last shelf to be won brings the day's total" {
-  var logbook = Logbook()
-  for challenge in Challenge.all[1..] {
-    expect logbook.record(challenge, winning_launch(challenge))
-  }
-
+  logbook = logbook_of(Challenge.all[1..].map(each => (each, winning_launch(each))))
   tab = open_game()
   tab.store(:local, "logbook", json.encode(logbook))
   expect tab.texts(css("[role=tab] .won")).join("") == "★".repeat(18)

@@ -1,9 +1,7 @@
 import json
 import test_tabs { BrowserTab, css, open_blank_tab, open_tab, role, wait }
-import ./rules/launch { glider_launch }
+import ./rules/examples { logbook_at, thrown }
 import ./rules/logbook { Logbook }
-import ./rules/patterns { design_of }
-import ./rules/plane { Design }
 import ./rules/verdict { advice, verdict }
 import ./views/drawing { drawn_points }
 
@@ -150,7 +148,7 @@ test "refolding, aiming, tracing, replaying and reusing leave the saved logbook 
   tab = open_game()
   throw_plane(tab, 45, 40)
   saved = tab.stored(:local, "logbook") else panic("the launch wasn't saved")
-  expect json.try_decode<Logbook>(saved)?.launches(:poetry) == some([glider_launch(45, 40)])
+  expect json.try_decode<Logbook>(saved)?.launches(:poetry) == some([thrown(:glider, 45, 40)])
 
   for button in [
     "Dart", "Unfold", "Hem", "Trace launch 1", "Replay", "Reuse launch 1", "Put back",
@@ -170,8 +168,7 @@ test "refolding, aiming, tracing, replaying and reusing leave the saved logbook 
 
 // Another tab has made these launches at Poetry, and the browser hasn't yet told this one.
 pub fn launch_unheard(tab: BrowserTab, count: Int) {
-  var elsewhere = Logbook()
-  for _ in 0..count { expect elsewhere.record(:poetry, glider_launch(15, 60)) }
+  elsewhere = logbook_at(:poetry, List.filled(count, thrown(:glider, 15, 60)))
   tab.store(:local, "logbook", json.encode(elsewhere), is_heard: false)
 }
 
@@ -266,8 +263,7 @@ test "the page gives the verdict and the advice that the rules do, whatever was 
     open_challenge(tab, place.target().name)
     tab.type("Tail", "{bend}")
     throw_plane(tab, angle, speed)
-    design = Design { ..design_of(:dart), bend }
-    flight = Launch { design, throw: Throw { angle, speed } }.flight(place)
+    flight = thrown(:dart, angle, speed, bend: bend).flight(place)
     expect verdict_on(tab).ends_with(": {verdict(flight, place)}.")
     expect tab.texts(css(".advice")) == [advice(flight, place)]
   }

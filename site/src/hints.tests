@@ -1,11 +1,9 @@
 import json
 import test_tabs { BrowserTab, css, wait }
 import ./game { launches_left_on, open_challenge, open_game, throw_plane, verdict_on }
-import ./rules/flight { Throw }
-import ./rules/hint { fresh_starts, thrown }
-import ./rules/launch { glider_launch, winning_launch }
+import ./rules/examples { logbook_at, logbook_of, thrown, winning_launch }
+import ./rules/hint { fresh_starts }
 import ./rules/logbook { Logbook }
-import ./rules/patterns { design_of }
 import ./views/drawing { drawn_points }
 import ./workbench { plane_on }
 
@@ -30,21 +28,15 @@ fn ask_on(tab: BrowserTab) -> List<Text> {
   lines_on(tab)
 }
 
-fn logged(challenge: Challenge, launches: [Launch]) -> Text {
-  var logbook = Logbook()
-  for launch in launches { expect logbook.record(challenge, launch) }
-  json.encode(logbook)
-}
-
 pub fn open_after(challenge: Challenge, launches: [Launch]) -> BrowserTab {
   tab = open_game()
-  tab.store(:local, "logbook", logged(challenge, launches))
+  tab.store(:local, "logbook", json.encode(logbook_at(challenge, launches)))
   open_challenge(tab, challenge.target().name)
   tab
 }
 
 fn three_misses() -> List<Launch> {
-  [glider_launch(45, 40), glider_launch(15, 60), glider_launch(0, 50)]
+  [thrown(:glider, 45, 40), thrown(:glider, 15, 60), thrown(:glider, 0, 50)]
 }
 
 fn open_hint_at_fables() -> BrowserTab {
@@ -91,8 +83,7 @@ test "a hint is about the launch on show, and with no change to offer it has a f
 
 // The rules' tests run natively, and a browser might round a flight differently.
 test "on the page too, every shelf's fresh start wins exactly one star" {
-  var logbook = Logbook()
-  for index, fresh in fresh_starts() { expect logbook.record(Challenge.all[index], fresh) }
+  logbook = logbook_of(fresh_starts())
   tab = open_game()
   tab.store(:local, "logbook", json.encode(logbook))
   expect tab.texts(css("[role=tab] .won")) == List.filled(7, Text("★"))
@@ -220,7 +211,7 @@ test "a line that has passed over every landing says so, and doesn't keep the fr
 }
 
 test "ties at Poetry go to the angle, the keel and the earlier button" {
-  expect ask_on(open_after(:poetry, List.filled(3, glider_launch(48, 53)))) == [
+  expect ask_on(open_after(:poetry, List.filled(3, thrown(:glider, 48, 53)))) == [
     "Angle 47° lands on Poetry",
     "Keel 21 mm deep lands on Poetry",
     "Corners in, Nose back, Dog-ears, Nose back lands on Poetry",
@@ -229,9 +220,9 @@ test "ties at Poetry go to the angle, the keel and the earlier button" {
 
 test "each line at Rare Books is in the bench's units" {
   tab = open_after(:rare_books, [
-    glider_launch(15, 60),
-    Launch { design: design_of(:dart), throw: Throw { angle: 15, speed: 60 } },
-    Launch { design: design_of(:arrow), throw: Throw { angle: 30, speed: 60 } },
+    thrown(:glider, 15, 60),
+    thrown(:dart, 15, 60),
+    thrown(:arrow, 30, 60),
   ])
   answers: List<List<Text>> = [
     ["Angle -15°", "Tail 17° up", "Corners in, Nose back, Nose back"],
@@ -249,12 +240,14 @@ test "each line at Rare Books is in the bench's units" {
 }
 
 test "a change of speed is in meters a second" {
-  expect ask_on(open_after(:poetry, List.filled(3, glider_launch(15, 20))))[0]
+  expect ask_on(open_after(:poetry, List.filled(3, thrown(:glider, 15, 20))))[0]
     == "Speed 2.8 m/s lands on Poetry"
 }
 
 test "there's no offer once a launch has landed, even an early one" {
-  tab = open_after(:poetry, [glider_launch(15, 60), glider_launch(45, 40), glider_launch(45, 40)])
+  tab = open_after(:poetry, [
+    thrown(:glider, 15, 60), thrown(:glider, 45, 40), thrown(:glider, 45, 40),
+  ])
   expect launches_left_on(tab) == "2 launches left" and not tab.is_visible(offer)
 }
 
@@ -279,7 +272,8 @@ test "a hint doesn't come back with its launch or its challenge, or after a relo
 
 test "a tab that hasn't heard of another's launches shows those, and gives no hint" {
   tab = open_after(:fables, three_misses())
-  elsewhere = logged(:fables, List.filled(each(0, 3, 4, 5), glider_launch(45, 40)))
+  elsewhere =
+    json.encode(logbook_at(:fables, List.filled(each(0, 3, 4, 5), thrown(:glider, 45, 40))))
   tab.store(:local, "logbook", elsewhere, is_heard: false)
   expect ask_on(tab).is_empty() and tab.stored(:local, "logbook") == elsewhere
   left = json.decode<Logbook>(elsewhere).launches_left(:fables)
@@ -327,7 +321,7 @@ test "a hint after the fourth miss marks only the fifth, though it goes when ano
 
 test "a launch is marked though its tab hadn't yet heard of the request" {
   tab = open_after(:fables, three_misses())
-  var elsewhere = json.decode<Logbook>(logged(:fables, three_misses()))
+  var elsewhere = logbook_at(:fables, three_misses())
   expect elsewhere.ask_for_hint(:fables, three_misses())
   tab.store(:local, "logbook", json.encode(elsewhere), is_heard: false)
   throw_plane(tab, 45, 40)
@@ -350,8 +344,8 @@ test "a hint goes when its unsaved request is dropped, though its own launches a
   expect ask_on(tab).has(tail_up)
   tab.set_storage_full(false)
 
-  var elsewhere = json.decode<Logbook>(logged(:fables, three_misses()))
-  expect elsewhere.record(:poetry, glider_launch(45, 40))
+  var elsewhere = logbook_at(:fables, three_misses())
+  expect elsewhere.record(:poetry, thrown(:glider, 45, 40))
   tab.store(:local, "logbook", json.encode(elsewhere))
   expect lines_on(tab).is_empty() and tab.is_visible(offer)
 }

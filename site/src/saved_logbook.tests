@@ -5,8 +5,8 @@ import ./game {
   launch_unheard, launches_left_on, open_challenge, open_game, stars_on, throw_plane, verdict_on,
 }
 import ./hints { marks_on }
+import ./rules/examples { logbook_at, thrown }
 import ./rules/flight { Throw }
-import ./rules/launch { glider_launch }
 import ./views/words { throw_words }
 
 with test_tabs
@@ -36,9 +36,7 @@ test "a first visit has no notice" { expect not open_game().is_visible(notice) }
 // Five launches at Poetry as they're saved, and that text cut short, mangled, or with broken
 // limits.
 fn saved_texts() -> List<Text> {
-  var logbook = Logbook()
-  for _ in 0..5 { expect logbook.record(:poetry, glider_launch(15, 60)) }
-  whole = json.encode(logbook)
+  whole = json.encode(logbook_at(:poetry, List.filled(5, thrown(:glider, 15, 60))))
   cuts = List.filled_by(8, eighths => Text(whole.first_bytes(whole.size * eighths / 8)))
   sixth = `{"design":{"folds":[],"keel":20,"bend":0,"clip":0},"throw":{"angle":0,"speed":50}}`
   changes = [

@@ -1,4 +1,5 @@
-import ./launch { centimeters_from_ribbon, glider_launch }
+import ./examples { thrown }
+import ./launch { centimeters_from_ribbon }
 
 fn answers(launch: Launch, challenge: Challenge) -> List<Answer> {
   Hint.of(launch, challenge).lines.map(line => line.answer)
@@ -8,29 +9,26 @@ fn stars_after(changes: [Change], launch: Launch, challenge: Challenge) -> List<
   changes.map(change => stars_won(change.made_to(launch), challenge))
 }
 
-pub fn thrown(pattern: Pattern, angle: Int, speed: Int) -> Launch {
-  Launch { design: design_of(pattern), throw: Throw { angle, speed } }
-}
-
 test "at Fables, each of three misses gets its own changes, or none" {
-  expect answers(glider_launch(0, 50), :fables)
+  expect answers(thrown(:glider, 0, 50), :fables)
     == [:nothing_lands, :suggests(:bend(22)), :suggests(:folds([:corners, :tuck, :tuck]))]
-  expect answers(glider_launch(15, 60), :fables)
+  expect answers(thrown(:glider, 15, 60), :fables)
     == [:nothing_lands, :suggests(:bend(0)), :suggests(:folds([:hem, :hem]))]
-  expect answers(glider_launch(45, 40), :fables) == [:nothing_lands, :nothing_lands, :nothing_lands]
+  expect answers(thrown(:glider, 45, 40), :fables)
+    == [:nothing_lands, :nothing_lands, :nothing_lands]
 }
 
 test "a landing 20 cm from the ribbon is passed over, and one at 21 cm isn't" {
-  passed_over = Change.folds([:corners, :hem, :tuck]).made_to(glider_launch(15, 60))
+  passed_over = Change.folds([:corners, :hem, :tuck]).made_to(thrown(:glider, 15, 60))
   expect centimeters_from_ribbon(passed_over.flight(:fables), :fables) == 20
-  expect not Hint.of(glider_launch(15, 60), :fables).suggestions().has(passed_over)
+  expect not Hint.of(thrown(:glider, 15, 60), :fables).suggestions().has(passed_over)
 
-  miss = glider_launch(12, 59)
+  miss = thrown(:glider, 12, 59)
   for angle in -16..=2 {
-    expect stars_won(glider_launch(angle, 59), :periodicals) == 3
+    expect stars_won(thrown(:glider, angle, 59), :periodicals) == 3
   }
 
-  expect centimeters_from_ribbon(glider_launch(-17, 59).flight(:periodicals), :periodicals) == -21
+  expect centimeters_from_ribbon(thrown(:glider, -17, 59).flight(:periodicals), :periodicals) == -21
   expect answers(miss, :periodicals) == [
     :suggests(:angle(-17)),
     :suggests(:bend(8)),
@@ -53,7 +51,7 @@ test "past a three-star change, the next may be on another slider, or many press
 }
 
 test "of changes that are as small as each other, the first control's is chosen" {
-  miss = glider_launch(48, 53)
+  miss = thrown(:glider, 48, 53)
   expect answers(miss, :poetry) == [
     :suggests(:angle(47)),
     :suggests(:keel(21)),
@@ -82,7 +80,10 @@ test "at Rare Books, the Glider, the Dart and the Arrow each get their own chang
   ]
 }
 
-pub fn fresh_starts() -> List<Launch> { Challenge.all.map(fresh_start) }
+// The table is private, so the page's tests get it from here.
+pub fn fresh_starts() -> List<(Challenge, Launch)> {
+  Challenge.all.map(each => (each, fresh_start(each)))
+}
 
 test "every shelf's fresh start can be folded on the bench, and wins exactly one star" {
   for challenge in Challenge.all {
@@ -93,7 +94,7 @@ test "every shelf's fresh start can be folded on the bench, and wins exactly one
 }
 
 test "a hint has a fresh start just when none of its lines has a suggestion" {
-  expect Hint.of(glider_launch(45, 40), :fables).suggestions() == [fresh_start(:fables)]
+  expect Hint.of(thrown(:glider, 45, 40), :fables).suggestions() == [fresh_start(:fables)]
 
   hint = Hint.of(thrown(:dart, 15, 60), :rare_books)
   expect hint.fresh_start is none

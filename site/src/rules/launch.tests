@@ -1,34 +1,7 @@
 import ./block { Block }
+import ./examples { folded, thrown, winning_launch }
 import ./hall { Hall }
-import ./patterns { design_of }
-import ./plane { Folds }
 import ./vector { Vector }
-
-pub fn launch(folds: Folds, keel: Int, bend: Int, clip: Int, angle: Int, speed: Int) -> Launch {
-  Launch { design: Design { folds, keel, bend, clip }, throw: Throw { angle, speed } }
-}
-
-// This one is still aloft at Returns after 20 seconds.
-pub fn endless_launch() -> Launch { launch([:hem], 12, 20, 4, -17, 22) }
-
-// This one dives to 10.9 m/s at Periodicals.
-pub fn fast_launch() -> Launch { launch([:tuck, :tuck, :hem, :corners], 36, -8, 34, 69, 79) }
-
-// This one swoops in the draft at Periodicals, and has 33 notes.
-pub fn busy_launch() -> Launch { launch([:corners, :corners, :hem, :hem], 10, 39, 32, 22, 47) }
-
-pub fn winning_launch(challenge: Challenge) -> Launch {
-  glider: Folds = [:corners, :tuck, :ears]
-  match challenge {
-    :poetry => launch(glider, 14, 9, 13, 26, 68)
-    :atlases => launch(glider, 25, 11, 11, 18, 72)
-    :periodicals => launch([:corners, :corners], 24, 17, 5, -4, 80)
-    :astronomy => launch([:corners, :tuck, :corners], 11, 35, 11, 0, 46)
-    :fables => launch(glider, 10, 24, 14, -9, 68)
-    :returns => launch(glider, 23, 18, 13, 71, 78)
-    :rare_books => launch([:tuck, :tuck, :ears], 11, 15, 24, -15, 80)
-  }
-}
 
 test "every challenge can be won with three stars" {
   for challenge in Challenge.all {
@@ -71,30 +44,26 @@ test "the distance from the ribbon is from the middle of the named shelf" (attem
 }
 
 test "a landing on the wrong shelf scores nothing" {
-  flight = launch([:corners, :corners], 20, 3, 0, 0, 75).flight(:fables)
+  flight = folded([:corners, :corners], 20, 3, 0, 0, 75).flight(:fables)
   expect flight.contact == some(:shelf_top(1)) and stars(flight, :fables) == 0
 }
 
-pub fn glider_launch(angle: Int, speed: Int) -> Launch {
-  Launch { design: design_of(:glider), throw: Throw { angle, speed } }
-}
-
 test "a flight that enters the shelf by its side, just under the corner, scores nothing" {
-  flight = glider_launch(48, 53).flight(:poetry)
+  flight = thrown(:glider, 48, 53).flight(:poetry)
   expect flight.contact is some(:shelf_side(0)) and stars(flight, :poetry) == 0
 }
 
 test "a flight that comes down through the top's far corner has landed" {
-  flight = glider_launch(-1, 60).flight(:poetry)
+  flight = thrown(:glider, -1, 60).flight(:poetry)
   expect flight.contact is some(:shelf_top(0)) and stars(flight, :poetry) == 1
 }
 
 test "a landing's stars go by where the plane touched down, and not by where that step ended" {
   // This one comes down 60 cm past the ribbon, and its step ends at 61.
-  expect stars(glider_launch(25, 43).flight(:astronomy), :astronomy) == 2
+  expect stars(thrown(:glider, 25, 43).flight(:astronomy), :astronomy) == 2
 
   // This one comes down 21 cm short, and its step ends at 20.
-  expect stars(launch([:corners, :corners], 20, 24, 25, 26, 46).flight(:poetry), :poetry) == 2
+  expect stars(folded([:corners, :corners], 20, 24, 25, 26, 46).flight(:poetry), :poetry) == 2
 }
 
 // This test and the next are why no move can both land and meet something else.

@@ -1,4 +1,4 @@
-import ./launch { winning_launch }
+import ./examples { winning_launch }
 
 test "a challenge takes five launches, even winning ones, and refuses the sixth" {
   var logbook = Logbook()

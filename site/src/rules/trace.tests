@@ -1,8 +1,9 @@
 import ./airframe { Airframe, airframe }
 import ./challenges { Challenge }
+import ./examples { thrown }
 import ./flight { Throw, fly, still_hall, windy_hall }
 import ./launch { Launch }
-import ./patterns { Pattern, design_of }
+import ./patterns { Pattern }
 import ./plane { Design, Shape }
 
 fn glider_flight(angle: Int, speed: Int) -> Flight {
@@ -95,8 +96,7 @@ test "a flight's slowdowns are its longest falls in speed" (attempt: Launch, cha
 test "so are those of each pattern that's thrown gently in a draft" {
   for pattern in Pattern.all {
     for angle in -30..=80 by 10 {
-      attempt = Launch { design: design_of(pattern), throw: Throw { angle, speed: 30 } }
-      flight = attempt.flight(:returns)
+      flight = thrown(pattern, angle, 30).flight(:returns)
       expect slowdowns(flight).map(it => (it.from, it.to)) == longest_falls(flight.speeds())
     }
   }

@@ -1,19 +1,12 @@
-import ./flight { Throw }
-import ./launch { Launch, glider_launch, launch }
-import ./patterns { Pattern, design_of }
-import ./plane { Design }
-
-fn dart_flight(challenge: Challenge, bend: Int, angle: Int, speed: Int) -> Flight {
-  Launch { design: Design { ..design_of(:dart), bend }, throw: Throw { angle, speed } }.flight(
-    challenge
-  )
-}
+import ./examples { folded, thrown }
+import ./launch { Launch }
+import ./patterns { Pattern }
 
 expect [0.004, 0.5, 0.994, 0.996, 2.44].map(distance)
   == ["0 cm", "50 cm", "99 cm", "1.0 m", "2.4 m"]
 
 fn words(challenge: Challenge, bend: Int, angle: Int, speed: Int) -> (Text, Text) {
-  flight = dart_flight(challenge, bend, angle, speed)
+  flight = thrown(:dart, angle, speed, bend: bend).flight(challenge)
   (verdict(flight, challenge), advice(flight, challenge).cut('.').0)
 }
 
@@ -39,7 +32,7 @@ test "a verdict names what was in the way" {
 }
 
 test "a plane that climbs through the shelf's corner isn't said to be below its top" {
-  expect verdict(glider_launch(-20, 74).flight(:atlases), :atlases)
+  expect verdict(thrown(:glider, -20, 74).flight(:atlases), :atlases)
     == "Clipped the corner of Atlases"
 }
 
@@ -50,8 +43,7 @@ test "for the shelf behind the thrower, further left is further past" {
 }
 
 test "a plane that comes down at the foot of the shelf isn't said to be above it" {
-  design = Design { folds: [:tuck, :hem, :corners, :hem], keel: 50, bend: 8, clip: 26 }
-  flight = Launch { design, throw: Throw { angle: 44, speed: 66 } }.flight(:poetry)
+  flight = folded([:tuck, :hem, :corners, :hem], 50, 8, 26, 44, 66).flight(:poetry)
   expect verdict(flight, :poetry) == "Came down on the floor, 1 cm short of Poetry"
 }
 
@@ -64,19 +56,19 @@ const nosed_over = "It nosed over. Bend the tail up."
 const went_over_backward = "It went over backward. Throw lower."
 
 test "a plane that curls under is told that it nosed over, and one that loops that it went over" {
-  floor = launch([:tuck], 29, -7, 24, 0, 56).flight(:poetry)
+  floor = folded([:tuck], 29, -7, 24, 0, 56).flight(:poetry)
   expect verdict(floor, :poetry) == "Came down on the floor, 5.0 m short of Poetry"
   expect advice(floor, :poetry) == nosed_over
 
-  wall = launch([:hem, :tuck], 39, -10, 23, 56, 33).flight(:fables)
+  wall = folded([:hem, :tuck], 39, -10, 23, 56, 33).flight(:fables)
   expect verdict(wall, :fables) == "Hit the wall, 8.8 m away from Fables"
   expect advice(wall, :fables) == nosed_over
 
-  expect advice(dart_flight(:poetry, 24, 80, 80), :poetry) == went_over_backward
+  expect advice(thrown(:dart, 80, 80).flight(:poetry), :poetry) == went_over_backward
 }
 
 test "a plane that tumbles forward has nosed over, even if its nose comes round to straight up" {
-  flight = launch([:hem, :hem, :tuck, :ears], 12, -10, 45, 42, 62).flight(:periodicals)
+  flight = folded([:hem, :hem, :tuck, :ears], 12, -10, 45, 42, 62).flight(:periodicals)
   expect flight.samples.any(sample => sample.pitch.to_degrees() < -270.0)
   expect advice(flight, :periodicals) == nosed_over
 }
@@ -92,8 +84,7 @@ test "only a plane that sank to the floor or a shelf is said to have run out of 
   (pattern, challenge) = (Pattern.all[each(0..4)], Challenge.all[each(0..7)])
   for angle in -30..=80 by 5 {
     for speed in 20..=80 by 10 {
-      flight =
-        Launch { design: design_of(pattern), throw: Throw { angle, speed } }.flight(challenge)
+      flight = thrown(pattern, angle, speed).flight(challenge)
       if advice(flight, challenge).contains("ran out of height") {
         expect flight.contact is some(:floor | :shelf_top(_) | :shelf_side(_))
       }

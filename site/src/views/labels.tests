@@ -1,7 +1,8 @@
 import test_tabs { BoundingBox, BrowserTab, css, wait }
 import ../game { open_game, throw_plane }
 import ../hints { open_after }
-import ../rules/launch { Launch, busy_launch, glider_launch }
+import ../rules/examples { busy_launch, thrown }
+import ../rules/launch { Launch }
 import ./atrium { is_inside }
 import ./drawing { drawn_points, read_pair }
 
@@ -83,7 +84,7 @@ test "a label appears as the plane gets to it, and then stays where it is" with 
 }
 
 test "each flight that isn't on show has its launch's number where it ended" with test_tabs {
-  launches = [glider_launch(45, 40), glider_launch(0, 80), glider_launch(15, 60)]
+  launches = [thrown(:glider, 45, 40), thrown(:glider, 0, 80), thrown(:glider, 15, 60)]
   tab = open_after(:poetry, launches)
   expect tab.texts(css(".launch-number")) == ["#1", "#2"]
   tab.click("Trace launch 2")

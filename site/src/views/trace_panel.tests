@@ -1,10 +1,7 @@
 import test_tabs { BrowserTab, css, wait }
 import ../game { open_challenge, open_game, throw_plane }
 import ../hints { open_after }
-import ../rules/flight { Throw }
-import ../rules/launch { Launch, endless_launch, fast_launch }
-import ../rules/patterns { design_of }
-import ../rules/plane { Design }
+import ../rules/examples { endless_launch, fast_launch, thrown }
 import ../rules/trace { slowdowns, stalls }
 import ../rules/vector { Vector }
 import ./drawing { drawn_points, moved_to }
@@ -37,8 +34,7 @@ test "the trace lists each slowdown and stall, and marks them in the hall and on
 }
 
 test "all of a flight's six notes show whole, on a laptop and a phone" {
-  design = Design { ..design_of(:glider), bend: 19 }
-  tab = open_after(:atlases, [Launch { design, throw: Throw { angle: 15, speed: 60 } }])
+  tab = open_after(:atlases, [thrown(:glider, 15, 60, bend: 19)])
   for width in [1366, 340] {
     tab.resize(width, 800)
     (list, rows) = (tab.bounding_box(css(".notes")), tab.bounding_boxes(css(".notes li")))
@@ -174,8 +170,7 @@ test "the trace gives the all clear just for a flight with nothing to explain" {
   tab = open_game()
   tab.click("Dart")
   tab.type("Tail", "{bend}")
-  design = Design { ..design_of(:dart), bend }
-  flight = Launch { design, throw: Throw { angle, speed: 40 } }.flight(:poetry)
+  flight = thrown(:dart, angle, 40, bend: bend).flight(:poetry)
   is_clear = stalls(flight).is_empty() and slowdowns(flight).is_empty()
 
   // That's so at every frame, however the flight came to be on show.
