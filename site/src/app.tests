@@ -1,9 +1,11 @@
-import json
 import test_tabs { css, open_tab, role, wait }
-import ./game { launches_left_on, open_challenge, open_game, open_phone, throw_plane, verdict_on }
+import ./helpers {
+  aim_plane, drawn_points, launches_left_on, open_challenge, open_game, open_phone, store_logbook,
+  throw_plane, verdict_on,
+}
 import ./rules/examples { logbook_of, winning_launch }
 import ./rules/vector { Vector }
-import ./views/drawing { drawn_points, moved_to }
+import ./views/drawing { moved_to }
 
 with test_tabs
 
@@ -21,7 +23,7 @@ test "each challenge names its shelf, and draws it where the flight will find it
 test "in every challenge, a winning flight ends on the drawn shelf that the heading names" {
   logbook = logbook_of(Challenge.all.map(each => (each, winning_launch(each))))
   tab = open_game()
-  tab.store(:local, "logbook", json.encode(logbook))
+  store_logbook(tab, logbook)
 
   // Each shelf's left end, its depth below the roof and its width, in centimeters.
   shelves = [
@@ -62,13 +64,13 @@ test "L launches once however long it's held, and not from behind the help" {
   expect tab.is_visible(role(:dialog, "How to play"))
   tab.press("l")
   tab.click("Got it")
-  expect launches_left_on(tab) == "5 launches left"
+  expect launches_left_on(tab) == 5
 
   tab.key_down("l")
   wait(6s)
   tab.key_repeat("l")
   tab.key_up("l")
-  expect launches_left_on(tab) == "4 launches left"
+  expect launches_left_on(tab) == 4
   tab.press("r")
   expect tab.is_visible("0.00 s")
 }
@@ -76,12 +78,11 @@ test "L launches once however long it's held, and not from behind the help" {
 test "the last shelf to be won brings the day's total" {
   logbook = logbook_of(Challenge.all[1..].map(each => (each, winning_launch(each))))
   tab = open_game()
-  tab.store(:local, "logbook", json.encode(logbook))
+  store_logbook(tab, logbook)
   expect tab.texts(css("[role=tab] .won")).join("") == "★".repeat(18)
   expect tab.count(css(".finale")) == 0
 
-  tab.type("Angle", "15")
-  tab.type("Speed", "60")
+  aim_plane(tab, 15, 60)
   tab.click("Launch")
   wait(6s)
   expect tab.has_text(css(".finale"), "You have 20 of the 21 stars")
@@ -94,7 +95,7 @@ test "saved text that can't be read gives a fresh game" {
   tab = open_game()
   for key in ["logbook", "bench", "stance"] { tab.store(:local, key, "nonsense") }
   tab.reload()
-  expect launches_left_on(tab) == "5 launches left" and tab.is_visible("306 cm²")
+  expect launches_left_on(tab) == 5 and tab.is_visible("306 cm²")
 }
 
 test "clicking about at random breaks nothing" {

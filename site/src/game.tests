@@ -1,51 +1,21 @@
 import json
 import test_tabs { BrowserTab, css, open_blank_tab, open_tab, role, wait }
-import ./rules/examples { logbook_at, thrown }
+import ./helpers {
+  advice_on, aim_plane, drawn_points, launch_unheard, launches_left_on, open_challenge, open_game,
+  stars_on, throw_plane, trim_plane, verdict_on, wait_for_landing,
+}
+import ./rules/examples { thrown }
 import ./rules/logbook { Logbook }
 import ./rules/verdict { advice, verdict }
-import ./views/drawing { drawn_points }
 
 with test_tabs
 
-// A low frame rate makes whole flights quick to test.
-pub fn open_game() -> BrowserTab {
-  tab = open_tab("/")
-  tab.set_frame_rate(4)
-  tab
-}
-
-pub fn open_phone() -> BrowserTab {
-  tab = open_blank_tab()
-  tab.add_touch_screen()
-  tab.resize(390, 800)
-  tab.visit("/")
-  tab.set_frame_rate(4)
-  tab
-}
-
-pub fn throw_plane(tab: BrowserTab, angle: Int, speed: Int) {
-  tab.type("Angle", "{angle}")
-  tab.type("Speed", "{speed}")
-  tab.click("Launch")
-  wait(12s)
-}
-
-pub fn open_challenge(tab: BrowserTab, shelf: Str) { tab.click(css("[role=tab]", showing: shelf)) }
-
-pub fn launches_left_on(tab: BrowserTab) -> Text { tab.texts(css(".count")).join("") }
-pub fn verdict_on(tab: BrowserTab) -> Text { tab.texts(css(".verdict > :first-child")).join("") }
-
-pub fn stars_on(tab: BrowserTab) -> Text {
-  tab.attribute(css("[role=tab][aria-selected=true] .stars"), "aria-label") else ""
-}
-
 test "a launch flies from the hand to the shelf, and scores only once it's down" {
   tab = open_game()
-  tab.type("Angle", "15")
-  tab.type("Speed", "60")
+  aim_plane(tab, 15, 60)
   tab.click("Launch")
   wait(2s)
-  expect tab.is_visible("Launch 1 is in the air…") and launches_left_on(tab) == "4 launches left"
+  expect tab.is_visible("Launch 1 is in the air…") and launches_left_on(tab) == 4
   expect stars_on(tab) == "0 of 3 stars" and not tab.is_visible("Next shelf")
 
   wait(10s)
@@ -85,22 +55,22 @@ test "there are exactly five launches, with free refolding between them" {
     throw_plane(tab, 0, 50)
   }
 
-  expect launches_left_on(tab) == "0 launches left" and tab.is_visible("Start over")
+  expect launches_left_on(tab) == 0 and tab.is_visible("Start over")
   expect tab.attribute("Launch", "aria-disabled") == "true"
   tab.press_in("Launch", "enter")
-  wait(12s)
+  wait_for_landing()
   expect verdict_on(tab).starts_with("Launch 5:") and tab.count(css(".other")) == 4
 
   open_challenge(tab, "Atlases")
-  expect launches_left_on(tab) == "5 launches left" and tab.count(css(".trail, .other")) == 0
+  expect launches_left_on(tab) == 5 and tab.count(css(".trail, .other")) == 0
 }
 
 test "pressing Launch again in mid-flight doesn't spend another" {
   tab = open_game()
   tab.click("Launch")
   tab.press_in("Launch", "enter")
-  wait(12s)
-  expect launches_left_on(tab) == "4 launches left"
+  wait_for_landing()
+  expect launches_left_on(tab) == 4
 }
 
 test "a reload or another challenge in mid-flight neither loses the launch nor gives it back" {
@@ -108,12 +78,12 @@ test "a reload or another challenge in mid-flight neither loses the launch nor g
   tab.click("Launch")
   wait(1s)
   tab.reload()
-  expect launches_left_on(tab) == "4 launches left"
+  expect launches_left_on(tab) == 4
   expect verdict_on(tab) == "Launch 1: Hit Poetry, 10 cm below the top."
 
   tab.click("Launch")
   open_challenge(tab, "Fables")
-  expect launches_left_on(tab) == "5 launches left"
+  expect launches_left_on(tab) == 5
   expect tab.is_visible("Fold a plane, drag the arrow to aim, and launch.")
   open_challenge(tab, "Poetry")
   expect verdict_on(tab) == "Launch 2: Hit Poetry, 10 cm below the top."
@@ -125,7 +95,7 @@ test "refolding in mid-flight changes neither the plane in the air nor where it 
   wing = drawn_points(tab, ".flying .near")
   tab.click("Dart")
   tab.type("Angle", "0")
-  wait(12s)
+  wait_for_landing()
   expect drawn_points(tab, ".flying .near") == wing
   expect drawn_points(tab, ".atrium > .paper-plane .near") != wing
   expect verdict_on(tab) == "Launch 1: Hit Poetry, 10 cm below the top."
@@ -136,11 +106,11 @@ test "two tabs share one set of five launches" {
   for _ in 0..3 {
     first.press_in("Launch", "enter")
     second.press_in("Launch", "enter")
-    wait(12s)
+    wait_for_landing()
   }
 
   for tab in [first, second] {
-    expect launches_left_on(tab) == "0 launches left" and verdict_on(tab).starts_with("Launch 5:")
+    expect launches_left_on(tab) == 0 and verdict_on(tab).starts_with("Launch 5:")
   }
 }
 
@@ -160,27 +130,21 @@ test "refolding, aiming, tracing, replaying and reusing leave the saved logbook 
   for slider in ["Keel", "Tail", "Angle", "Speed", "Time"] { tab.type(slider, "30") }
   tab.type("Paper clip", "-30")
   tab.press("r")
-  wait(12s)
-  expect launches_left_on(tab) == "4 launches left"
+  wait_for_landing()
+  expect launches_left_on(tab) == 4
   open_challenge(tab, "Fables")
   expect tab.stored(:local, "logbook") == saved
-}
-
-// Another tab has made these launches at Poetry, and the browser hasn't yet told this one.
-pub fn launch_unheard(tab: BrowserTab, count: Int) {
-  elsewhere = logbook_at(:poetry, List.filled(count, thrown(:glider, 15, 60)))
-  tab.store(:local, "logbook", json.encode(elsewhere), is_heard: false)
 }
 
 test "a launch that the logbook refuses doesn't fly, though this tab thought it had one left" {
   tab = open_game()
   launch_unheard(tab, 5)
   saved = tab.stored(:local, "logbook")
-  expect launches_left_on(tab) == "5 launches left"
+  expect launches_left_on(tab) == 5
 
   tab.click("Launch")
   expect verdict_on(tab) == "Launch 5: Landed on Poetry, 43 cm past the ribbon."
-  expect launches_left_on(tab) == "0 launches left" and tab.is_visible("Start over")
+  expect launches_left_on(tab) == 0 and tab.is_visible("Start over")
   expect tab.stored(:local, "logbook") == saved
 }
 
@@ -189,7 +153,7 @@ test "a launch is added to those that another tab has just made" {
   launch_unheard(tab, 4)
   tab.click("Launch")
   expect tab.is_visible("Launch 5 is in the air…")
-  wait(12s)
+  wait_for_landing()
   expect verdict_on(tab) == "Launch 5: Hit Poetry, 10 cm below the top."
   expect tab.count(css(".logbook .result")) == 5 and stars_on(tab) == "2 of 3 stars"
 }
@@ -200,11 +164,11 @@ test "there are still just five launches when the browser won't save them" {
   tab.set_storage_full(true)
   for left in reverse 0..4 {
     throw_plane(tab, -30, 20)
-    expect launches_left_on(tab) == "{left.with_noun("launch", "launches")} left"
+    expect launches_left_on(tab) == left
   }
 
   tab.press_in("Launch", "enter")
-  expect verdict_on(tab).starts_with("Launch 5:") and launches_left_on(tab) == "0 launches left"
+  expect verdict_on(tab).starts_with("Launch 5:") and launches_left_on(tab) == 0
 }
 
 test "starting over asks before it erases any stars" {
@@ -213,15 +177,15 @@ test "starting over asks before it erases any stars" {
   for _ in 0..4 { throw_plane(tab, -30, 20) }
   tab.click("Start over")
   tab.press("escape")
-  expect stars_on(tab) == "2 of 3 stars" and launches_left_on(tab) == "0 launches left"
+  expect stars_on(tab) == "2 of 3 stars" and launches_left_on(tab) == 0
 
   tab.click("Start over")
   tab.click("Erase and start over")
-  expect stars_on(tab) == "0 of 3 stars" and launches_left_on(tab) == "5 launches left"
+  expect stars_on(tab) == "0 of 3 stars" and launches_left_on(tab) == 5
 
   for _ in 0..5 { throw_plane(tab, 45, 40) }
   tab.click("Start over")
-  expect launches_left_on(tab) == "5 launches left"
+  expect launches_left_on(tab) == 5
 }
 
 test "a question that was left open doesn't erase the five launches that another tab made since" {
@@ -235,7 +199,7 @@ test "a question that was left open doesn't erase the five launches that another
   for _ in 0..5 { throw_plane(second, 15, 60) }
   first.click("Erase and start over")
   for tab in [first, second] {
-    expect stars_on(tab) == "2 of 3 stars" and launches_left_on(tab) == "0 launches left"
+    expect stars_on(tab) == "2 of 3 stars" and launches_left_on(tab) == 0
   }
 }
 
@@ -244,11 +208,11 @@ test "a tab with no stars to ask about doesn't erase those that it hasn't heard 
   for _ in 0..5 { throw_plane(tab, -30, 20) }
   launch_unheard(tab, 5)
   tab.click("Start over")
-  expect stars_on(tab) == "2 of 3 stars" and launches_left_on(tab) == "0 launches left"
+  expect stars_on(tab) == "2 of 3 stars" and launches_left_on(tab) == 0
 
   tab.click("Start over")
   tab.click("Erase and start over")
-  expect launches_left_on(tab) == "5 launches left"
+  expect launches_left_on(tab) == 5
 }
 
 // The tests run natively and the page doesn't, and the two have disagreed about comparing contacts.
@@ -265,21 +229,18 @@ test "the page gives the verdict and the advice that the rules do, whatever was 
     throw_plane(tab, angle, speed)
     flight = thrown(:dart, angle, speed, bend: bend).flight(place)
     expect verdict_on(tab).ends_with(": {verdict(flight, place)}.")
-    expect tab.texts(css(".advice")) == [advice(flight, place)]
+    expect advice_on(tab) == advice(flight, place)
   }
 }
 
 test "a dive that curls under into the floor is told to bend the tail up" {
   tab = open_game()
   for button in ["Unfold", "Unfold", "Unfold", "Nose back"] { tab.click(button) }
-  for (slider, amount) in [("Keel", 29), ("Tail", -7), ("Paper clip", -24)] {
-    tab.type(slider, "{amount}")
-  }
-
+  trim_plane(tab, 29, -7, 24)
   throw_plane(tab, 0, 56)
   expect tab.is_visible("Keel 29 mm, tail 7° down, clip 48 mm back")
   expect verdict_on(tab) == "Launch 1: Came down on the floor, 5.0 m short of Poetry."
-  expect tab.texts(css(".advice")) == ["It nosed over. Bend the tail up."]
+  expect advice_on(tab) == "It nosed over. Bend the tail up."
 }
 
 test "the game can be played when the browser won't save it" {

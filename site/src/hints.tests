@@ -1,11 +1,12 @@
 import json
 import test_tabs { BrowserTab, css, wait }
-import ./game { launches_left_on, open_challenge, open_game, throw_plane, verdict_on }
+import ./helpers {
+  aim_on, aim_plane, drawn_points, launch_and_wait, launches_left_on, marks_on, open_after,
+  open_challenge, open_game, plane_on, reload_game, store_logbook, throw_plane, verdict_on,
+  wait_for_landing,
+}
 import ./rules/examples { logbook_at, logbook_of, thrown, winning_launch }
 import ./rules/hint { fresh_starts }
-import ./rules/logbook { Logbook }
-import ./views/drawing { drawn_points }
-import ./workbench { plane_on }
 
 with test_tabs
 
@@ -16,23 +17,10 @@ const no_folds = "No one change to the folds lands it"
 const tail_up = "Tail 22° up lands on Fables"
 
 fn lines_on(tab: BrowserTab) -> List<Text> { tab.texts(css(".hint dd > :first-child")) }
-fn aim_on(tab: BrowserTab) -> List<Text> { tab.texts(css(".launcher .reading")) }
-
-// Whether each launch in the logbook says that it had help.
-pub fn marks_on(tab: BrowserTab) -> List<Bool> {
-  tab.texts(css(".logbook .result")).map(result => result.ends_with("with help"))
-}
 
 fn ask_on(tab: BrowserTab) -> List<Text> {
   tab.click(offer)
   lines_on(tab)
-}
-
-pub fn open_after(challenge: Challenge, launches: [Launch]) -> BrowserTab {
-  tab = open_game()
-  tab.store(:local, "logbook", json.encode(logbook_at(challenge, launches)))
-  open_challenge(tab, challenge.target().name)
-  tab
 }
 
 fn three_misses() -> List<Launch> {
@@ -51,17 +39,16 @@ test "a hint is offered once the third miss is down, and asking is free" {
   throw_plane(tab, 45, 40)
   throw_plane(tab, 15, 60)
   expect not tab.is_visible(offer)
-  tab.type("Angle", "0")
-  tab.type("Speed", "50")
+  aim_plane(tab, 0, 50)
   tab.click("Launch")
   expect tab.is_visible("Launch 3 is in the air…") and not tab.is_visible(offer)
-  wait(12s)
+  wait_for_landing()
 
   expect lines_on(tab).is_empty()
   for _ in 0..2 {
     expect ask_on(tab) == [no_throw, tail_up, "Corners in, Nose back, Nose back lands on Fables"]
     expect tab.texts(css(".hint dt")) == ["Throw", "Trim", "Folds"]
-    expect launches_left_on(tab) == "2 launches left"
+    expect launches_left_on(tab) == 2
   }
 }
 
@@ -75,8 +62,7 @@ test "a hint is about the launch on show, and with no change to offer it has a f
   tab.click("Trace launch 1")
   expect ask_on(tab) == [no_throw, no_trim, no_folds, "A fresh start"]
   tab.click("A fresh start")
-  tab.click("Launch")
-  wait(12s)
+  launch_and_wait(tab)
   expect verdict_on(tab).starts_with("Launch 4: Landed on Fables,")
   expect tab.count(css(".atrium .star")) == 1
 }
@@ -85,7 +71,7 @@ test "a hint is about the launch on show, and with no change to offer it has a f
 test "on the page too, every shelf's fresh start wins exactly one star" {
   logbook = logbook_of(fresh_starts())
   tab = open_game()
-  tab.store(:local, "logbook", json.encode(logbook))
+  store_logbook(tab, logbook)
   expect tab.texts(css("[role=tab] .won")) == List.filled(7, Text("★"))
 }
 
@@ -106,10 +92,10 @@ test "a suggestion sets up its whole plane and throw, which can be put back, and
   tab.click(tail_up)
   tab.click("Launch")
   expect lines_on(tab).is_empty()
-  wait(12s)
+  wait_for_landing()
   expect verdict_on(tab) == "Launch 4: Landed on Fables, 82 cm past the ribbon."
   expect tab.count(css(".atrium .star")) == 1
-  expect launches_left_on(tab) == "1 launch left" and not tab.is_visible(offer)
+  expect launches_left_on(tab) == 1 and not tab.is_visible(offer)
   expect marks_on(tab) == [false, false, false, true]
 }
 
@@ -142,7 +128,7 @@ test "a suggestion's path is drawn just while the bench and the aim match it" {
 
   tab.click("Launch")
   expect not has_preview(tab)
-  wait(12s)
+  wait_for_landing()
   expect drawn_points(tab, ".trail") == path and not has_preview(tab)
 }
 
@@ -160,8 +146,8 @@ test "a suggestion that's made by hand has its path too, but not once its hint h
 
 test "the folds that are suggested at Fables win two stars, with help" {
   tab = open_hint_at_fables()
-  for button in ["Corners in, Nose back, Nose back lands on Fables", "Launch"] { tab.click(button) }
-  wait(12s)
+  tab.click("Corners in, Nose back, Nose back lands on Fables")
+  launch_and_wait(tab)
   expect verdict_on(tab) == "Launch 4: Landed on Fables, 34 cm short of the ribbon."
   expect tab.count(css(".atrium .star")) == 2 and marks_on(tab) == [false, false, false, true]
 }
@@ -171,8 +157,7 @@ test "a change that was passed over has no path, and still wins its three stars,
   for button in ["Reuse launch 3", "Unfold"] { tab.click(button) }
   expect plane_on(tab)[0] == "2 of 4 folds Corners in, Nose back"
   expect tab.is_visible(tail_up) and not has_preview(tab)
-  tab.click("Launch")
-  wait(12s)
+  launch_and_wait(tab)
   expect verdict_on(tab) == "Launch 4: Landed on Fables, 11 cm past the ribbon."
   expect tab.count(css(".atrium .star")) == 3 and marks_on(tab) == [false, false, false, true]
 }
@@ -248,7 +233,7 @@ test "there's no offer once a launch has landed, even an early one" {
   tab = open_after(:poetry, [
     thrown(:glider, 15, 60), thrown(:glider, 45, 40), thrown(:glider, 45, 40),
   ])
-  expect launches_left_on(tab) == "2 launches left" and not tab.is_visible(offer)
+  expect launches_left_on(tab) == 2 and not tab.is_visible(offer)
 }
 
 test "a hint outlasts refolding, a replay and tracing its own launch" {
@@ -272,15 +257,15 @@ test "a hint doesn't come back with its launch or its challenge, or after a relo
 
 test "a tab that hasn't heard of another's launches shows those, and gives no hint" {
   tab = open_after(:fables, three_misses())
-  elsewhere =
-    json.encode(logbook_at(:fables, List.filled(each(0, 3, 4, 5), thrown(:glider, 45, 40))))
-  tab.store(:local, "logbook", elsewhere, is_heard: false)
-  expect ask_on(tab).is_empty() and tab.stored(:local, "logbook") == elsewhere
-  left = json.decode<Logbook>(elsewhere).launches_left(:fables)
-  expect launches_left_on(tab) == "{left.with_noun("launch", "launches")} left"
+  count = each(0, 3, 4, 5)
+  elsewhere = logbook_at(:fables, List.filled(count, thrown(:glider, 45, 40)))
+  store_logbook(tab, elsewhere, is_heard: false)
+  expect ask_on(tab).is_empty() and tab.stored(:local, "logbook") == json.encode(elsewhere)
+  expect launches_left_on(tab) == 5 - count
 }
 
 test "the mark outlasts a reload and holds in another tab, for that set of five alone" {
+  set_time_limit(120s)
   first = open_hint_at_fables()
   first.reload()
   expect lines_on(first).is_empty() and first.is_visible(offer)
@@ -323,7 +308,7 @@ test "a launch is marked though its tab hadn't yet heard of the request" {
   tab = open_after(:fables, three_misses())
   var elsewhere = logbook_at(:fables, three_misses())
   expect elsewhere.ask_for_hint(:fables, three_misses())
-  tab.store(:local, "logbook", json.encode(elsewhere), is_heard: false)
+  store_logbook(tab, elsewhere, is_heard: false)
   throw_plane(tab, 45, 40)
   expect marks_on(tab) == [false, false, false, true]
 }
@@ -346,7 +331,7 @@ test "a hint goes when its unsaved request is dropped, though its own launches a
 
   var elsewhere = logbook_at(:fables, three_misses())
   expect elsewhere.record(:poetry, thrown(:glider, 45, 40))
-  tab.store(:local, "logbook", json.encode(elsewhere))
+  store_logbook(tab, elsewhere)
   expect lines_on(tab).is_empty() and tab.is_visible(offer)
 }
 
@@ -374,8 +359,7 @@ fn old_launch(launch: Launch) -> Text {
 test "a game from before hints opens whole and unaided, and the finale counts the help since" {
   tab = open_game()
   tab.store(:local, "logbook", old_game())
-  tab.reload()
-  tab.set_frame_rate(4)
+  reload_game(tab)
   expect tab.texts(css("[role=tab] .won")).join("") == "★".repeat(18)
   expect tab.count(css(".unread")) == 0 and marks_on(tab) == [false]
   open_challenge(tab, "Fables")
@@ -383,7 +367,7 @@ test "a game from before hints opens whole and unaided, and the finale counts th
 
   for button in [offer, tail_up, "Launch"] { tab.click(button) }
   expect tab.count(css(".finale")) == 0
-  wait(12s)
+  wait_for_landing()
   expect tab.has_text(css(".finale"), "You have 19 of the 21 stars")
   expect tab.has_text(css(".finale"), " 6 of the 7 shelves were won without help.")
 }

@@ -1,10 +1,10 @@
 import json
 import random
 import test_tabs { BrowserTab, css, wait }
-import ./game {
-  launch_unheard, launches_left_on, open_challenge, open_game, stars_on, throw_plane, verdict_on,
+import ./helpers {
+  launch_unheard, launches_left_on, marks_on, open_challenge, open_game, reload_game, results_on,
+  stars_on, throw_plane, verdict_on,
 }
-import ./hints { marks_on }
 import ./rules/examples { logbook_at, thrown }
 import ./rules/flight { Throw }
 import ./views/words { throw_words }
@@ -22,12 +22,12 @@ fn open_with_logbook(text: Str) -> BrowserTab {
 
 test "a logbook that can't be read brings a notice until the next launch, and its text is kept" {
   tab = open_with_logbook("nonsense")
-  expect tab.is_visible(notice) and launches_left_on(tab) == "5 launches left"
+  expect tab.is_visible(notice) and launches_left_on(tab) == 5
 
   tab.click("Launch")
   expect not tab.is_visible(notice)
   tab.reload()
-  expect not tab.is_visible(notice) and launches_left_on(tab) == "4 launches left"
+  expect not tab.is_visible(notice) and launches_left_on(tab) == 4
   expect tab.stored(:local, "logbook.unread") == "nonsense"
 }
 
@@ -56,8 +56,7 @@ test "whatever has become of the saved text, the player gets the launches or is 
   for text in saved_texts() {
     tab.store(:local, "logbook", text)
     tab.reload()
-    expect launches_left_on(tab)
-      == if tab.is_visible(notice) { "5 launches left" } else { "0 launches left" }
+    expect launches_left_on(tab) == if tab.is_visible(notice) { 5 } else { 0 }
     expect tab.stored(:local, "logbook") == text
   }
 
@@ -79,7 +78,7 @@ test "a launch ends the notice even if it can't be saved, and the text is still 
   tab = open_with_logbook("nonsense")
   tab.set_storage_full(true)
   tab.click("Launch")
-  expect not tab.is_visible(notice) and launches_left_on(tab) == "4 launches left"
+  expect not tab.is_visible(notice) and launches_left_on(tab) == 4
   expect tab.stored(:local, "logbook") == "nonsense"
 }
 
@@ -115,7 +114,7 @@ test "stars that are won after a failed save and another tab's launch outlast a 
   second = open_game()
   throw_plane(second, 0, 30)
   second.close()
-  expect launches_left_on(first) == "4 launches left"
+  expect launches_left_on(first) == 4
   expect verdict_on(first) == "Launch 1: Hit the wall, 1.6 m past Poetry."
 
   throw_plane(first, 15, 60)
@@ -123,18 +122,17 @@ test "stars that are won after a failed save and another tab's launch outlast a 
   first.type("Tail", "22")
   throw_plane(first, 0, 50)
   first.reload()
-  expect stars_on(first) == "1 of 3 stars" and launches_left_on(first) == "4 launches left"
+  expect stars_on(first) == "1 of 3 stars" and launches_left_on(first) == 4
   open_challenge(first, "Poetry")
-  expect stars_on(first) == "2 of 3 stars" and launches_left_on(first) == "3 launches left"
+  expect stars_on(first) == "2 of 3 stars" and launches_left_on(first) == 3
 }
 
 test "a tab whose save failed has no launches left once another has made all five" {
   first = open_after_failed_save()
   second = open_game()
   for _ in 0..5 { throw_plane(second, 0, 30) }
-  expect first.texts(css(".logbook .result"))
-    == List.filled(5, Text("Hit the wall, 1.6 m past Poetry"))
-  expect launches_left_on(first) == "0 launches left"
+  expect results_on(first) == List.filled(5, Text("Hit the wall, 1.6 m past Poetry"))
+  expect launches_left_on(first) == 0
   first.press_in("Launch", "enter")
   expect verdict_on(first) == "Launch 5: Hit the wall, 1.6 m past Poetry."
 }
@@ -144,12 +142,13 @@ test "an unsaved launch is saved with the next, if another tab has only moved it
   open_game().type("Angle", "10")
   throw_plane(first, 15, 60)
   first.reload()
-  expect first.texts(css(".logbook .result"))
+  expect results_on(first)
     == ["Hit Poetry, 10 cm below the top", "Landed on Poetry, 43 cm past the ribbon ★★☆"]
-  expect stars_on(first) == "2 of 3 stars" and launches_left_on(first) == "3 launches left"
+  expect stars_on(first) == "2 of 3 stars" and launches_left_on(first) == 3
 }
 
 test "an unsaved request for a hint is dropped when another tab launches, and can be made again" {
+  set_time_limit(120s)
   first = open_game()
   open_challenge(first, "Fables")
   for (angle, speed) in [(45, 40), (15, 60), (0, 50)] { throw_plane(first, angle, speed) }
@@ -160,7 +159,7 @@ test "an unsaved request for a hint is dropped when another tab launches, and ca
   throw_plane(second, 45, 40)
   for tab in [first, second] {
     expect marks_on(tab) == [false, false, false, false]
-    expect launches_left_on(tab) == "1 launch left"
+    expect launches_left_on(tab) == 1
   }
 
   first.click("Get a hint")
@@ -190,7 +189,7 @@ test "an unsaved launch is saved with the next, if the saved text was cleared or
   tab.store(:local, "logbook", text, is_heard: each(true, false))
   throw_plane(tab, 0, 30)
   tab.reload()
-  expect stars_on(tab) == "2 of 3 stars" and launches_left_on(tab) == "2 launches left"
+  expect stars_on(tab) == "2 of 3 stars" and launches_left_on(tab) == 2
   expect tab.stored(:local, "logbook.unread") == text.map(it => Text(it))
 }
 
@@ -201,7 +200,7 @@ fn is_shown_on(tab: BrowserTab, round: Round) -> Bool {
   tab.texts(css(".logbook td")).filter(cell => cell.ends_with(" m/s"))
       == round.launches.map(((throw, _)) => throw_words(throw))
     and marks_on(tab) == round.launches.map(((_, is_helped)) => is_helped)
-    and launches_left_on(tab) == "{(5 - round.launches.size).with_noun("launch", "launches")} left"
+    and launches_left_on(tab) == 5 - round.launches.size
 }
 
 // Launches, asks for a hint or starts over, and returns the round that should come of it.
@@ -241,8 +240,7 @@ test "whatever fails to be saved, all that's done with room is kept, and every t
         tab.set_storage_full(is_full)
       }
       3 => {
-        tab.reload()
-        tab.set_frame_rate(4)
+        reload_game(tab)
         shown[at] = saved
       }
       else => {

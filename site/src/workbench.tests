@@ -1,14 +1,13 @@
 import json
 import random
 import test_tabs { BrowserTab, css, wait }
-import ./game { launches_left_on, open_challenge, open_game, open_phone, throw_plane }
+import ./helpers {
+  launches_left_on, open_challenge, open_game, open_phone, plane_on, reload_game, throw_plane,
+}
 import ./rules/patterns { Pattern }
 import ./views/words { bend_words, clip_words, fold_words }
 
 with test_tabs
-
-// The folds, and then the keel, the tail and the clip.
-pub fn plane_on(tab: BrowserTab) -> List<Text> { tab.texts(css(".made p, .trim .reading")) }
 
 pub fn saved_bench(design: Design) -> Text { json.encode(Bench { design }) }
 
@@ -26,7 +25,7 @@ test "Put back restores my own plane after two patterns and a launch, and return
   throw_plane(tab, 45, 40)
   tab.click("Put back")
   expect plane_on(tab) == mine
-  expect not tab.is_visible("Put back") and launches_left_on(tab) == "4 launches left"
+  expect not tab.is_visible("Put back") and launches_left_on(tab) == 4
 }
 
 test "Put back after Reuse leaves the aim alone, and a change by hand ends the offer" {
@@ -133,8 +132,7 @@ test "whatever is pressed, my last plane is on the bench or one Put back away" {
       }
       :go_away => for shelf in ["Fables", "Poetry"] { open_challenge(tab, shelf) }
       :reload => {
-        tab.reload()
-        tab.set_frame_rate(4)
+        reload_game(tab)
         mine = plane
       }
     }
@@ -146,7 +144,7 @@ test "whatever is pressed, my last plane is on the bench or one Put back away" {
       clip_words(plane),
     ]
     expect tab.is_visible("Put back") == (plane != mine)
-    expect launches_left_on(tab) == "{left.with_noun("launch", "launches")} left"
+    expect launches_left_on(tab) == left
   }
 }
 

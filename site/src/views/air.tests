@@ -1,6 +1,6 @@
+import ../helpers { read_pair }
 import ../rules/challenges { Challenge }
 import ../rules/polygon { Polygon }
-import ./drawing { read_pair }
 
 fn drawn_stream(vent: Vent) -> Polygon {
   Polygon { corners: extent(vent.current()).split(' ').list().map(read_pair) }

@@ -1,8 +1,10 @@
 import test_tabs { BoundingBox, BrowserTab, css, open_blank_tab, open_tab, wait }
-import ../game { open_challenge, open_game, open_phone, throw_plane }
+import ../helpers {
+  aim_on, aim_plane, drawn_points, is_inside, launches_left_on, open_challenge, open_game,
+  open_phone, throw_plane,
+}
 import ../rules/challenges { Challenge }
 import ../rules/vector { Vector, heading }
-import ./drawing { drawn_points }
 
 with test_tabs
 
@@ -12,8 +14,6 @@ fn point(tab: BrowserTab, x: F64, height: F64) {
   tab.point_at(picture, x * 100.0, 700.0 - height * 100.0)
 }
 
-fn readings(tab: BrowserTab) -> List<Text> { tab.texts(css(".launcher .reading")) }
-
 // The hand is at (1.3, 3.6), and the first arrow is 1.2 m long at 45°, so its tip is at (2.15,
 // 4.45).
 test "dragging the arrow aims the throw, within its limits, and doesn't launch it" {
@@ -21,13 +21,13 @@ test "dragging the arrow aims the throw, within its limits, and doesn't launch i
   point(tab, 2.15, 4.45)
   tab.pointer_down()
   point(tab, 3.1, 3.6)
-  expect readings(tab) == ["0°", "6.0 m/s"]
+  expect aim_on(tab) == ["0°", "6.0 m/s"]
   point(tab, 0.2, 6.8)
-  expect readings(tab) == ["80°", "8.0 m/s"]
+  expect aim_on(tab) == ["80°", "8.0 m/s"]
 
   tab.pointer_up()
   point(tab, 3.1, 3.6)
-  expect readings(tab) == ["80°", "8.0 m/s"] and tab.is_visible("5 launches left")
+  expect aim_on(tab) == ["80°", "8.0 m/s"] and launches_left_on(tab) == 5
 }
 
 test "a drag that begins away from the arrow leaves the aim alone" {
@@ -36,7 +36,7 @@ test "a drag that begins away from the arrow leaves the aim alone" {
   tab.pointer_down()
   point(tab, 3.1, 3.6)
   tab.pointer_up()
-  expect readings(tab) == ["45°", "4.0 m/s"]
+  expect aim_on(tab) == ["45°", "4.0 m/s"]
 }
 
 test "a touch that's canceled puts the aim back" {
@@ -45,9 +45,9 @@ test "a touch that's canceled puts the aim back" {
   tab.visit("/")
   tab.finger_down(picture, 215.0, 255.0)
   tab.finger_move(picture, 310.0, 340.0)
-  expect readings(tab) == ["0°", "6.0 m/s"]
+  expect aim_on(tab) == ["0°", "6.0 m/s"]
   tab.cancel_touch()
-  expect readings(tab) == ["45°", "4.0 m/s"]
+  expect aim_on(tab) == ["45°", "4.0 m/s"]
 }
 
 fn page_top(tab: BrowserTab) -> F64 { tab.bounding_box(css(".page")).y }
@@ -66,12 +66,12 @@ test "on a sideways phone the arrow can be dragged straight down, and a swipe be
   tab.finger_down(picture, 215.0, 255.0)
   tab.finger_move(picture, 215.0, 340.0)
   tab.finger_up()
-  expect readings(tab) == ["0°", "2.8 m/s"] and page_top(tab) == top
+  expect aim_on(tab) == ["0°", "2.8 m/s"] and page_top(tab) == top
 
   tab.finger_down(picture, 700.0, 350.0)
   tab.finger_move(picture, 700.0, 200.0)
   tab.finger_up()
-  expect readings(tab) == ["0°", "2.8 m/s"] and page_top(tab) < top
+  expect aim_on(tab) == ["0°", "2.8 m/s"] and page_top(tab) < top
 }
 
 test "in any window a finger on the handle aims, whichever way it sets out, and a pinch zooms" {
@@ -86,20 +86,19 @@ test "in any window a finger on the handle aims, whichever way it sets out, and 
     tab.finger_down(picture, start.x, start.y)
     tab.finger_move(picture, away.x, away.y)
     tab.finger_move(picture, 310.0, 340.0)
-    expect readings(tab) == ["0°", "6.0 m/s"] and page_top(tab) == top
+    expect aim_on(tab) == ["0°", "6.0 m/s"] and page_top(tab) == top
     tab.cancel_touch()
   }
 
   tab.finger_down(picture, tip.x, tip.y)
   tab.finger_down(picture, tip.x + 100.0 * pixel, tip.y, finger: 2)
   tab.finger_move(picture, tip.x + 250.0 * pixel, tip.y, finger: 2)
-  expect tab.bounding_box(picture).width > box.width and readings(tab) == ["45°", "4.0 m/s"]
+  expect tab.bounding_box(picture).width > box.width and aim_on(tab) == ["45°", "4.0 m/s"]
 }
 
 test "the arrow and the plane in the hand point the way of the throw" {
   tab = open_tab("/")
-  tab.type("Angle", "20")
-  tab.type("Speed", "50")
+  aim_plane(tab, 20, 50)
   expect tab.attribute(css(".aim"), "transform") == "translate(130.0,340.0) rotate(-20)"
   expect tab.attribute(css(".handle"), "transform") == "translate(150.0)"
   expect tab.attribute(css(".paper-plane"), "transform") == "translate(130.0,340.0) rotate(-20.0)"
@@ -119,13 +118,6 @@ test "the bands on the shelf are as wide as the scoring" {
   for (band, x, size) in [(".target .near", "-60", "120"), (".target rect.ribbon", "-20", "40")] {
     expect tab.attribute(css(band), "x") == x and tab.attribute(css(band), "width") == size
   }
-}
-
-pub fn is_inside(inner: BoundingBox, outer: BoundingBox) -> Bool {
-  outer.x <= inner.x
-    and inner.x + inner.width <= outer.x + outer.width
-    and outer.y <= inner.y
-    and inner.y + inner.height <= outer.y + outer.height
 }
 
 test "on an upright phone the hall's letters are at least 12 pixels, and names fit their shelves" {

@@ -1,6 +1,6 @@
 import random
 import test_tabs { BrowserTab, css, open_tab, wait }
-import ../game { launches_left_on, open_phone }
+import ../helpers { drawn_points, launches_left_on, open_phone, trim_plane }
 import ../rules/airframe { Airframe }
 import ../rules/forecast { forecast }
 import ../rules/paper { fold_lists }
@@ -8,7 +8,6 @@ import ../rules/patterns { design_of }
 import ../rules/plane { Design, Shape, most_folds }
 import ../rules/polygon { Polygon }
 import ../workbench { saved_bench }
-import ./drawing { drawn_points }
 
 with test_tabs
 
@@ -140,10 +139,7 @@ test "a plane with its tail down is told to bend it up, and isn't sent to the cl
     == ["Dives. For a glide, bend the tail up or slide the clip back."]
 
   for button in ["Unfold", "Unfold", "Unfold", "Nose back"] { tab.click(button) }
-  for (slider, amount) in [("Keel", 29), ("Tail", -7), ("Paper clip", -24)] {
-    tab.type(slider, "{amount}")
-  }
-
+  trim_plane(tab, 29, -7, 24)
   expect tab.is_visible("48 mm back") and tab.texts(css(".habit")) == ["Stalls. {tail_down}"]
 }
 
@@ -215,7 +211,7 @@ test "a tail that's bent further turns a glide into swoops and then a stall, and
     expect tab.texts(css(".habit b")) == [word]
   }
 
-  expect launches_left_on(tab) == "5 launches left" and tab.stored(:local, "logbook") is none
+  expect launches_left_on(tab) == 5 and tab.stored(:local, "logbook") is none
 }
 
 test "each pattern glides, with its own figures" {

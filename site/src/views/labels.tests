@@ -1,10 +1,9 @@
 import test_tabs { BoundingBox, BrowserTab, css, wait }
-import ../game { open_game, throw_plane }
-import ../hints { open_after }
+import ../helpers {
+  aim_plane, drawn_points, is_inside, open_after, open_game, read_pair, throw_plane,
+}
 import ../rules/examples { busy_launch, thrown }
 import ../rules/launch { Launch }
-import ./atrium { is_inside }
-import ./drawing { drawn_points, read_pair }
 
 test "every label of every flight finds room, at each size of letter" (
   launch: Launch,
@@ -53,8 +52,7 @@ test "a new game's first throw shows both stall labels whole, wherever the handl
     tab.resize(width, 800)
     wait(1s)
     for (angle, speed) in [(45, 40), (55, 45), (60, 60), (65, 35), (35, 50)] {
-      tab.type("Angle", "{angle}")
-      tab.type("Speed", "{speed}")
+      aim_plane(tab, angle, speed)
       expect tab.texts(css(".stall-label")) == ["stall", "stall"]
       expect_clear_labels(tab, 4)
     }

@@ -1,6 +1,8 @@
 import test_tabs { css, wait }
-import ../game { open_game, throw_plane, verdict_on }
-import ./drawing { drawn_points }
+import ../helpers {
+  aim_plane, drawn_points, launch_and_wait, launches_left_on, open_game, results_on, throw_plane,
+  verdict_on, wait_for_landing,
+}
 
 with test_tabs
 
@@ -8,15 +10,14 @@ test "the logbook has each launch that has come down, as it was made" {
   tab = open_game()
   throw_plane(tab, 45, 40)
   tab.click("Dart")
-  tab.type("Angle", "0")
-  tab.type("Speed", "80")
+  aim_plane(tab, 0, 80)
   tab.click("Launch")
   expect tab.count(css(".logbook .result")) == 1
-  wait(12s)
+  wait_for_landing()
 
   expect tab.texts(css(".logbook .plane small"))
     == ["Keel 20 mm, tail 10° up, clip 20 mm back", "Keel 20 mm, tail 24° up, clip 74 mm back"]
-  expect tab.texts(css(".logbook .result"))
+  expect results_on(tab)
     == ["Hit Poetry, 10 cm below the top", "Landed on Poetry, 55 cm short of the ribbon ★★☆"]
   expect tab.is_visible("45° at 4.0 m/s") and tab.is_visible("0° at 8.0 m/s")
 }
@@ -36,8 +37,7 @@ test "an earlier launch can be traced, and reused to fly the same way" {
   expect drawn_points(tab, ".flying .near") != dart_wing
 
   tab.click("Reuse launch 1")
-  expect tab.is_visible("3 launches left") and tab.is_visible("306 cm²")
-  tab.click("Launch")
-  wait(12s)
+  expect launches_left_on(tab) == 3 and tab.is_visible("306 cm²")
+  launch_and_wait(tab)
   expect verdict_on(tab) == "Launch 3: Hit Poetry, 10 cm below the top."
 }

@@ -1,10 +1,11 @@
 import test_tabs { BrowserTab, css, wait }
-import ../game { open_challenge, open_game, throw_plane }
-import ../hints { open_after }
+import ../helpers {
+  drawn_points, launches_left_on, open_after, open_challenge, open_game, throw_plane, trim_plane,
+}
 import ../rules/examples { endless_launch, fast_launch, thrown }
 import ../rules/trace { slowdowns, stalls }
 import ../rules/vector { Vector }
-import ./drawing { drawn_points, moved_to }
+import ./drawing { moved_to }
 
 with test_tabs
 
@@ -139,7 +140,7 @@ test "a note moves the plane to its moment, and a replay costs no launch" {
   tab.click("Replay")
   expect tab.is_visible("0.00 s")
   wait(6s)
-  expect tab.is_visible("3.04 s") and tab.is_visible("4 launches left")
+  expect tab.is_visible("3.04 s") and launches_left_on(tab) == 4
 }
 
 test "dragging across the chart moves through the flight, and letting go stops there" {
@@ -210,10 +211,7 @@ test "a fall in speed is noted though the plane regains a little on the way" {
   tab = open_game()
   open_challenge(tab, "Returns")
   tab.click("Moth")
-  for (slider, amount) in [("Keel", 18), ("Tail", 6), ("Paper clip", -13)] {
-    tab.type(slider, "{amount}")
-  }
-
+  trim_plane(tab, 18, 6, 13)
   expect tab.is_visible("17 mm back")
   throw_plane(tab, 25, 30)
   expect tab.texts(css(".notes .mark.stall ~ *")) == [
@@ -237,10 +235,7 @@ test "a slowdown bridges a regain of 0.04 m/s, and not one of 0.2" {
   tab = open_game()
   open_challenge(tab, "Rare Books")
   for button in ["Unfold", "Unfold", "Hem"] { tab.click(button) }
-  for (slider, amount) in [("Keel", 18), ("Tail", -2), ("Paper clip", -47)] {
-    tab.type(slider, "{amount}")
-  }
-
+  trim_plane(tab, 18, -2, 47)
   expect tab.is_visible("128 mm back")
   throw_plane(tab, -21, 73)
   expect slowdowns_on(tab) == ["7.2 → 6.8 m/s at 0.38–0.76 s"]
