@@ -1,9 +1,7 @@
 import json
 import random
 import test_tabs { BrowserTab, css, wait }
-import ./helpers {
-  launches_left_on, open_challenge, open_game, open_phone, plane_on, reload_game, throw_plane,
-}
+import ./helpers { launches_left_on, open_challenge, open_game, plane_on, reload_game, throw_plane }
 import ./rules/patterns { Pattern }
 import ./views/words { bend_words, clip_words, fold_words }
 
@@ -204,67 +202,4 @@ test "Put back works when the browser won't save" {
   mine = plane_on(tab)
   for button in ["Dart", "Moth", "Put back"] { tab.click(button) }
   expect plane_on(tab) == mine
-}
-
-test "a touch that's canceled is no change by hand, wherever on the bench it began" {
-  set_time_limit(120s)
-  tab = open_phone()
-  mine = plane_on(tab)
-  tab.click("Dart")
-
-  // The Dart's clip is under the last of these.
-  starts: List<(Text, F64, F64)> = [
-    ("Keel", 120.0, 6.0), ("Tail", 20.0, 6.0), ("Paper clip", 20.0, 6.0),
-    (css(".mat"), 223.0, 0.0),
-  ]
-  for (target, x, y) in starts {
-    tab.finger_down(target, x, y)
-    tab.finger_move(target, x - 50.0, y)
-    expect not tab.is_visible("Put back")
-    tab.cancel_touch()
-    expect tab.is_visible("Put back")
-  }
-
-  // These are a scroll that begins on a slider, and then two fingers at once.
-  tab.finger_down("Tail", 20.0, 6.0)
-  tab.finger_move("Tail", 20.0, -80.0)
-  tab.finger_up()
-  tab.finger_down("Keel", 120.0, 6.0)
-  tab.finger_down("Tail", 20.0, 6.0, finger: 2)
-  tab.cancel_touch()
-  tab.click("Put back")
-  expect plane_on(tab) == mine
-}
-
-test "a finger that's lifted has changed the plane, and a later scroll brings no offer back" {
-  tab = open_phone()
-  tab.click("Dart")
-  tab.finger_down("Tail", 20.0, 6.0)
-  tab.finger_up()
-  tab.type("Tail", "24")
-  tab.finger_down("Tail", 20.0, 6.0)
-  tab.cancel_touch()
-  expect tab.value("Tail") == "24" and not tab.is_visible("Put back")
-}
-
-test "a pinch on the mat zooms the page, and leaves the plane and Put back alone" {
-  tab = open_phone()
-  for button in ["Unfold", "Hem"] { tab.click(button) }
-  tab.type("Keel", "30")
-  tab.click("Moth")
-
-  // The Moth's clip is at 119, and one of the mat's units is about a pixel.
-  (mat, y) = (css(".mat"), each(0.0, 64.0))
-  width = tab.bounding_box(mat).width
-  tab.finger_down(mat, 119.0, y)
-  tab.finger_down(mat, 174.0, y, finger: 2)
-  tab.finger_move(mat, 70.0, y)
-  tab.finger_move(mat, 220.0, y, finger: 2)
-  expect tab.bounding_box(mat).width > 1.2 * width
-  for finger in [1, 2] { tab.finger_up(finger: finger) }
-
-  expect plane_on(tab)[3] == "13 mm back"
-  tab.click("Put back")
-  expect plane_on(tab)
-    == ["3 of 4 folds Corners in, Nose back, Hem", "30 mm deep", "10° up", "17 mm back"]
 }

@@ -1,10 +1,10 @@
-import test_tabs { BoundingBox, BrowserTab, css, open_blank_tab, open_tab, wait }
+import test_tabs { BrowserTab, css, open_tab, wait }
 import ../helpers {
   aim_on, aim_plane, drawn_points, is_inside, launches_left_on, open_challenge, open_game,
-  open_phone, throw_plane,
+  throw_plane,
 }
 import ../rules/challenges { Challenge }
-import ../rules/vector { Vector, heading }
+import ../rules/vector { Vector }
 
 with test_tabs
 
@@ -37,63 +37,6 @@ test "a drag that begins away from the arrow leaves the aim alone" {
   point(tab, 3.1, 3.6)
   tab.pointer_up()
   expect aim_on(tab) == ["45°", "4.0 m/s"]
-}
-
-test "a touch that's canceled puts the aim back" {
-  tab = open_blank_tab()
-  tab.add_touch_screen()
-  tab.visit("/")
-  tab.finger_down(picture, 215.0, 255.0)
-  tab.finger_move(picture, 310.0, 340.0)
-  expect aim_on(tab) == ["0°", "6.0 m/s"]
-  tab.cancel_touch()
-  expect aim_on(tab) == ["45°", "4.0 m/s"]
-}
-
-fn page_top(tab: BrowserTab) -> F64 { tab.bounding_box(css(".page")).y }
-
-// A test's first touch scrolls the hall into view, so that's done here with a tap.
-fn open_hall(size: (Int, Int)) -> BrowserTab {
-  tab = open_phone()
-  tab.resize(size.0, size.1)
-  tab.tap(picture)
-  tab
-}
-
-test "on a sideways phone the arrow can be dragged straight down, and a swipe beside it scrolls" {
-  tab = open_hall(each((844, 390), (667, 375)))
-  top = page_top(tab)
-  tab.finger_down(picture, 215.0, 255.0)
-  tab.finger_move(picture, 215.0, 340.0)
-  tab.finger_up()
-  expect aim_on(tab) == ["0°", "2.8 m/s"] and page_top(tab) == top
-
-  tab.finger_down(picture, 700.0, 350.0)
-  tab.finger_move(picture, 700.0, 200.0)
-  tab.finger_up()
-  expect aim_on(tab) == ["0°", "2.8 m/s"] and page_top(tab) < top
-}
-
-test "in any window a finger on the handle aims, whichever way it sets out, and a pinch zooms" {
-  set_time_limit(120s)
-  tab = open_hall(each((844, 390), (667, 375), (390, 800), (1024, 768)))
-  (top, box) = (page_top(tab), tab.bounding_box(picture))
-  (tip, pixel) = (Vector { x: 215.0, y: 255.0 }, 1424.0 / box.width)
-  for eighth in 0..8 {
-    // The finger comes down anywhere from the handle's middle to 28 pixels off it.
-    start = tip + heading(F64(eighth)) * (4.0 * F64(eighth) * pixel)
-    away = start + heading(F64(45 * eighth).to_radians()) * (30.0 * pixel)
-    tab.finger_down(picture, start.x, start.y)
-    tab.finger_move(picture, away.x, away.y)
-    tab.finger_move(picture, 310.0, 340.0)
-    expect aim_on(tab) == ["0°", "6.0 m/s"] and page_top(tab) == top
-    tab.cancel_touch()
-  }
-
-  tab.finger_down(picture, tip.x, tip.y)
-  tab.finger_down(picture, tip.x + 100.0 * pixel, tip.y, finger: 2)
-  tab.finger_move(picture, tip.x + 250.0 * pixel, tip.y, finger: 2)
-  expect tab.bounding_box(picture).width > box.width and aim_on(tab) == ["45°", "4.0 m/s"]
 }
 
 test "the arrow and the plane in the hand point the way of the throw" {

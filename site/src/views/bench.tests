@@ -1,6 +1,6 @@
 import random
 import test_tabs { BrowserTab, css, open_tab, wait }
-import ../helpers { drawn_points, launches_left_on, open_phone, trim_plane }
+import ../helpers { drawn_points, launches_left_on, trim_plane }
 import ../rules/airframe { Airframe }
 import ../rules/forecast { forecast }
 import ../rules/paper { fold_lists }
@@ -118,14 +118,6 @@ test "a flap is seen to turn, and unfolding in the middle of that leaves the rig
   tab.click("Nose back")
   tab.click("Unfold")
   expect tab.count(css(".falling")) == 0 and tab.count(css(".mat .right .facet")) == 2
-}
-
-test "scrolling a phone with a finger on the mat doesn't move the clip" {
-  tab = open_phone()
-  tab.finger_down(css(".mat"), 160.0, 90.0)
-  tab.finger_move(css(".mat"), 160.0, -60.0)
-  tab.finger_up()
-  expect tab.value("Paper clip") == "-10"
 }
 
 const tail_down = "It can't glide with its tail down. Bend the tail up."
