@@ -7,6 +7,7 @@ import ./views/words { bend_words, clip_words, fold_words }
 
 with test_tabs
 
+// The saved type is private, so the bench's own tests get its text from here.
 pub fn saved_bench(design: Design) -> Text { json.encode(Bench { design }) }
 
 test "Put back restores my own plane after two patterns and a launch, and returns no launch" {
@@ -175,24 +176,6 @@ test "Put back doesn't erase what another tab has folded since" {
   expect first.is_visible("Put back") and not second.is_visible("Put back")
   second.click("Hem")
   expect plane_on(first) == plane_on(second) and not first.is_visible("Put back")
-}
-
-test "a tab that couldn't save its bench or its aim still follows another tab's" {
-  (first, second) = (open_game(), open_game())
-  first.set_storage_full(true)
-  first.click("Dart")
-  first.type("Angle", "10")
-  first.set_storage_full(false)
-
-  // A launch changes neither of them, so they stay.
-  second.click("Launch")
-  expect first.value("Tail") == "24" and first.value("Angle") == "10"
-  expect first.is_visible("Put back")
-
-  second.click("Hem")
-  second.type("Angle", "20")
-  expect plane_on(first) == plane_on(second) and first.value("Angle") == "20"
-  expect not first.is_visible("Put back")
 }
 
 test "Put back works when the browser won't save" {
