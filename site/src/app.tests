@@ -1,6 +1,9 @@
 import test_tabs { css, open_tab, role, wait }
-import ./helpers { aim_plane, drawn_points, launches_left_on, open_challenge, open_game, store_logbook, verdict_on }
-import ./rules/examples { logbook_of, winning_launch }
+import ./helpers {
+  aim_on, aim_plane, drawn_points, launches_left_on, open_challenge, open_game, plane_on,
+  reload_game, store_logbook, throw_plane, trim_plane, verdict_on,
+}
+import ./rules/examples { logbook_at, logbook_of, thrown, winning_launch }
 import ./rules/vector { Vector }
 import ./views/drawing { moved_to }
 
@@ -86,6 +89,42 @@ test "the last shelf to be won brings the day's total" {
   expect tab.has_text(css(".finale"), "7 of the 7 shelves were won without help.")
   tab.click("Next shelf")
   expect tab.has_text(css(".briefing h2"), "Land on Atlases")
+}
+
+test "the finale speaks of a single unaided shelf in the singular" {
+  var logbook = logbook_at(:poetry, [thrown(:glider, 15, 60)])
+  for challenge in Challenge.all[1..] {
+    expect logbook.ask_for_hint(challenge, [])
+    expect logbook.record(challenge, winning_launch(challenge))
+  }
+
+  tab = open_game()
+  store_logbook(tab, logbook)
+  expect tab.texts(css(".finale"))[0].ends_with(" 1 of the 7 shelves was won without help.")
+}
+
+// People's browsers have their games under these keys and in this form, so neither may change.
+test "a saved game opens to its challenge, aim, plane and launches, and is saved in the same way" {
+  plane = `{"folds":["hem"],"keel":12,"bend":20,"clip":4}`
+  launch = `{"design":` + plane + `,"throw":{"angle":0,"speed":50}}`
+  saved = [
+    ("stance", Text(`{"challenge":"fables","throw":{"angle":0,"speed":50}}`)),
+    ("bench", `{"design":` + plane + `}`),
+    ("logbook", `{"rounds":{"fables":[` + launch + `]},"asked_after":{}}`),
+  ]
+  tab = open_game()
+  for (key, text) in saved { tab.store(:local, key, text) }
+  reload_game(tab)
+  expect tab.texts(css(".target .name")) == ["Fables"] and aim_on(tab) == ["0°", "5.0 m/s"]
+  expect plane_on(tab) == ["1 of 4 folds Hem", "12 mm deep", "20° up", "11 mm back"]
+  expect launches_left_on(tab) == 4 and tab.is_visible("Keel 12 mm, tail 20° up, clip 11 mm back")
+
+  for (key, _) in saved { tab.store(:local, key, none) }
+  open_challenge(tab, "Fables")
+  for button in ["Unfold", "Unfold", "Unfold", "Hem"] { tab.click(button) }
+  trim_plane(tab, 12, 20, 4)
+  throw_plane(tab, 0, 50)
+  for (key, text) in saved { expect tab.stored(:local, key) == text }
 }
 
 test "saved text that can't be read gives a fresh game" {

@@ -1,8 +1,8 @@
 import json
-import test_tabs { BrowserTab, css, open_blank_tab, open_tab, role, wait }
+import test_tabs { css, wait }
 import ./helpers {
   advice_on, aim_plane, drawn_points, launch_unheard, launches_left_on, open_challenge, open_game,
-  stars_on, throw_plane, trim_plane, verdict_on, wait_for_landing,
+  plane_on, stars_on, throw_plane, trim_plane, verdict_on, wait_for_landing,
 }
 import ./rules/examples { thrown }
 import ./rules/logbook { Logbook }
@@ -231,6 +231,65 @@ test "the page gives the verdict and the advice that the rules do, whatever was 
     expect verdict_on(tab).ends_with(": {verdict(flight, place)}.")
     expect advice_on(tab) == advice(flight, place)
   }
+}
+
+test "a landing right on the ribbon wins three stars, and needs no advice" {
+  tab = open_game()
+  throw_plane(tab, 26, 67)
+  expect verdict_on(tab) == "Launch 1: Landed on Poetry, right on the ribbon."
+  expect stars_on(tab) == "3 of 3 stars" and tab.count(css(".atrium .star")) == 3
+  expect advice_on(tab) == "It couldn't be shelved more neatly."
+}
+
+test "the wrong shelf, the roof and the banner are each named, and win nothing" {
+  tab = open_game()
+  open_challenge(tab, "Fables")
+  throw_plane(tab, 65, 80)
+  expect verdict_on(tab) == "Launch 1: Landed on Law, 1.6 m short of Fables."
+  expect stars_on(tab) == "0 of 3 stars" and tab.count(css(".atrium .star")) == 0
+
+  tab.click("Dart")
+  tab.type("Tail", "0")
+  throw_plane(tab, 80, 80)
+  expect verdict_on(tab) == "Launch 2: Hit the roof, 6.9 m short of Fables."
+  expect advice_on(tab) == "Throw lower or more gently."
+
+  open_challenge(tab, "Astronomy")
+  tab.click("Dart")
+  throw_plane(tab, 0, 40)
+  expect verdict_on(tab) == "Launch 1: Hit the banner, 6.8 m short of Astronomy."
+  expect advice_on(tab) == "Throw lower, so that the plane passes under it."
+}
+
+test "a flight that never comes down ends after 20 seconds" {
+  tab = open_game()
+  open_challenge(tab, "Returns")
+  for button in ["Unfold", "Unfold", "Unfold", "Hem"] { tab.click(button) }
+  trim_plane(tab, 12, 20, 4)
+  expect plane_on(tab) == ["1 of 4 folds Hem", "12 mm deep", "20° up", "11 mm back"]
+  aim_plane(tab, -17, 22)
+  tab.click("Launch")
+  wait(26s)
+  expect verdict_on(tab) == "Launch 1: Still aloft after 20 seconds, 2.7 m away from Returns."
+  expect advice_on(tab) == "A steep, hard throw with the tail well up carries a plane backward."
+}
+
+test "the fifth launch of a shelf that's been won offers Start over and the next shelf" {
+  tab = open_game()
+  throw_plane(tab, 15, 60)
+  for _ in 0..4 { throw_plane(tab, 45, 40) }
+  expect advice_on(tab)
+    == "That's all five launches. It stalled on the way. Throw lower, or flatten the tail a little."
+  expect tab.texts(css(".outcome button")) == ["Start over", "Next shelf"]
+}
+
+test "the last shelf has no next one" {
+  tab = open_game()
+  open_challenge(tab, "Rare Books")
+  tab.click("Arrow")
+  throw_plane(tab, 40, 75)
+  expect verdict_on(tab) == "Launch 1: Landed on Rare Books, 93 cm past the ribbon."
+  expect stars_on(tab) == "1 of 3 stars" and not tab.is_visible("Next shelf")
 }
 
 test "a dive that curls under into the floor is told to bend the tail up" {

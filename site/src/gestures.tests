@@ -1,6 +1,8 @@
 import test_tabs { BrowserTab, css, open_blank_tab }
-import ./helpers { aim_on, open_phone, plane_on, throw_plane }
+import ./helpers { aim_on, open_phone, plane_on, throw_plane, wait_for_landing }
+import ./rules/patterns { design_of }
 import ./rules/vector { heading }
+import ./workbench { saved_bench }
 
 with test_tabs
 
@@ -273,4 +275,59 @@ test "in any window a finger on the handle aims, whichever way it sets out, and 
   touch(tab, arrow_tip.moved(across: 100.0 * pixel), finger: 2)
   slide_to(tab, arrow_tip.moved(across: 250.0 * pixel), finger: 2)
   expect tab.bounding_box(hall).width > box.width and aim_on(tab) == ["45°", "4.0 m/s"]
+}
+
+fn time_on(tab: BrowserTab) -> Text { tab.texts(css(".trace .reading")).join("") }
+
+test "a scroll that begins on the Time slider puts it back, and a tap doesn't" {
+  tab = open_phone()
+  throw_plane(tab, 45, 40)
+  expect time_on(tab) == "3.04 s"
+  touch(tab, left_of("Time"))
+  (touched, top) = (time_on(tab), page_top(tab))
+  expect touched.starts_with("0.")
+  slide_to(tab, left_of("Time").moved(down: -80.0))
+  tab.finger_up()
+  expect time_on(tab) == "3.04 s" and page_top(tab) < top
+
+  touch(tab, left_of("Time"))
+  tab.finger_up()
+  expect time_on(tab) == touched
+
+  // A later scroll from somewhere else has no time to put back.
+  swipe(tab, bare_mat, bare_mat.moved(down: -150.0))
+  expect time_on(tab) == touched
+}
+
+test "a scroll from anywhere but the Time slider lets a replay run on" {
+  tab = open_phone()
+  throw_plane(tab, 45, 40)
+  tab.click("Replay")
+  swipe(tab, left_of("Keel"), left_of("Keel").moved(down: -80.0))
+  wait_for_landing()
+  expect time_on(tab) == "3.04 s"
+}
+
+test "a key changes the plane though a finger is still down from a scroll" {
+  tab = open_phone()
+  tab.click("Moth")
+  touch(tab, bare_mat)
+  top = page_top(tab)
+  slide_to(tab, bare_mat.moved(down: -150.0))
+  expect page_top(tab) < top and plane_on(tab)[1] == "15 mm deep" and tab.is_visible("Put back")
+
+  tab.press_in("Keel", "right")
+  expect plane_on(tab)[1] == "16 mm deep" and not tab.is_visible("Put back")
+  tab.finger_up()
+  expect plane_on(tab)[1] == "16 mm deep" and not tab.is_visible("Put back")
+}
+
+test "a canceled touch doesn't erase what another tab has folded since it began" {
+  tab = open_phone()
+  tab.click("Dart")
+  touch(tab, bare_mat)
+  tab.store(:local, "bench", saved_bench(design_of(:moth)))
+  tab.cancel_touch()
+  expect plane_on(tab)[0] == "3 of 4 folds Nose back, Nose back, Dog-ears"
+  expect not tab.is_visible("Put back")
 }

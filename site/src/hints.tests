@@ -1,9 +1,9 @@
 import json
 import test_tabs { BrowserTab, css, wait }
 import ./helpers {
-  aim_on, aim_plane, drawn_points, launch_and_wait, launches_left_on, marks_on, open_after,
-  open_challenge, open_game, plane_on, reload_game, store_logbook, throw_plane, verdict_on,
-  wait_for_landing,
+  aim_on, aim_plane, drawn_points, launch_and_wait, launch_unheard, launches_left_on, marks_on,
+  open_after, open_challenge, open_game, plane_on, reload_game, store_logbook, throw_plane,
+  verdict_on, wait_for_landing,
 }
 import ./rules/examples { logbook_at, logbook_of, thrown, winning_launch }
 import ./rules/hint { fresh_starts }
@@ -65,6 +65,19 @@ test "a hint is about the launch on show, and with no change to offer it has a f
   launch_and_wait(tab)
   expect verdict_on(tab).starts_with("Launch 4: Landed on Fables,")
   expect tab.count(css(".atrium .star")) == 1
+}
+
+test "a hint names its launch, and spells out its fresh start" {
+  tab = open_game()
+  open_challenge(tab, "Fables")
+  for _ in 0..3 { throw_plane(tab, 45, 40) }
+  tab.click(offer)
+  expect tab.texts(css(".hint h3")) == ["A hint for launch 3 Press a suggestion to set it up."]
+  expect tab.texts(css(".hint dt"))[3] == "Or else" and lines_on(tab)[3] == "A fresh start"
+  expect tab.texts(css(".hint dd small")) == [
+    "Corners in, Nose back, Dog-ears. Keel 20 mm, tail 25° up, clip 20 mm back. "
+      + "Thrown -25° at 7.0 m/s, it lands on Fables.",
+  ]
 }
 
 // The rules' tests run natively, and a browser might round a flight differently.
@@ -262,6 +275,15 @@ test "a tab that hasn't heard of another's launches shows those, and gives no hi
   store_logbook(tab, elsewhere, is_heard: false)
   expect ask_on(tab).is_empty() and tab.stored(:local, "logbook") == json.encode(elsewhere)
   expect launches_left_on(tab) == 5 - count
+}
+
+test "a replay stops when asking for a hint turns up another tab's launches" {
+  tab = open_after(:poetry, List.filled(3, thrown(:glider, 45, 40)))
+  tab.click("Replay")
+  launch_unheard(tab, 4)
+  tab.click(offer)
+  expect verdict_on(tab) == "Launch 4: Landed on Poetry, 43 cm past the ribbon."
+  expect tab.count(css(".atrium .star")) == 2
 }
 
 test "the mark outlasts a reload and holds in another tab, for that set of five alone" {

@@ -47,6 +47,26 @@ test "a tab whose save failed has no launches left once another has made all fiv
   expect verdict_on(first) == "Launch 5: Hit the wall, 1.6 m past Poetry."
 }
 
+test "of two tabs with unsaved launches, both end up with those of the first to save" {
+  (first, second) = (open_game(), open_game())
+  first.set_storage_full(true)
+  throw_plane(first, 45, 40)
+  throw_plane(second, 15, 60)
+  landing = "Landed on Poetry, 43 cm past the ribbon ★★☆"
+  expect results_on(first) == ["Hit Poetry, 10 cm below the top"]
+  expect results_on(second) == [landing]
+
+  first.set_storage_full(false)
+  throw_plane(second, 0, 30)
+  for tab in [first, second] {
+    for _ in 0..2 {
+      expect launches_left_on(tab) == 3
+      expect results_on(tab) == [landing, "Hit the wall, 1.6 m past Poetry"]
+      tab.reload()
+    }
+  }
+}
+
 test "an unsaved launch is saved with the next, if another tab has only moved its aim" {
   first = open_after_failed_save()
   open_game().type("Angle", "10")

@@ -1,6 +1,6 @@
 import random
 import test_tabs { BrowserTab, css, open_tab, wait }
-import ../helpers { drawn_points, launches_left_on, trim_plane }
+import ../helpers { drawn_points, launches_left_on, plane_on, trim_plane }
 import ../rules/airframe { Airframe }
 import ../rules/forecast { forecast }
 import ../rules/paper { fold_lists }
@@ -31,6 +31,13 @@ test "a flat sheet's figures are those worked out by hand" {
 
   tab.type("Paper clip", "-50")
   expect figures(tab)[2] == "149 mm back" and tab.texts(css(".trim .reading"))[2] == "149 mm back"
+}
+
+test "the balance is given from the nose, and against the lift" {
+  tab = open_tab("/")
+  expect figures(tab)[2..4] == ["67 mm back", "10 mm ahead of lift"]
+  tab.type("Paper clip", "-37")
+  expect plane_on(tab)[3] == "73 mm back" and figures(tab)[2..4] == ["77 mm back", "at the lift"]
 }
 
 test "each fold changes the wing, as drawn and as measured, and never the paper's weight" {
