@@ -43,7 +43,7 @@ pub live step = min(@chosen_step else @last_step, @last_step)
 // While a flight plays, its trace only goes as far as the plane has.
 pub live known_step = if play.running { @step } else { @last_step }
 pub live shown_notes = @flights.get(@shown_index).map(notes) else []
-pub live known_notes = @shown_notes.filter(note => note.last <= @known_step)
+pub live known_notes = @shown_notes.filter(note => note.stretch.last <= @known_step)
 
 // Each challenge's best result among its launches that have come down.
 pub live scores = Challenge.all.map(each => {

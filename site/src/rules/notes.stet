@@ -8,40 +8,41 @@ const least_share = 0.05
 // Slowdowns are numbered, so that they can be found in the hall and on the chart.
 pub type Topic = slowdown(number: Int) | stall
 
-// A note is about the samples from `first` to `last`, including both.
-pub data Note { topic: Topic, first: Int, last: Int, headline: Text, detail: Text }
-
-pub fn Note.middle(self) -> Int { (@first + @last) / 2 }
+pub data Note { topic: Topic, stretch: Stretch, headline: Text, detail: Text }
 
 pub fn Note.times(self) -> Text {
-  "{seconds_at(@first).to_fixed(2)}–{seconds_at(@last).to_fixed(2)} s"
+  "{seconds_at(@stretch.first).to_fixed(2)}–{seconds_at(@stretch.last).to_fixed(2)} s"
 }
 
 pub fn notes(flight: Flight) -> List<Note> {
-  // The chart's bands and the list's rows come from these, so the rule on stalls has to hold here.
+  // Every mark on the page comes from these, so the rule on stalls has to hold here.
   claim every note in result {
-    0 <= note.first <= note.last < flight.samples.size
+    0 <= note.stretch.first <= note.stretch.last < flight.samples.size
       and if note.topic is :stall {
-        every step in note.first..=note.last { is_past_limit(flight, step) }
+        every step in note.stretch.first..=note.stretch.last { is_past_limit(flight, step) }
       }
   }
 
   claim every step in 0..flight.samples.size {
     if is_past_limit(flight, step) {
-      any note in result { note.topic is :stall and note.first <= step <= note.last }
+      any note in result {
+        note.topic is :stall and note.stretch.first <= step <= note.stretch.last
+      }
     }
   }
 
   // So does the rule on slowdowns: nothing but a fall is called one, and every fall is noted.
   claim every note in result {
-    if note.topic is :slowdown(_) { is_fall(flight.speeds(), note.first, note.last) }
+    if note.topic is :slowdown(_) {
+      is_fall(flight.speeds(), note.stretch.first, note.stretch.last)
+    }
   }
 
-  claim every from in 0..flight.samples.size {
-    every to in 0..flight.samples.size {
-      if is_fall(flight.speeds(), from, to) {
+  claim every first in 0..flight.samples.size {
+    every last in 0..flight.samples.size {
+      if is_fall(flight.speeds(), first, last) {
         any note in result {
-          note.topic is :slowdown(_) and note.first <= from and to <= note.last
+          note.topic is :slowdown(_) and note.stretch.first <= first and last <= note.stretch.last
         }
       }
     }
@@ -49,18 +50,18 @@ pub fn notes(flight: Flight) -> List<Note> {
 
   var found = stalls(flight).map(stall => stall_note(flight, stall))
   for index, slowdown in slowdowns(flight) {
-    (before, after) = (flight.samples[slowdown.from].speed(), flight.samples[slowdown.to].speed())
+    stretch = slowdown.stretch
+    (before, after) = (flight.samples[stretch.first].speed(), flight.samples[stretch.last].speed())
     cause = slowdown.main_cause().label
     found.push(Note {
       topic: :slowdown(index + 1),
-      first: slowdown.from,
-      last: slowdown.to,
+      stretch,
       headline: "{before.to_fixed(1)} → {after.to_fixed(1)} m/s, mainly from {cause}",
       detail: breakdown(slowdown.losses),
     })
   }
 
-  found.sorted_by(note => note.first)
+  found.sorted_by(note => note.stretch.first)
 }
 
 fn stall_note(flight: Flight, stall: Stretch) -> Note {
@@ -69,9 +70,8 @@ fn stall_note(flight: Flight, stall: Stretch) -> Note {
   limit = flight.airframe.limiting_angle.to_fixed(0)
   Note {
     topic: :stall,
-    first: stall.from,
-    last: stall.to - 1,
-    headline: "Stalled, {flight.samples[stall.from].position.x.to_fixed(1)} m along the hall",
+    stretch: stall,
+    headline: "Stalled, {flight.samples[stall.first].position.x.to_fixed(1)} m along the hall",
     detail: "The wing met the air at up to {steepest}°, past its limit of {limit}°.",
   }
 }

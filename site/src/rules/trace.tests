@@ -13,7 +13,7 @@ fn glider_flight(angle: Int, speed: Int) -> Flight {
 expect runs([]) == []
 
 expect runs([true, false, false, true, true])
-  == [Stretch { from: 0, to: 1 }, Stretch { from: 3, to: 5 }]
+  == [Stretch { first: 0, last: 0 }, Stretch { first: 3, last: 4 }]
 
 test "a gentle glide never stalls" { expect stalls(glider_flight(-10, 30)).is_empty() }
 
@@ -21,8 +21,8 @@ test "a steep throw spends its speed on climbing, and stalls at the top" {
   flight = glider_flight(30, 60)
   [slowdown, ..] = slowdowns(flight) else panic("it never slowed")
   [stall, ..] = stalls(flight) else panic("it never stalled")
-  expect slowdown.from == 0 and slowdown.main_cause() == :climb
-  expect stall.from < slowdown.to < stall.to
+  expect slowdown.stretch.first == 0 and slowdown.main_cause() == :climb
+  expect stall.first < slowdown.stretch.last <= stall.last
   expect steepest_angle(flight, stall) > 45.0
 }
 
@@ -36,14 +36,15 @@ test "only the marked stalls are charged with stalled drag" (design: Design, thr
   marks = stalls(flight)
   for step in 0..flight.samples.size - 1 {
     was_charged = flight.samples[step + 1].losses.stall > flight.samples[step].losses.stall
-    expect was_charged == marks.any(mark => mark.from <= step < mark.to)
+    expect was_charged == marks.any(mark => mark.first <= step <= mark.last)
   }
 }
 
 test "a slowdown's causes add up to the speed that it lost" (design: Design, throw: Throw) {
   flight = fly(Airframe.of(Shape.of(design)), throw, windy_hall)
   for slowdown in slowdowns(flight) {
-    lost = flight.samples[slowdown.from].speed() - flight.samples[slowdown.to].speed()
+    Stretch { first, last } = slowdown.stretch
+    lost = flight.samples[first].speed() - flight.samples[last].speed()
     expect lost >= 0.3
     expect Cause.all.sum(cause => cause.share_of(slowdown.losses)).is_near(lost, 1e-9)
   }
@@ -66,7 +67,11 @@ fn longest_falls(speeds: [F64]) -> List<(Int, Int)> {
   fitting.filter(fall => not fitting.any(other => other.0 < fall.0 and fall.1 <= other.1))
 }
 
-fn ends_of_falls(speeds: [F64]) -> List<(Int, Int)> { falls(speeds).map(it => (it.from, it.to)) }
+fn ends_of_falls(speeds: [F64]) -> List<(Int, Int)> { falls(speeds).map(it => (it.first, it.last)) }
+
+fn ends_of_slowdowns(flight: Flight) -> List<(Int, Int)> {
+  slowdowns(flight).map(it => (it.stretch.first, it.stretch.last))
+}
 
 // A fall of just 0.3 counts, a regain of just 0.1 ends one, and equal highs and lows are taken in.
 expect ends_of_falls([]) == [] and ends_of_falls([0.3, 0.01]) == []
@@ -89,7 +94,7 @@ test "the falls in any run of speeds are those that the rule gives" (changes: Li
 
 test "a flight's slowdowns are its longest falls in speed" (attempt: Launch, challenge: Challenge) {
   flight = attempt.flight(challenge)
-  expect slowdowns(flight).map(it => (it.from, it.to)) == longest_falls(flight.speeds())
+  expect ends_of_slowdowns(flight) == longest_falls(flight.speeds())
 }
 
 // A plane that's thrown inside a door's draft often regains a little in its first few steps.
@@ -97,7 +102,7 @@ test "so are those of each pattern that's thrown gently in a draft" {
   for pattern in Pattern.all {
     for angle in -30..=80 by 10 {
       flight = thrown(pattern, angle, 30).flight(:returns)
-      expect slowdowns(flight).map(it => (it.from, it.to)) == longest_falls(flight.speeds())
+      expect ends_of_slowdowns(flight) == longest_falls(flight.speeds())
     }
   }
 }

@@ -2,8 +2,9 @@
 // hall.
 import ../game
 import ../rules/flight { Flight, Sample, steps_a_second }
+import ../rules/trace { Stretch }
 import ../rules/vector { Vector }
-import ./drawing { moved_to, points, steps_between }
+import ./drawing { moved_to, points, steps_along }
 
 // There's room on the right for half of the last second's label.
 const width = 530.0
@@ -36,9 +37,9 @@ fn angle_y(angle: F64) -> F64 {
   angle_bottom - (angle_bottom - angle_top) * min(angle.abs(), steepest) / steepest
 }
 
-fn curve(flight: Flight, from: Int, to: Int, y_of: fn(Sample) -> F64) -> Text {
+fn curve(flight: Flight, stretch: Stretch, y_of: fn(Sample) -> F64) -> Text {
   last_step = flight.samples.size - 1
-  points(steps_between(from, to)
+  points(steps_along(stretch)
     .map(step => Vector { x: x_at(step, last_step), y: y_of(flight.samples[step]) }))
 }
 
@@ -66,7 +67,7 @@ pub view Chart(flight: Flight) {
     on.pointercancel={@is_held = false}
   >
     <Axes last_step={game.last_step} fastest={@fastest} limit={flight.airframe.limiting_angle}/>
-    <Curves flight={flight} fastest={@fastest} to={game.known_step}/>
+    <Curves flight={flight} fastest={@fastest} known={Stretch { first: 0, last: game.known_step }}/>
     <path class="cursor" d="M {@cursor.to_fixed(1)} {speed_top} V {angle_bottom}"/>
   </svg>
 }
@@ -98,26 +99,30 @@ view Level(y: F64, label: Str) {
   <text class="level" x={left - 6.0} y={y + 4.0}>{label}</text>
 }
 
-view Curves(flight: Flight, fastest: F64, to: Int) {
+view Curves(flight: Flight, fastest: F64, known: Stretch) {
   last_step = flight.samples.size - 1
 
-  <polyline class="speed" points={curve(flight, 0, to, it => speed_y(it.speed(), fastest))}/>
-  <polyline class="angle" points={curve(flight, 0, to, it => angle_y(it.wing_angle()))}/>
+  <polyline class="speed" points={curve(flight, known, it => speed_y(it.speed(), fastest))}/>
+  <polyline class="angle" points={curve(flight, known, it => angle_y(it.wing_angle()))}/>
   for index, note in game.known_notes key index {
+    stretch = note.stretch
     match note.topic {
       :stall => <rect
         class="stall-band"
-        x={x_at(note.first, last_step).to_fixed(1)}
+        x={x_at(stretch.first, last_step).to_fixed(1)}
         y={speed_top}
-        width={max(x_at(note.last, last_step) - x_at(note.first, last_step), 1.0).to_fixed(1)}
+        width={max(x_at(stretch.last, last_step) - x_at(stretch.first, last_step), 1.0).to_fixed(1)}
         height={angle_bottom - speed_top}
       />
       :slowdown(number) => {
-        speed = flight.samples[note.middle()].speed()
-        pin = Vector { x: x_at(note.middle(), last_step) + 8.0, y: speed_y(speed, fastest) - 15.0 }
+        speed = flight.samples[stretch.middle()].speed()
+        pin = Vector {
+          x: x_at(stretch.middle(), last_step) + 8.0,
+          y: speed_y(speed, fastest) - 15.0,
+        }
         <polyline
           class="slowing"
-          points={curve(flight, note.first, note.last, it => speed_y(it.speed(), fastest))}
+          points={curve(flight, stretch, it => speed_y(it.speed(), fastest))}
         />
         <g class="pin" transform={moved_to(pin)}><circle r="9"/><text y="4">"{number}"</text></g>
       }

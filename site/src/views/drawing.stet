@@ -1,5 +1,6 @@
 // Helpers for writing SVG.
 import ../rules/hall { hall_height }
+import ../rules/trace { Stretch }
 import ../rules/vector { Vector }
 
 // The hall is drawn in centimeters, with y running down from the roof.
@@ -14,6 +15,7 @@ pub fn points(corners: [Vector]) -> Text { corners.map(pair).join(" ") }
 pub fn moved_to(point: Vector) -> Text { "translate({pair(point)})" }
 
 // The steps of a flight to draw a line through. Every few are enough, but both ends are exact.
-pub fn steps_between(from: Int, to: Int) -> List<Int> {
-  List.filled_by((to - from).ceil_div(4), i => from + 4 * i) + [to]
+pub fn steps_along(stretch: Stretch) -> List<Int> {
+  Stretch { first, last } = stretch
+  List.filled_by((last - first).ceil_div(4), i => first + 4 * i) + [last]
 }

@@ -4,13 +4,17 @@ import ../hints
 import ../rules/flight { Flight }
 import ../rules/launch { stars }
 import ../rules/plane { Design, Shape }
-import ../rules/trace { stalls }
+import ../rules/trace { Stretch }
 import ../rules/vector { Vector }
-import ./drawing { in_hall, moved_to, points, steps_between }
+import ./drawing { in_hall, moved_to, points, steps_along }
 import ./paper_plane { PaperPlane }
 
-fn line(flight: Flight, from: Int, to: Int) -> Text {
-  points(steps_between(from, to).map(step => in_hall(flight.place(step))))
+fn line(flight: Flight, stretch: Stretch) -> Text {
+  points(steps_along(stretch).map(step => in_hall(flight.place(step))))
+}
+
+fn whole_line(flight: Flight) -> Text {
+  line(flight, Stretch { first: 0, last: flight.samples.size - 1 })
 }
 
 // A landing's stars hang above the plane, and clear of the walls.
@@ -24,10 +28,10 @@ pub view FlightPaths() {
     if index != game.shown_index { <OtherFlight flight={flight}/> }
   }
   if hints.preview is some(flight) {
-    <polyline class="preview" points={line(flight, 0, flight.samples.size - 1)}/>
+    <polyline class="preview" points={whole_line(flight)}/>
   }
   if game.flights.get(game.shown_index) is some(flight) {
-    <Trail flight={flight} to={min(game.known_step, flight.samples.size - 1)}/>
+    <Trail flight={flight} last={min(game.known_step, flight.samples.size - 1)}/>
     <FlyingPlane flight={flight} design={game.launches[game.shown_index].design}/>
     if game.step == game.last_step { <Ending flight={flight}/> }
   }
@@ -35,25 +39,26 @@ pub view FlightPaths() {
 
 view OtherFlight(flight: Flight) {
   <g class="other">
-    <polyline points={line(flight, 0, flight.samples.size - 1)}/>
+    <polyline points={whole_line(flight)}/>
     <circle transform={moved_to(in_hall(flight.end()))} r="5"/>
   </g>
 }
 
-view Trail(flight: Flight, to: Int) {
-  live marks = stalls(flight)
-  live trail = line(flight, 0, to)
+view Trail(flight: Flight, last: Int) {
+  live trail = line(flight, Stretch { first: 0, last })
 
   <polyline class="halo" points={@trail}/>
   <polyline class="trail" points={@trail}/>
   for index, note in game.known_notes key index {
     if note.topic is not :slowdown(_) { continue }
-    <polyline class="slowing" points={line(flight, note.first, note.last)}/>
+    <polyline class="slowing" points={line(flight, note.stretch)}/>
   }
-  for stall in @marks key stall.from {
-    if stall.from <= to {
-      <polyline class="stall" points={line(flight, stall.from, min(stall.to - 1, to))}/>
-    }
+
+  // A stall is drawn as it happens, before its note is known.
+  for index, note in game.shown_notes key index {
+    if note.topic is not :stall or note.stretch.first > last { continue }
+    so_far = Stretch { ..note.stretch, last: min(note.stretch.last, last) }
+    <polyline class="stall" points={line(flight, so_far)}/>
   }
 }
 

@@ -7,9 +7,10 @@ import ../rules/flight { Flight, Throw }
 import ../rules/launch { stars }
 import ../rules/layout { Area, Wish, arrange }
 import ../rules/notes { Note }
+import ../rules/trace { Stretch }
 import ../rules/vector { Vector }
 import ./aim { arrow_tip }
-import ./drawing { in_hall, moved_to, points, steps_between }
+import ./drawing { in_hall, moved_to, points, steps_along }
 import ./flight_path { stars_place }
 import ./lettering
 
@@ -19,16 +20,17 @@ type Topic = stall | slowdown(number: Int) | launch(number: Int)
 data Label { topic: Topic, anchor: Vector, from_step: Int }
 
 fn note_label(flight: Flight, note: Note) -> Label {
+  Stretch { first, last } = note.stretch
   match note.topic {
     :stall => {
-      steps = steps_between(note.first, note.last)
-      highest = steps.max_by(step => flight.place(step).y) else note.first
-      Label { topic: :stall, anchor: in_hall(flight.place(highest)), from_step: note.first }
+      steps = steps_along(note.stretch)
+      highest = steps.max_by(step => flight.place(step).y) else first
+      Label { topic: :stall, anchor: in_hall(flight.place(highest)), from_step: first }
     }
     :slowdown(number) => Label {
       topic: :slowdown(number),
-      anchor: in_hall(flight.place((2 * note.first + note.last) / 3)),
-      from_step: note.last,
+      anchor: in_hall(flight.place((2 * first + last) / 3)),
+      from_step: last,
     }
   }
 }
@@ -69,8 +71,7 @@ fn plane_area(position: Vector) -> Area { Area.around(in_hall(position), 50, 45)
 
 // A stall's red line, as a small area around each of its pieces.
 fn line_areas(flight: Flight, stall: Note) -> List<Area> {
-  dots = steps_between(stall.first, stall.last)
-    .map(step => Area.around(in_hall(flight.place(step)), 6, 6))
+  dots = steps_along(stall.stretch).map(step => Area.around(in_hall(flight.place(step)), 6, 6))
   List.filled_by(dots.size, i => dots[i].joined(dots[max(i - 1, 0)]))
 }
 

@@ -72,8 +72,8 @@ view NoteRow(note: Note) {
   <li>
     <button
       class="plain"
-      class.current={note.first <= game.step <= note.last}
-      on.click={game.scrub_to(note.middle())}
+      class.current={note.stretch.first <= game.step <= note.stretch.last}
+      on.click={game.scrub_to(note.stretch.middle())}
     >
       match note.topic {
         :slowdown(number) => <span class="mark">"{number}"</span>
