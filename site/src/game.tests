@@ -229,7 +229,7 @@ test "the page gives the verdict and the advice that the rules do, whatever was 
     throw_plane(tab, angle, speed)
     flight = thrown(:dart, angle, speed, bend: bend).flight(place)
     expect verdict_on(tab).ends_with(": {verdict(flight, place)}.")
-    expect advice_on(tab) == advice(flight, place)
+    expect advice_on(tab) == advice(flight, place).words
   }
 }
 

@@ -49,38 +49,39 @@ pub fn verdict(flight: Flight, challenge: Challenge) -> Text {
   }
 }
 
-pub fn advice(flight: Flight, challenge: Challenge) -> Str {
+pub table Advice  | words: Str {
+  perfect         | "It couldn't be shelved more neatly."
+  off_the_ribbon  | "Land nearer the ribbon for more stars."
+  hit_the_roof    | "Throw lower or more gently."
+  hit_the_banner  | "Throw lower, so that the plane passes under it."
+  shelf_is_behind | "A steep, hard throw with the tail well up carries a plane backward."
+  too_far         | "Too far. Throw more gently, or bend the tail up until the plane sheds some speed."
+  dives           | "This plane dives. Bend its tail up."
+  tipped_back     | "It went over backward. Throw lower."
+  nosed_over      | "It nosed over. Bend the tail up."
+  sank            | "It ran out of height. Throw harder, or fold a plane that sinks more slowly."
+  stalled         | "It stalled on the way. Throw lower, or flatten the tail a little."
+}
+
+pub fn advice(flight: Flight, challenge: Challenge) -> Advice {
   // Neither way of turning over is ever taken for the other, whose cure would make it worse.
   spec has_tipped_back = any sample in flight.samples { sample.pitch > pi / 2.0 }
-  claim if result == "It went over backward. Throw lower." { has_tipped_back }
-  claim if result == "It nosed over. Bend the tail up." { not has_tipped_back }
+  claim if result is :tipped_back { has_tipped_back }
+  claim if result is :nosed_over { not has_tipped_back }
 
-  if stars(flight, challenge) == 3 { return "It couldn't be shelved more neatly." }
-  if stars(flight, challenge) > 0 { return "Land nearer the ribbon for more stars." }
-  if flight.contact is some(:roof) { return "Throw lower or more gently." }
-  if flight.contact is some(:banner) { return "Throw lower, so that the plane passes under it." }
-  if is_shelf_behind(challenge) {
-    return "A steep, hard throw with the tail well up carries a plane backward."
-  }
-
-  if is_long(flight, challenge) {
-    return "Too far. Throw more gently, or bend the tail up until the plane sheds some speed."
-  }
-
-  if flight.airframe.habit() is :dives { return "This plane dives. Bend its tail up." }
+  if stars(flight, challenge) == 3 { return :perfect }
+  if stars(flight, challenge) > 0 { return :off_the_ribbon }
+  if flight.contact is some(:roof) { return :hit_the_roof }
+  if flight.contact is some(:banner) { return :hit_the_banner }
+  if is_shelf_behind(challenge) { return :shelf_is_behind }
+  if is_long(flight, challenge) { return :too_far }
+  if flight.airframe.habit() is :dives { return :dives }
 
   // The flight fell short, so a wall can only be the one behind the thrower.
   if flight.last().velocity.x < -1.0 or flight.contact is some(:wall) {
-    if flight.samples.any(sample => sample.pitch > pi / 2.0) {
-      return "It went over backward. Throw lower."
-    }
-
-    return "It nosed over. Bend the tail up."
+    if flight.samples.any(sample => sample.pitch > pi / 2.0) { return :tipped_back }
+    return :nosed_over
   }
 
-  if stalls(flight).is_empty() {
-    return "It ran out of height. Throw harder, or fold a plane that sinks more slowly."
-  }
-
-  "It stalled on the way. Throw lower, or flatten the tail a little."
+  if stalls(flight).is_empty() { :sank } else { :stalled }
 }

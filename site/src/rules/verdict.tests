@@ -7,7 +7,7 @@ expect [0.004, 0.5, 0.994, 0.996, 2.44].map(distance)
 
 fn words(challenge: Challenge, bend: Int, angle: Int, speed: Int) -> (Text, Text) {
   flight = thrown(:dart, angle, speed, bend: bend).flight(challenge)
-  (verdict(flight, challenge), advice(flight, challenge).cut('.').0)
+  (verdict(flight, challenge), advice(flight, challenge).words.cut('.').0)
 }
 
 // Poetry runs from 9.2 to 12.4 m, and is 1.9 m tall. These flights end at the x that's beside them.
@@ -55,22 +55,26 @@ test "a plane that loops back into the wall behind the thrower isn't told to thr
 const nosed_over = "It nosed over. Bend the tail up."
 const went_over_backward = "It went over backward. Throw lower."
 
+// The claims know these two by their cases, so this holds each case to its words.
+expect Advice.all.filter(it => it.words == nosed_over) == [:nosed_over]
+expect Advice.all.filter(it => it.words == went_over_backward) == [:tipped_back]
+
 test "a plane that curls under is told that it nosed over, and one that loops that it went over" {
   floor = folded([:tuck], 29, -7, 24, 0, 56).flight(:poetry)
   expect verdict(floor, :poetry) == "Came down on the floor, 5.0 m short of Poetry"
-  expect advice(floor, :poetry) == nosed_over
+  expect advice(floor, :poetry).words == nosed_over
 
   wall = folded([:hem, :tuck], 39, -10, 23, 56, 33).flight(:fables)
   expect verdict(wall, :fables) == "Hit the wall, 8.8 m away from Fables"
-  expect advice(wall, :fables) == nosed_over
+  expect advice(wall, :fables).words == nosed_over
 
-  expect advice(thrown(:dart, 80, 80).flight(:poetry), :poetry) == went_over_backward
+  expect advice(thrown(:dart, 80, 80).flight(:poetry), :poetry).words == went_over_backward
 }
 
 test "a plane that tumbles forward has nosed over, even if its nose comes round to straight up" {
   flight = folded([:hem, :hem, :tuck, :ears], 12, -10, 45, 42, 62).flight(:periodicals)
   expect flight.samples.any(sample => sample.pitch.to_degrees() < -270.0)
-  expect advice(flight, :periodicals) == nosed_over
+  expect advice(flight, :periodicals).words == nosed_over
 }
 
 // The claims tell a nose that came up and over from one that went down and round by its pitch.
@@ -85,7 +89,7 @@ test "only a plane that sank to the floor or a shelf is said to have run out of 
   for angle in -30..=80 by 5 {
     for speed in 20..=80 by 10 {
       flight = thrown(pattern, angle, speed).flight(challenge)
-      if advice(flight, challenge).contains("ran out of height") {
+      if advice(flight, challenge) is :sank {
         expect flight.contact is some(:floor | :shelf_top(_) | :shelf_side(_))
       }
     }

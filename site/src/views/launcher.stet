@@ -102,7 +102,7 @@ view Verdict() {
     </p>
     <p class="advice">
       if game.launches_left == 0 { "That's all five launches. " }
-      {advice(flight, game.challenge)}
+      {advice(flight, game.challenge).words}
     </p>
   } else {
     <p class="verdict">"Fold a plane, drag the arrow to aim, and launch."</p>
