@@ -113,8 +113,8 @@ Where the proofs stop:
   - the physics (`Throw.velocity`, `at_launch`, `after_step` and `Vector.toward`);
   - the wing's angle and the plane's speed (`Sample.wing_angle` and `Flight.speeds`);
   - the halls, and where their currents reach (`Current.reaches`);
-  - how a hint makes, ranks and scores a change, and which folds it may use (`Change.made_to`,
-    `Change.rank`, `stars_won` and `takes`).
+  - how a hint makes and ranks a change, and which folds it may use (`Change.made_to`,
+    `Change.rank` and `takes`).
 - The claims on handlers are at the top of site/src/app.stet, and cover any that are added later.
   The compiler checks who may call what, and the rest rely on Stet's experimental model of a page.
 - Anyone can clear or edit what their browser has saved.

@@ -31,10 +31,6 @@ pub fn Change.made_to(self, launch: Launch) -> Launch {
   }
 }
 
-fn stars_won(launch: Launch, challenge: Challenge) -> Int {
-  stars(launch.flight(challenge), challenge)
-}
-
 // Each fold's button can be pressed when its turn comes.
 spec fn can_be_folded(folds: [Fold]) -> Bool {
   every count in 0..folds.size { takes(folds[..count], folds[count]) }
@@ -53,11 +49,12 @@ spec fn is_setting(change: Change, kind: Kind) -> Bool {
 spec fn is_cure(change: Change, kind: Kind, launch: Launch, challenge: Challenge) -> Bool {
   is_setting(change, kind)
     and change.made_to(launch) != launch
-    and stars_won(change.made_to(launch), challenge) > 0
+    and stars(change.made_to(launch).flight(challenge), challenge) > 0
 }
 
 spec fn can_be_suggested(change: Change, kind: Kind, launch: Launch, challenge: Challenge) -> Bool {
-  is_cure(change, kind, launch, challenge) and stars_won(change.made_to(launch), challenge) < 3
+  is_cure(change, kind, launch, challenge)
+    and stars(change.made_to(launch).flight(challenge), challenge) < 3
 }
 
 // A suggestion wins one or two stars, and no smaller change of its kind does. What a line says when
@@ -152,7 +149,7 @@ fn smallest_change(kind: Kind, launch: Launch, challenge: Challenge) -> Answer {
 
     changed = change.made_to(launch)
     if changed == launch { continue }
-    won = stars_won(changed, challenge)
+    won = stars(changed.flight(challenge), challenge)
     if won == 3 { has_passed_over = true } else if won > 0 { return :suggests(change) }
   }
 

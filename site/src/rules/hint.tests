@@ -6,7 +6,7 @@ fn answers(launch: Launch, challenge: Challenge) -> List<Answer> {
 }
 
 fn stars_after(changes: [Change], launch: Launch, challenge: Challenge) -> List<Int> {
-  changes.map(change => stars_won(change.made_to(launch), challenge))
+  changes.map(change => stars(change.made_to(launch).flight(challenge), challenge))
 }
 
 test "at Fables, each of three misses gets its own changes, or none" {
@@ -25,7 +25,7 @@ test "a landing 20 cm from the ribbon is passed over, and one at 21 cm isn't" {
 
   miss = thrown(:glider, 12, 59)
   for angle in -16..=2 {
-    expect stars_won(thrown(:glider, angle, 59), :periodicals) == 3
+    expect stars(thrown(:glider, angle, 59).flight(:periodicals), :periodicals) == 3
   }
 
   expect centimeters_from_ribbon(thrown(:glider, -17, 59).flight(:periodicals), :periodicals) == -21
