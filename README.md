@@ -166,7 +166,7 @@ A notice then says so at the top of the window until the next launch, and the te
 - site/src/rules has the folding, the flight, the forecast, the trace, the logbook, the hints and the
   labels' layout, with no vars or views.
 - site/src/workbench.stet, game.stet, hints.stet and saved_logbook.stet have the state, and
-  site/src/views draws it. Each saved value needs a follower from other_tabs.stet, and gestures.stet
+  site/src/views draws it. other_tabs.stet keeps each saved value the same in every tab, and gestures.stet
   undoes what a scroll or a pinch did to a control.
 - Match a `Contact?` with `is`. In this version of Stet's browser build, `contact == some(:roof)` is
   true of any contact.

@@ -20,8 +20,7 @@ import ./views/trace_panel { TracePanel }
 import ./workbench
 
 // These cover every handler, including any that's added later. The page saves in just six places.
-// No claim knows what's written, so it's only tested that the stance and the bench keep off the
-// logbook's key, and that a tab only writes back what another has saved.
+// It's only tested that the stance and the bench keep off the logbook's key.
 claim never uses Storage.set except [
   saved_logbook.record,
   saved_logbook.start_over,
@@ -30,6 +29,11 @@ claim never uses Storage.set except [
   workbench.put,
   other_tabs.write_back,
 ]
+
+// The last of those is no way round the others, since it's only handed text that's saved already.
+claim before other_tabs.write_back(_, text) {
+  other_tabs.shared_value.stored_text returned some(text)
+}
 
 // Only the Launch button and its key can spend a launch, and only Start over gives any back. So
 // refolding, aiming, replaying and reusing all leave the logbook alone.

@@ -1,8 +1,7 @@
 // The challenge that's open, its launches, and the flight that's on show.
 import json { Json }
-import storage
 import ./gestures
-import ./other_tabs
+import ./other_tabs { shared_value }
 import ./rules/challenges { Challenge }
 import ./rules/flight { Flight, Throw, steps_a_second }
 import ./rules/launch { Launch, stars }
@@ -16,8 +15,7 @@ const playback_rate = 0.8
 data Stance { challenge: Challenge = :poetry, throw: Throw = Throw { angle: 45, speed: 40 } }
 Stance is Json
 
-live stance = storage.slot("stance", Stance {}, on.outside_change: show_latest())
-live follower = other_tabs.follower(@stance, "stance", on.outside_change: show_latest())
+live stance = shared_value("stance", Stance {}, on.outside_change: show_latest())
 
 pub live challenge = @stance.value.challenge
 pub live throw = @stance.value.throw
@@ -62,6 +60,7 @@ pub fn aim(next: Throw) {
   if not gestures.is_taken_over { set_stance(Stance { challenge: @challenge, throw: next }) }
 }
 
+// Every save of the stance comes through here, so that app.stet's claim can excuse this alone.
 fn set_stance(next: Stance) { @stance.set(next) }
 
 pub fn launch() {

@@ -1,8 +1,7 @@
 // The plane that's being folded. Nothing here knows about launches, so refolding is always free.
 import json { Json }
-import storage
 import ./gestures
-import ./other_tabs
+import ./other_tabs { shared_value }
 import ./rules/airframe { Airframe }
 import ./rules/paper { Fold, Paper }
 import ./rules/patterns { design_of }
@@ -13,9 +12,7 @@ data Bench { design: Design }
 Bench is Json
 
 live saved =
-  storage.slot("bench", Bench { design: design_of(:glider) }, on.outside_change: let_go())
-
-live follower = other_tabs.follower(@saved, "bench", on.outside_change: let_go())
+  shared_value("bench", Bench { design: design_of(:glider) }, on.outside_change: let_go())
 
 pub live design = @saved.value.design
 pub live shape = Shape.of(@design)
