@@ -6,9 +6,11 @@ import widgets/tooltips
 import ./game
 import ./hints
 import ./other_tabs
+import ./playback
 import ./rules/challenges { Challenge, briefing }
 import ./rules/logbook { Logbook }
 import ./saved_logbook
+import ./stance
 import ./views/atrium { Atrium }
 import ./views/bench { Bench }
 import ./views/help { Help, commands }
@@ -25,7 +27,7 @@ claim never uses Storage.set except [
   saved_logbook.record,
   saved_logbook.start_over,
   saved_logbook.ask_for_hint,
-  game.set_stance,
+  stance.save,
   workbench.put,
   other_tabs.write_back,
 ]
@@ -52,7 +54,7 @@ claim never uses workbench.put except [
 ]
 
 // No plane takes off unless the logbook has taken its launch.
-claim before game.take_off() { Logbook.record returned true }
+claim before playback.take_off() { Logbook.record returned true }
 
 view Page() {
   var is_help_open = false
@@ -120,8 +122,8 @@ view ChallengeTabs() {
     class="challenges"
     aria-label="Challenges"
     items={Challenge.all}
-    selected={game.challenge}
-    on.select={game.open(value)}
+    selected={stance.challenge}
+    on.select={stance.open(value)}
   >
     view label(challenge) {
       <span>{challenge.target().name}</span>
@@ -145,10 +147,10 @@ view Briefing() {
   <header class="briefing">
     <hgroup>
       <h2>
-        "Land on {game.challenge.target().name} "
-        <small>"{game.challenge.time} · {game.challenge.title}"</small>
+        "Land on {stance.challenge.target().name} "
+        <small>"{stance.challenge.time} · {stance.challenge.title}"</small>
       </h2>
-      <p>{briefing(game.challenge)}</p>
+      <p>{briefing(stance.challenge)}</p>
     </hgroup>
     <LaunchCount/>
   </header>

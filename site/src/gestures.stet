@@ -1,8 +1,8 @@
 // A finger moves a slider, the clip or the arrow before anyone can tell that it came down to scroll
 // or to pinch. Once that's plain, the plane and the aim go back to what the touch found.
 import browser
-import ./game
 import ./rules/flight { Throw }
+import ./stance
 import ./workbench
 
 // Whether the touch has turned out to be a scroll or a pinch. From then until the last finger
@@ -28,7 +28,7 @@ task listen {
 
 fn begin() {
   @is_taken_over = false
-  @throw_before = game.throw
+  @throw_before = stance.throw
   workbench.begin_gesture()
 }
 
@@ -38,7 +38,7 @@ fn end() {
 }
 
 fn take_over() {
-  if @throw_before.take() is some(throw) and throw != game.throw { game.aim(throw) }
+  if @throw_before.take() is some(throw) and throw != stance.throw { stance.aim(throw) }
   workbench.cancel_gesture()
   @is_taken_over = true
 }

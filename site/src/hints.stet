@@ -1,23 +1,26 @@
 // The offer of a hint, and the hint that's on show.
 import ./game
+import ./playback
 import ./rules/challenges { Challenge }
 import ./rules/hint { Hint }
 import ./rules/launch { Launch }
 import ./saved_logbook
+import ./stance
 import ./workbench
 
-pub live is_offered =
-  3 <= game.launches.size <= 4 and not game.is_airborne and game.scores[Int(game.challenge)] == 0
+pub live is_offered = 3 <= game.launches.size <= 4
+  and not playback.is_airborne
+  and game.scores[Int(stance.challenge)] == 0
 
 // A hint lasts until any of these changes. Its request is dropped if it couldn't be saved before
 // another tab saved the logbook.
 data Occasion { challenge: Challenge, launches: List<Launch>, shown_index: Int, is_requested: Bool }
 
 live occasion = Occasion {
-  challenge: game.challenge,
+  challenge: stance.challenge,
   launches: game.launches,
   shown_index: game.shown_index,
-  is_requested: saved_logbook.value.is_helped(game.challenge, game.launches.size),
+  is_requested: saved_logbook.value.is_helped(stance.challenge, game.launches.size),
 }
 
 var given: (Occasion, Hint)? = none
@@ -29,10 +32,10 @@ pub live shown = if @given is some((asked_on, hint)) and asked_on == @occasion {
 }
 
 // The flight of the suggestion that the bench and the aim match, if there is one.
-live ready = Launch { design: workbench.design, throw: game.throw }
+live ready = Launch { design: workbench.design, throw: stance.throw }
 
 pub live preview = if @shown is some(hint) and hint.suggestions().has(@ready) {
-  some(@ready.flight(game.challenge))
+  some(@ready.flight(stance.challenge))
 } else {
   none
 }
@@ -46,10 +49,10 @@ task forget {
 
 pub fn ask() {
   // The request is logged first, so that no hint is seen without it.
-  if @is_offered and saved_logbook.ask_for_hint(game.challenge, copy game.launches) { give() }
+  if @is_offered and saved_logbook.ask_for_hint(stance.challenge, copy game.launches) { give() }
 }
 
 fn give() {
-  @given = (@occasion, Hint.of(game.launches[game.shown_index], game.challenge))
+  @given = (@occasion, Hint.of(game.launches[game.shown_index], stance.challenge))
   Window.scroll_into_view("hint")
 }

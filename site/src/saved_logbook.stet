@@ -1,12 +1,12 @@
 // The logbook that's kept in the browser. The three public functions are the only ways to change
 // it, and app.stet's claims say who may call them.
-import ./game
 import ./other_tabs { shared_value }
+import ./playback
 import ./rules/challenges { Challenge }
 import ./rules/launch { Launch }
 import ./rules/logbook { Logbook }
 
-live saved = shared_value("logbook", Logbook(), on.outside_change: game.show_latest())
+live saved = shared_value("logbook", Logbook(), on.outside_change: playback.show_latest())
 
 pub live value = @saved.value
 pub live is_unreadable = @saved.is_unreadable

@@ -116,6 +116,8 @@ pub proof fn is_clear_until_its_last_move(flight: Flight, step: Int) {
 
 pub fn Flight.speeds(self) -> List<F64> { @samples.map(sample => sample.speed()) }
 
+pub fn Flight.last_step(self) -> Int { @samples.size - 1 }
+
 pub fn Flight.last(self) -> Sample { @samples[@samples.size - 1] }
 
 // Where the plane stopped, which is at its first touch, partway through its last move.

@@ -1,7 +1,7 @@
 // The plane in the thrower's hand, and the arrow that's dragged to aim it.
-import ../game
 import ../rules/flight { Throw }
 import ../rules/vector { Vector }
+import ../stance
 import ../workbench
 import ./drawing { in_hall, moved_to }
 import ./paper_plane { PaperPlane }
@@ -21,7 +21,7 @@ pub fn throw_toward(hand: Vector, point: Vector) -> Throw {
 }
 
 pub view Aim(hand: Vector) {
-  throw = game.throw
+  throw = stance.throw
   length = throw.velocity().length() * arrow_seconds * 100.0
 
   <g class="aim" transform="{moved_to(in_hall(hand))} rotate({-throw.angle})">

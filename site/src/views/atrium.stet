@@ -4,6 +4,7 @@ import ../gestures
 import ../rules/challenges { Challenge }
 import ../rules/hall { hall_height, hall_width }
 import ../rules/vector { Vector }
+import ../stance
 import ./aim { Aim, arrow_tip, throw_toward }
 import ./air { Fixture, Stream }
 import ./backdrop { Backdrop, Shell }
@@ -26,23 +27,23 @@ fn pointed_at(event: PointerEvent) -> Vector {
 
 pub view Atrium() {
   var is_held = false
-  live hand = game.challenge.hall().hand
+  live hand = stance.challenge.hall().hand
 
   fn grab(event: PointerEvent) {
-    meters = (pointed_at(event) - arrow_tip(@hand, game.throw)).length()
+    meters = (pointed_at(event) - arrow_tip(@hand, stance.throw)).length()
     is_near = meters * 100.0 * event.width / width <= grip
     if is_near and event.button == 0 and game.can_launch { @is_held = true }
   }
 
   fn drag(event: PointerEvent) {
-    if @is_held and game.can_launch { game.aim(throw_toward(@hand, pointed_at(event))) }
+    if @is_held and game.can_launch { stance.aim(throw_toward(@hand, pointed_at(event))) }
   }
 
   // A finger that holds the arrow mustn't scroll. A `touch-action` on the handle wouldn't do, since
   // Chromium ignores one on a shape inside an svg.
   <svg
     id="atrium"
-    class="atrium {game.challenge.light}"
+    class="atrium {stance.challenge.light}"
     viewBox="{-margin} {-margin} {width} {756 + lettering.extra_depth}"
     font-size={lettering.size}
     role="img"
@@ -54,7 +55,7 @@ pub view Atrium() {
     on.pointercancel={@is_held = false}
   >
     <Backdrop/>
-    <Setting challenge={game.challenge}/>
+    <Setting challenge={stance.challenge}/>
     <Shell/>
     <FlightPaths/>
     if game.can_launch { <Aim hand={@hand}/> }

@@ -1,6 +1,7 @@
 // A flight's speed and its wing's angle, against time. Dragging across it moves the plane in the
 // hall.
 import ../game
+import ../playback
 import ../rules/flight { Flight, Sample, steps_a_second }
 import ../rules/trace { Stretch }
 import ../rules/vector { Vector }
@@ -38,14 +39,14 @@ fn angle_y(angle: F64) -> F64 {
 }
 
 fn curve(flight: Flight, stretch: Stretch, y_of: fn(Sample) -> F64) -> Text {
-  last_step = flight.samples.size - 1
+  last_step = flight.last_step()
   points(steps_along(stretch)
     .map(step => Vector { x: x_at(step, last_step), y: y_of(flight.samples[step]) }))
 }
 
 fn scrub(event: PointerEvent) {
   share = (event.x / event.width * width - left) / (right - left)
-  game.scrub_to((share * F64(game.last_step)).round().to_int_clamped(0, game.last_step))
+  playback.scrub_to((share * F64(game.last_step)).round().to_int_clamped(0, game.last_step))
 }
 
 pub view Chart(flight: Flight) {
@@ -100,7 +101,7 @@ view Level(y: F64, label: Str) {
 }
 
 view Curves(flight: Flight, fastest: F64, known: Stretch) {
-  last_step = flight.samples.size - 1
+  last_step = flight.last_step()
 
   <polyline class="speed" points={curve(flight, known, it => speed_y(it.speed(), fastest))}/>
   <polyline class="angle" points={curve(flight, known, it => angle_y(it.wing_angle()))}/>

@@ -6,6 +6,7 @@ import ../rules/launch { stars }
 import ../rules/plane { Design, Shape }
 import ../rules/trace { Stretch }
 import ../rules/vector { Vector }
+import ../stance
 import ./drawing { in_hall, moved_to, points, steps_along }
 import ./paper_plane { PaperPlane }
 
@@ -14,7 +15,7 @@ fn line(flight: Flight, stretch: Stretch) -> Text {
 }
 
 fn whole_line(flight: Flight) -> Text {
-  line(flight, Stretch { first: 0, last: flight.samples.size - 1 })
+  line(flight, Stretch { first: 0, last: flight.last_step() })
 }
 
 // A landing's stars hang above the plane, and clear of the walls.
@@ -31,7 +32,7 @@ pub view FlightPaths() {
     <polyline class="preview" points={whole_line(flight)}/>
   }
   if game.flights.get(game.shown_index) is some(flight) {
-    <Trail flight={flight} last={min(game.known_step, flight.samples.size - 1)}/>
+    <Trail flight={flight} last={min(game.known_step, flight.last_step())}/>
     <FlyingPlane flight={flight} design={game.launches[game.shown_index].design}/>
     if game.step == game.last_step { <Ending flight={flight}/> }
   }
@@ -64,7 +65,7 @@ view Trail(flight: Flight, last: Int) {
 
 // A landing throws up its stars, and a collision leaves a mark.
 view Ending(flight: Flight) {
-  won = stars(flight, game.challenge)
+  won = stars(flight, stance.challenge)
 
   if won > 0 {
     <g transform={moved_to(stars_place(flight))}>
@@ -85,7 +86,7 @@ view Ending(flight: Flight) {
 
 view FlyingPlane(flight: Flight, design: Design) {
   live shape = Shape.of(design)
-  live step = min(game.step, flight.samples.size - 1)
+  live step = min(game.step, flight.last_step())
 
   // A plane that has come down on something lies flat on it.
   live is_resting = game.step == game.last_step and flight.contact is some(:floor | :shelf_top(_))

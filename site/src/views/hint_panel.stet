@@ -4,6 +4,7 @@ import ../game
 import ../hints
 import ../rules/hint { Change, Hint, Kind }
 import ../rules/launch { Launch }
+import ../stance
 import ./words { bend_words, clip_words, fold_words, speed_words, throw_words, trim_words }
 
 pub view HintButton() {
@@ -35,7 +36,7 @@ pub view HintPanel() {
 }
 
 view Lines(hint: Hint) {
-  shelf = game.challenge.target().name
+  shelf = stance.challenge.target().name
 
   <section class="hint" aria-label="Hint">
     <h3>

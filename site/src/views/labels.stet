@@ -9,6 +9,7 @@ import ../rules/layout { Area, Wish, arrange }
 import ../rules/notes { Note }
 import ../rules/trace { Stretch }
 import ../rules/vector { Vector }
+import ../stance
 import ./aim { arrow_tip }
 import ./drawing { in_hall, moved_to, points, steps_along }
 import ./flight_path { stars_place }
@@ -97,11 +98,11 @@ fn handle_area(hand: Vector, throw: Throw) -> Area {
 pub view Labels(flight: Flight) {
   live labels = game.shown_notes.map(note => note_label(flight, note))
     + launch_labels(game.flights, game.shown_index)
-  live fixed = obstacles(flight, game.shown_notes, game.challenge)
+  live fixed = obstacles(flight, game.shown_notes, stance.challenge)
 
   // The handle is hidden during a flight, but its place is kept for it.
   live handle: List<Area> = if game.launches_left > 0 {
-    [handle_area(flight.hall.hand, game.throw)]
+    [handle_area(flight.hall.hand, stance.throw)]
   } else {
     []
   }

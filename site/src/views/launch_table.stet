@@ -2,9 +2,11 @@
 import fields
 import extra/data_table
 import ../game
+import ../playback
 import ../rules/launch { stars }
 import ../rules/verdict { verdict }
 import ../saved_logbook
+import ../stance
 import ./rating { Stars }
 import ./words { fold_words, throw_words, trim_words }
 
@@ -22,7 +24,7 @@ Entry is fields.Fields
 
 // A launch that's still in the air has no entry yet.
 fn entries() -> List<Entry> {
-  count = game.launches.size - (if game.is_airborne { 1 } else { 0 })
+  count = game.launches.size - (if playback.is_airborne { 1 } else { 0 })
   List.filled_by(max(count, 0), index => {
     (launch, flight) = (game.launches[index], game.flights[index])
     design = launch.design
@@ -31,9 +33,9 @@ fn entries() -> List<Entry> {
       folds: fold_words(design),
       trim: trim_words(design),
       throw: throw_words(launch.throw),
-      result: verdict(flight, game.challenge),
-      won: stars(flight, game.challenge),
-      is_helped: saved_logbook.value.is_helped(game.challenge, index),
+      result: verdict(flight, stance.challenge),
+      won: stars(flight, stance.challenge),
+      is_helped: saved_logbook.value.is_helped(stance.challenge, index),
     }
   })
 }
@@ -76,8 +78,8 @@ view Actions(number: Int) {
       class="small"
       aria-label="Trace launch {number}"
       aria-pressed={game.shown_index == number - 1}
-      disabled={game.is_airborne}
-      on.click={game.show(number - 1)}
+      disabled={playback.is_airborne}
+      on.click={playback.show(number - 1)}
     >
       "Trace"
     </button>

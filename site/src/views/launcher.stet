@@ -3,10 +3,12 @@ import icons { Icon }
 import widgets/dialog
 import ../game
 import ../hints
+import ../playback
 import ../rules/flight { Throw }
 import ../rules/launch { stars }
 import ../rules/logbook { launches_allowed }
 import ../rules/verdict { advice, verdict }
+import ../stance
 import ./hint_panel { HintButton }
 import ./slider { Slider }
 import ./rating { Stars }
@@ -24,7 +26,7 @@ pub view LaunchCount() {
 action ask_to_start_over() {
   skip if running
 
-  (challenge, launches) = (game.challenge, copy game.launches)
+  (challenge, launches) = (stance.challenge, copy game.launches)
   if game.scores[Int(challenge)] > 0 {
     is_sure = await dialog.confirm(
       "Give up your stars on {challenge.target().name}?",
@@ -39,7 +41,7 @@ action ask_to_start_over() {
 }
 
 pub view Launcher() {
-  throw = game.throw
+  throw = stance.throw
 
   <div class="launcher">
     <Slider
@@ -48,7 +50,7 @@ pub view Launcher() {
       least={-30}
       most={80}
       amount={throw.angle}
-      on.slide={game.aim(Throw { ..game.throw, angle: value })}
+      on.slide={stance.aim(Throw { ..stance.throw, angle: value })}
     />
     <Slider
       label="Speed"
@@ -56,7 +58,7 @@ pub view Launcher() {
       least={20}
       most={80}
       amount={throw.speed}
-      on.slide={game.aim(Throw { ..game.throw, speed: value })}
+      on.slide={stance.aim(Throw { ..stance.throw, speed: value })}
     />
     <LaunchButton/>
   </div>
@@ -82,27 +84,27 @@ pub view Outcome() {
   <div class="outcome">
     <div role="status"><Verdict/></div>
     if hints.is_offered { <HintButton/> }
-    if not game.is_airborne {
+    if not playback.is_airborne {
       if game.launches_left == 0 { <StartOverButton/> }
-      if game.scores[Int(game.challenge)] > 0 and game.challenge.next() is some(next) {
-        <button on.click={game.open(next)}>"Next shelf"<Icon name={icons.arrow_right}/></button>
+      if game.scores[Int(stance.challenge)] > 0 and stance.challenge.next() is some(next) {
+        <button on.click={stance.open(next)}>"Next shelf"<Icon name={icons.arrow_right}/></button>
       }
     }
   </div>
 }
 
 view Verdict() {
-  if game.is_airborne {
+  if playback.is_airborne {
     <p class="verdict">"Launch {game.launches.size} is in the air…"</p>
   } else if game.flights.get(game.shown_index) is some(flight) {
-    won = stars(flight, game.challenge)
+    won = stars(flight, stance.challenge)
     <p class="verdict">
-      <span>"Launch {game.shown_index + 1}: {verdict(flight, game.challenge)}."</span>
+      <span>"Launch {game.shown_index + 1}: {verdict(flight, stance.challenge)}."</span>
       if won > 0 { " " <Stars count={won}/> }
     </p>
     <p class="advice">
       if game.launches_left == 0 { "That's all five launches. " }
-      {advice(flight, game.challenge).words}
+      {advice(flight, stance.challenge).words}
     </p>
   } else {
     <p class="verdict">"Fold a plane, drag the arrow to aim, and launch."</p>

@@ -1,6 +1,7 @@
 // Explains the flight that's on show.
 import icons { Icon }
 import ../game
+import ../playback
 import ../rules/flight { Flight, seconds_at }
 import ../rules/notes { Note }
 import ./chart { Chart }
@@ -13,7 +14,7 @@ pub view TracePanel() {
         "Flight trace " if game.shown_index >= 0 { <small>"Launch {game.shown_index + 1}"</small> }
       </h2>
       if game.shown_index >= 0 {
-        <button class="small" disabled={game.is_airborne} on.click={game.replay()}>
+        <button class="small" disabled={playback.is_airborne} on.click={game.replay()}>
           <Icon name={icons.play}/>"Replay"
         </button>
       }
@@ -39,14 +40,14 @@ view Scrubber(flight: Flight) {
   sample = flight.samples.get(game.step) else return
   angle = sample.wing_angle()
 
-  <fieldset disabled={game.is_airborne}>
+  <fieldset disabled={playback.is_airborne}>
     <Slider
       label="Time"
       reading="{seconds_at(game.step).to_fixed(2)} s"
       least={0}
       most={game.last_step}
       amount={game.step}
-      on.slide={game.scrub_to(value)}
+      on.slide={playback.scrub_to(value)}
     />
   </fieldset>
   <p class="readout">
@@ -73,7 +74,7 @@ view NoteRow(note: Note) {
     <button
       class="plain"
       class.current={note.stretch.first <= game.step <= note.stretch.last}
-      on.click={game.scrub_to(note.stretch.middle())}
+      on.click={playback.scrub_to(note.stretch.middle())}
     >
       match note.topic {
         :slowdown(number) => <span class="mark">"{number}"</span>
