@@ -5,11 +5,13 @@ import widgets/tabs
 import widgets/tooltips
 import ./game
 import ./hints
+import ./on_show
 import ./other_tabs
 import ./playback
 import ./rules/challenges { Challenge, briefing }
 import ./rules/logbook { Logbook }
 import ./saved_logbook
+import ./scores
 import ./stance
 import ./views/atrium { Atrium }
 import ./views/bench { Bench }
@@ -67,7 +69,7 @@ view Page() {
     if event.repeat { return }
     match shortcut {
       :launch => launch_by_key()
-      :replay => game.replay()
+      :replay => on_show.replay()
       :help => @is_help_open = true
     }
   }
@@ -127,18 +129,19 @@ view ChallengeTabs() {
   >
     view label(challenge) {
       <span>{challenge.target().name}</span>
-      <Stars count={game.scores[Int(challenge)]}/>
+      <Stars count={scores.at(challenge)}/>
     }
   </tabs.Tabs>
 }
 
 view Finale() {
-  if game.scores.all(score => score > 0) {
+  if scores.is_every_challenge_won {
+    shelves = Challenge.all.size
     unaided = Challenge.all.count(each => saved_logbook.value.is_won_without_help(each))
     <p class="finale">
       <b>"There's a plane on every shelf. "</b>
-      "You have {game.scores.sum()} of the {3 * game.scores.size} stars, and the librarian will have questions. "
-      "{unaided} of the {game.scores.size} shelves {if unaided == 1 { "was" } else { "were" }} won without help."
+      "You have {scores.total} of the {3 * shelves} stars, and the librarian will have questions. "
+      "{unaided} of the {shelves} shelves {if unaided == 1 { "was" } else { "were" }} won without help."
     </p>
   }
 }

@@ -1,37 +1,34 @@
-// The open challenge's launches, and the flight that's on show.
+// The open challenge's launches, and what the player can do about them.
 import ./playback
 import ./rules/challenges { Challenge }
+import ./rules/flight { Flight }
 import ./rules/launch { Launch, stars }
-import ./rules/notes { notes }
 import ./saved_logbook
 import ./stance
 import ./workbench
+
+// A launch that has been made at the open challenge, and what came of it.
+pub data Attempt { key index: Int, launch: Launch, flight: Flight, stars: Int }
+
+// The page counts launches from 1.
+pub fn Attempt.number(self) -> Int { @index + 1 }
 
 pub live launches = saved_logbook.value.launches(stance.challenge)
 pub live launches_left = saved_logbook.value.launches_left(stance.challenge)
 pub live can_launch = @launches_left > 0 and not playback.is_airborne
 
-pub live flights = @launches.map(launch => launch.flight(stance.challenge))
-pub live shown_index = playback.chosen_index else (@launches.size - 1)
-pub live last_step = (@flights.get(@shown_index)?.samples.size else 1) - 1
-pub live step = min(playback.chosen_step else @last_step, @last_step)
-
-// While a flight plays, its trace only goes as far as the plane has.
-pub live known_step = if playback.is_playing { @step } else { @last_step }
-pub live shown_notes = @flights.get(@shown_index).map(notes) else []
-pub live known_notes = @shown_notes.filter(note => note.stretch.last <= @known_step)
-
-// Each challenge's best result among its launches that have come down.
-pub live scores = Challenge.all.map(each => {
-  all = saved_logbook.value.launches(each)
-  count = if playback.is_airborne and each == stance.challenge {
-    max(all.size - 1, 0)
-  } else {
-    all.size
-  }
-
-  all[..count].map(launch => stars(launch.flight(each), each)).max() else 0
+pub live attempts = List.filled_by(@launches.size, index => {
+  launch = @launches[index]
+  flight = launch.flight(stance.challenge)
+  Attempt { index, launch, stars: stars(flight, stance.challenge), flight }
 })
+
+// A challenge's launches, but for one that's still in the air.
+pub fn launches_down(challenge: Challenge) -> List<Launch> {
+  all = saved_logbook.value.launches(challenge)
+  is_one_up = playback.is_airborne and challenge == stance.challenge
+  all[..if is_one_up { max(all.size - 1, 0) } else { all.size }]
+}
 
 pub fn launch() {
   claim if old @can_launch { saved_logbook.record called }
@@ -42,7 +39,9 @@ pub fn launch() {
   playback.show_latest()
 
   // Another tab may have used the last launch, before this one heard of it.
-  if is_logged { playback.take_off(@last_step) }
+  if is_logged {
+    playback.take_off(@attempts[@attempts.size - 1].flight.last_step())
+  }
 }
 
 pub fn start_over(finished: Challenge, given_up: [Launch]) {
@@ -59,8 +58,4 @@ pub fn reuse(index: Int) {
 pub fn set_up(next: Launch) {
   workbench.replace(next.design)
   stance.aim(next.throw)
-}
-
-pub fn replay() {
-  if not @launches.is_empty() { playback.replay(@last_step) }
 }

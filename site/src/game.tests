@@ -219,11 +219,11 @@ test "a tab with no stars to ask about doesn't erase those that it hasn't heard 
 test "the page gives the verdict and the advice that the rules do, whatever was hit" {
   tab = open_game()
   tab.click("Dart")
-  attempts: List<(Challenge, Int, Int, Int)> = [
+  throws: List<(Challenge, Int, Int, Int)> = [
     (:poetry, 24, 80, 40), (:poetry, 0, 0, 40), (:fables, 0, 80, 80), (:fables, 24, 0, 40),
     (:astronomy, 24, 0, 40),
   ]
-  for (place, bend, angle, speed) in attempts {
+  for (place, bend, angle, speed) in throws {
     open_challenge(tab, place.target().name)
     tab.type("Tail", "{bend}")
     throw_plane(tab, angle, speed)

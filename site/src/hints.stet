@@ -1,25 +1,31 @@
 // The offer of a hint, and the hint that's on show.
 import ./game
+import ./on_show
 import ./playback
 import ./rules/challenges { Challenge }
 import ./rules/hint { Hint }
 import ./rules/launch { Launch }
 import ./saved_logbook
+import ./scores
 import ./stance
 import ./workbench
 
-pub live is_offered = 3 <= game.launches.size <= 4
-  and not playback.is_airborne
-  and game.scores[Int(stance.challenge)] == 0
+pub live is_offered =
+  3 <= game.launches.size <= 4 and not playback.is_airborne and not scores.is_open_challenge_won
 
 // A hint lasts until any of these changes. Its request is dropped if it couldn't be saved before
 // another tab saved the logbook.
-data Occasion { challenge: Challenge, launches: List<Launch>, shown_index: Int, is_requested: Bool }
+data Occasion {
+  challenge: Challenge,
+  launches: List<Launch>,
+  shown_index: Int?,
+  is_requested: Bool,
+}
 
 live occasion = Occasion {
   challenge: stance.challenge,
   launches: game.launches,
-  shown_index: game.shown_index,
+  shown_index: on_show.attempt?.index,
   is_requested: saved_logbook.value.is_helped(stance.challenge, game.launches.size),
 }
 
@@ -53,6 +59,7 @@ pub fn ask() {
 }
 
 fn give() {
-  @given = (@occasion, Hint.of(game.launches[game.shown_index], stance.challenge))
+  attempt = on_show.attempt else panic("a hint is only given about a launch")
+  @given = (@occasion, Hint.of(attempt.launch, stance.challenge))
   Window.scroll_into_view("hint")
 }

@@ -1,6 +1,7 @@
 // The picture of the hall.
 import ../game
 import ../gestures
+import ../on_show
 import ../rules/challenges { Challenge }
 import ../rules/hall { hall_height, hall_width }
 import ../rules/vector { Vector }
@@ -59,7 +60,7 @@ pub view Atrium() {
     <Shell/>
     <FlightPaths/>
     if game.can_launch { <Aim hand={@hand}/> }
-    if game.flights.get(game.shown_index) is some(flight) { <Labels flight={flight}/> }
+    if on_show.attempt is some(attempt) { <Labels attempt={attempt}/> }
   </svg>
 }
 

@@ -1,6 +1,6 @@
 // A flight's speed and its wing's angle, against time. Dragging across it moves the plane in the
 // hall.
-import ../game
+import ../on_show
 import ../playback
 import ../rules/flight { Flight, Sample, steps_a_second }
 import ../rules/trace { Stretch }
@@ -46,13 +46,13 @@ fn curve(flight: Flight, stretch: Stretch, y_of: fn(Sample) -> F64) -> Text {
 
 fn scrub(event: PointerEvent) {
   share = (event.x / event.width * width - left) / (right - left)
-  playback.scrub_to((share * F64(game.last_step)).round().to_int_clamped(0, game.last_step))
+  playback.scrub_to((share * F64(on_show.last_step)).round().to_int_clamped(0, on_show.last_step))
 }
 
 pub view Chart(flight: Flight) {
   var is_held = false
   live fastest = fastest_level(flight)
-  live cursor = x_at(game.step, game.last_step)
+  live cursor = x_at(on_show.step, on_show.last_step)
 
   <svg
     class="chart"
@@ -67,8 +67,12 @@ pub view Chart(flight: Flight) {
     on.pointerup={@is_held = false}
     on.pointercancel={@is_held = false}
   >
-    <Axes last_step={game.last_step} fastest={@fastest} limit={flight.airframe.limiting_angle}/>
-    <Curves flight={flight} fastest={@fastest} known={Stretch { first: 0, last: game.known_step }}/>
+    <Axes last_step={on_show.last_step} fastest={@fastest} limit={flight.airframe.limiting_angle}/>
+    <Curves
+      flight={flight}
+      fastest={@fastest}
+      known={Stretch { first: 0, last: on_show.known_step }}
+    />
     <path class="cursor" d="M {@cursor.to_fixed(1)} {speed_top} V {angle_bottom}"/>
   </svg>
 }
@@ -105,7 +109,7 @@ view Curves(flight: Flight, fastest: F64, known: Stretch) {
 
   <polyline class="speed" points={curve(flight, known, it => speed_y(it.speed(), fastest))}/>
   <polyline class="angle" points={curve(flight, known, it => angle_y(it.wing_angle()))}/>
-  for index, note in game.known_notes key index {
+  for index, note in on_show.known_notes key index {
     stretch = note.stretch
     match note.topic {
       :stall => <rect

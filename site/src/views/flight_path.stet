@@ -1,12 +1,11 @@
 // The flights, as they're drawn in the hall.
 import ../game
 import ../hints
+import ../on_show
 import ../rules/flight { Flight }
-import ../rules/launch { stars }
 import ../rules/plane { Design, Shape }
 import ../rules/trace { Stretch }
 import ../rules/vector { Vector }
-import ../stance
 import ./drawing { in_hall, moved_to, points, steps_along }
 import ./paper_plane { PaperPlane }
 
@@ -25,16 +24,17 @@ pub fn stars_place(flight: Flight) -> Vector {
 }
 
 pub view FlightPaths() {
-  for index, flight in game.flights key index {
-    if index != game.shown_index { <OtherFlight flight={flight}/> }
+  for attempt in game.attempts {
+    if not on_show.has_index(attempt.index) { <OtherFlight flight={attempt.flight}/> }
   }
   if hints.preview is some(flight) {
     <polyline class="preview" points={whole_line(flight)}/>
   }
-  if game.flights.get(game.shown_index) is some(flight) {
-    <Trail flight={flight} last={min(game.known_step, flight.last_step())}/>
-    <FlyingPlane flight={flight} design={game.launches[game.shown_index].design}/>
-    if game.step == game.last_step { <Ending flight={flight}/> }
+  if on_show.attempt is some(attempt) {
+    flight = attempt.flight
+    <Trail flight={flight} last={min(on_show.known_step, flight.last_step())}/>
+    <FlyingPlane flight={flight} design={attempt.launch.design}/>
+    if on_show.step == on_show.last_step { <Ending flight={flight} won={attempt.stars}/> }
   }
 }
 
@@ -50,13 +50,13 @@ view Trail(flight: Flight, last: Int) {
 
   <polyline class="halo" points={@trail}/>
   <polyline class="trail" points={@trail}/>
-  for index, note in game.known_notes key index {
+  for index, note in on_show.known_notes key index {
     if note.topic is not :slowdown(_) { continue }
     <polyline class="slowing" points={line(flight, note.stretch)}/>
   }
 
   // A stall is drawn as it happens, before its note is known.
-  for index, note in game.shown_notes key index {
+  for index, note in on_show.all_notes key index {
     if note.topic is not :stall or note.stretch.first > last { continue }
     so_far = Stretch { ..note.stretch, last: min(note.stretch.last, last) }
     <polyline class="stall" points={line(flight, so_far)}/>
@@ -64,9 +64,7 @@ view Trail(flight: Flight, last: Int) {
 }
 
 // A landing throws up its stars, and a collision leaves a mark.
-view Ending(flight: Flight) {
-  won = stars(flight, stance.challenge)
-
+view Ending(flight: Flight, won: Int) {
   if won > 0 {
     <g transform={moved_to(stars_place(flight))}>
       for star in 0..won {
@@ -86,10 +84,11 @@ view Ending(flight: Flight) {
 
 view FlyingPlane(flight: Flight, design: Design) {
   live shape = Shape.of(design)
-  live step = min(game.step, flight.last_step())
+  live step = min(on_show.step, flight.last_step())
 
   // A plane that has come down on something lies flat on it.
-  live is_resting = game.step == game.last_step and flight.contact is some(:floor | :shelf_top(_))
+  live is_resting =
+    on_show.step == on_show.last_step and flight.contact is some(:floor | :shelf_top(_))
 
   <g class="flying">
     <PaperPlane

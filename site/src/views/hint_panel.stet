@@ -2,6 +2,7 @@
 import icons { Icon }
 import ../game
 import ../hints
+import ../on_show
 import ../rules/hint { Change, Hint, Kind }
 import ../rules/launch { Launch }
 import ../stance
@@ -31,16 +32,18 @@ fn change_words(change: Change, changed: Launch) -> Text {
 
 pub view HintPanel() {
   <div id="hint" aria-live="polite">
-    if hints.shown is some(hint) { <Lines hint={hint}/> }
+    if hints.shown is some(hint) and on_show.attempt is some(attempt) {
+      <Lines hint={hint} number={attempt.number()}/>
+    }
   </div>
 }
 
-view Lines(hint: Hint) {
+view Lines(hint: Hint, number: Int) {
   shelf = stance.challenge.target().name
 
   <section class="hint" aria-label="Hint">
     <h3>
-      "A hint for launch {game.shown_index + 1} " <small>"Press a suggestion to set it up."</small>
+      "A hint for launch {number} " <small>"Press a suggestion to set it up."</small>
     </h3>
     <dl>
       for line in hint.lines key line.kind {

@@ -1,6 +1,7 @@
 // The words and numbers on the flights in the hall. They're all placed before the flight plays, so
 // that none moves when the next appears.
 import ../game
+import ../on_show
 import ../rules/block { Block }
 import ../rules/challenges { Challenge }
 import ../rules/flight { Flight, Throw }
@@ -37,11 +38,12 @@ fn note_label(flight: Flight, note: Note) -> Label {
 }
 
 // Each flight but the one on show has its launch's number where it ended.
-fn launch_labels(flights: [Flight], shown_index: Int) -> List<Label> {
+fn launch_labels(attempts: [game.Attempt], shown_index: Int) -> List<Label> {
   var labels = List<Label>()
-  for index, flight in flights {
-    if index != shown_index {
-      labels.push(Label { topic: :launch(index + 1), anchor: in_hall(flight.end()), from_step: 0 })
+  for attempt in attempts {
+    if attempt.index != shown_index {
+      anchor = in_hall(attempt.flight.end())
+      labels.push(Label { topic: :launch(attempt.number()), anchor, from_step: 0 })
     }
   }
 
@@ -95,14 +97,14 @@ fn handle_area(hand: Vector, throw: Throw) -> Area {
   Area.around(in_hall(arrow_tip(hand, throw)), 22, 22)
 }
 
-pub view Labels(flight: Flight) {
-  live labels = game.shown_notes.map(note => note_label(flight, note))
-    + launch_labels(game.flights, game.shown_index)
-  live fixed = obstacles(flight, game.shown_notes, stance.challenge)
+pub view Labels(attempt: game.Attempt) {
+  live labels = on_show.all_notes.map(note => note_label(attempt.flight, note))
+    + launch_labels(game.attempts, attempt.index)
+  live fixed = obstacles(attempt.flight, on_show.all_notes, stance.challenge)
 
   // The handle is hidden during a flight, but its place is kept for it.
   live handle: List<Area> = if game.launches_left > 0 {
-    [handle_area(flight.hall.hand, stance.throw)]
+    [handle_area(attempt.flight.hall.hand, stance.throw)]
   } else {
     []
   }
@@ -111,12 +113,12 @@ pub view Labels(flight: Flight) {
 
   <g class="labels">
     for index, label in @labels key index {
-      if label.from_step <= game.known_step and @spots[index] is some(spot) {
+      if label.from_step <= on_show.known_step and @spots[index] is some(spot) {
         <Leader anchor={label.anchor} spot={spot}/>
       }
     }
     for index, label in @labels key index {
-      if label.from_step <= game.known_step and @spots[index] is some(spot) {
+      if label.from_step <= on_show.known_step and @spots[index] is some(spot) {
         <Words topic={label.topic} center={spot.center()}/>
       }
     }

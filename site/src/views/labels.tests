@@ -13,7 +13,9 @@ test "every label of every flight finds room, at each size of letter" (
   flight = launch.flight(challenge)
   found = notes.notes(flight)
   in_the_way = [handle_area(flight.hall.hand, aim)] + obstacles(flight, found, challenge)
-  labels = found.map(note => note_label(flight, note)) + launch_labels(List.filled(5, flight), 0)
+  won = stars(flight, challenge)
+  attempts = List.filled_by(5, index => game.Attempt { index, launch, flight, stars: won })
+  labels = found.map(note => note_label(flight, note)) + launch_labels(attempts, 0)
   for size in [19, 30, 50] {
     expect arrange(labels.map(label => label.wish(size)), in_the_way).all(spot => spot is not none)
   }

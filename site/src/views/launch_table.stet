@@ -2,8 +2,8 @@
 import fields
 import extra/data_table
 import ../game
+import ../on_show
 import ../playback
-import ../rules/launch { stars }
 import ../rules/verdict { verdict }
 import ../saved_logbook
 import ../stance
@@ -24,19 +24,14 @@ Entry is fields.Fields
 
 // A launch that's still in the air has no entry yet.
 fn entries() -> List<Entry> {
-  count = game.launches.size - (if playback.is_airborne { 1 } else { 0 })
-  List.filled_by(max(count, 0), index => {
-    (launch, flight) = (game.launches[index], game.flights[index])
-    design = launch.design
-    Entry {
-      number: index + 1,
-      folds: fold_words(design),
-      trim: trim_words(design),
-      throw: throw_words(launch.throw),
-      result: verdict(flight, stance.challenge),
-      won: stars(flight, stance.challenge),
-      is_helped: saved_logbook.value.is_helped(stance.challenge, index),
-    }
+  game.attempts[..game.launches_down(stance.challenge).size].map(attempt => Entry {
+    number: attempt.number(),
+    folds: fold_words(attempt.launch.design),
+    trim: trim_words(attempt.launch.design),
+    throw: throw_words(attempt.launch.throw),
+    result: verdict(attempt.flight, stance.challenge),
+    won: attempt.stars,
+    is_helped: saved_logbook.value.is_helped(stance.challenge, attempt.index),
   })
 }
 
@@ -77,7 +72,7 @@ view Actions(number: Int) {
     <button
       class="small"
       aria-label="Trace launch {number}"
-      aria-pressed={game.shown_index == number - 1}
+      aria-pressed={on_show.has_index(number - 1)}
       disabled={playback.is_airborne}
       on.click={playback.show(number - 1)}
     >

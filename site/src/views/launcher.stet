@@ -3,11 +3,12 @@ import icons { Icon }
 import widgets/dialog
 import ../game
 import ../hints
+import ../on_show
 import ../playback
 import ../rules/flight { Throw }
-import ../rules/launch { stars }
 import ../rules/logbook { launches_allowed }
 import ../rules/verdict { advice, verdict }
+import ../scores
 import ../stance
 import ./hint_panel { HintButton }
 import ./slider { Slider }
@@ -27,7 +28,7 @@ action ask_to_start_over() {
   skip if running
 
   (challenge, launches) = (stance.challenge, copy game.launches)
-  if game.scores[Int(challenge)] > 0 {
+  if scores.is_open_challenge_won {
     is_sure = await dialog.confirm(
       "Give up your stars on {challenge.target().name}?",
       detail: "Starting over erases these five launches, and the stars that they won.",
@@ -86,7 +87,7 @@ pub view Outcome() {
     if hints.is_offered { <HintButton/> }
     if not playback.is_airborne {
       if game.launches_left == 0 { <StartOverButton/> }
-      if game.scores[Int(stance.challenge)] > 0 and stance.challenge.next() is some(next) {
+      if scores.is_open_challenge_won and stance.challenge.next() is some(next) {
         <button on.click={stance.open(next)}>"Next shelf"<Icon name={icons.arrow_right}/></button>
       }
     }
@@ -96,15 +97,14 @@ pub view Outcome() {
 view Verdict() {
   if playback.is_airborne {
     <p class="verdict">"Launch {game.launches.size} is in the air…"</p>
-  } else if game.flights.get(game.shown_index) is some(flight) {
-    won = stars(flight, stance.challenge)
+  } else if on_show.attempt is some(attempt) {
     <p class="verdict">
-      <span>"Launch {game.shown_index + 1}: {verdict(flight, stance.challenge)}."</span>
-      if won > 0 { " " <Stars count={won}/> }
+      <span>"Launch {attempt.number()}: {verdict(attempt.flight, stance.challenge)}."</span>
+      if attempt.stars > 0 { " " <Stars count={attempt.stars}/> }
     </p>
     <p class="advice">
       if game.launches_left == 0 { "That's all five launches. " }
-      {advice(flight, stance.challenge).words}
+      {advice(attempt.flight, stance.challenge).words}
     </p>
   } else {
     <p class="verdict">"Fold a plane, drag the arrow to aim, and launch."</p>

@@ -1,6 +1,6 @@
 // Explains the flight that's on show.
 import icons { Icon }
-import ../game
+import ../on_show
 import ../playback
 import ../rules/flight { Flight, seconds_at }
 import ../rules/notes { Note }
@@ -11,17 +11,18 @@ pub view TracePanel() {
   <section class="sheet trace" aria-label="Flight trace">
     <header>
       <h2>
-        "Flight trace " if game.shown_index >= 0 { <small>"Launch {game.shown_index + 1}"</small> }
+        "Flight trace "
+        if on_show.attempt is some(attempt) { <small>"Launch {attempt.number()}"</small> }
       </h2>
-      if game.shown_index >= 0 {
-        <button class="small" disabled={playback.is_airborne} on.click={game.replay()}>
+      if on_show.attempt is not none {
+        <button class="small" disabled={playback.is_airborne} on.click={on_show.replay()}>
           <Icon name={icons.play}/>"Replay"
         </button>
       }
     </header>
-    if game.flights.get(game.shown_index) is some(flight) {
+    if on_show.attempt is some(attempt) {
       <div class="panes">
-        <div><Chart flight={flight}/><Scrubber flight={flight}/></div>
+        <div><Chart flight={attempt.flight}/><Scrubber flight={attempt.flight}/></div>
         <Notes/>
       </div>
     } else {
@@ -37,22 +38,22 @@ fn angle_words(angle: F64) -> Text {
 }
 
 view Scrubber(flight: Flight) {
-  sample = flight.samples.get(game.step) else return
+  sample = flight.samples.get(on_show.step) else return
   angle = sample.wing_angle()
 
   <fieldset disabled={playback.is_airborne}>
     <Slider
       label="Time"
-      reading="{seconds_at(game.step).to_fixed(2)} s"
+      reading="{seconds_at(on_show.step).to_fixed(2)} s"
       least={0}
-      most={game.last_step}
-      amount={game.step}
+      most={on_show.last_step}
+      amount={on_show.step}
       on.slide={playback.scrub_to(value)}
     />
   </fieldset>
   <p class="readout">
     <span>"Speed " <b>"{sample.speed().to_fixed(1)} m/s"</b></span>
-    <span>"Height " <b>"{max(flight.place(game.step).y, 0.0).to_fixed(1)} m"</b></span>
+    <span>"Height " <b>"{max(flight.place(on_show.step).y, 0.0).to_fixed(1)} m"</b></span>
     <span>"Wing " <b>{angle_words(angle)}</b></span>
     if flight.airframe.is_stalled(angle) { <b class="stalled">"Stalled"</b> }
   </p>
@@ -60,11 +61,11 @@ view Scrubber(flight: Flight) {
 
 view Notes() {
   // While a flight plays, its notes may be still to come.
-  if game.known_notes.is_empty() and game.known_step == game.last_step {
+  if on_show.known_notes.is_empty() and on_show.known_step == on_show.last_step {
     <p class="quiet">"The plane never stalled, and lost no speed to speak of before it stopped."</p>
   } else {
     <ol class="notes">
-      for index, note in game.known_notes key index { <NoteRow note={note}/> }
+      for index, note in on_show.known_notes key index { <NoteRow note={note}/> }
     </ol>
   }
 }
@@ -73,7 +74,7 @@ view NoteRow(note: Note) {
   <li>
     <button
       class="plain"
-      class.current={note.stretch.first <= game.step <= note.stretch.last}
+      class.current={note.stretch.first <= on_show.step <= note.stretch.last}
       on.click={playback.scrub_to(note.stretch.middle())}
     >
       match note.topic {
