@@ -4,6 +4,7 @@ import widgets/shortcuts
 import widgets/tabs
 import widgets/tooltips
 import ./game
+import ./gestures
 import ./hints
 import ./on_show
 import ./other_tabs
@@ -54,6 +55,10 @@ claim never uses workbench.put except [
   workbench.put_back,
   workbench.change_by_hand,
 ]
+
+// No control can aim, or change the plane by hand, without asking whether its finger is scrolling.
+claim never uses stance.aim except [gestures.aim, gestures.take_over]
+claim never uses workbench.change_by_hand except [gestures.change_plane, gestures.take_over]
 
 // No plane takes off unless the logbook has taken its launch.
 claim before playback.take_off() { Logbook.record returned true }

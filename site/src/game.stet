@@ -1,4 +1,5 @@
 // The open challenge's launches, and what the player can do about them.
+import ./gestures
 import ./playback
 import ./rules/challenges { Challenge }
 import ./rules/flight { Flight }
@@ -57,5 +58,5 @@ pub fn reuse(index: Int) {
 
 pub fn set_up(next: Launch) {
   workbench.replace(next.design)
-  stance.aim(next.throw)
+  gestures.aim(next.throw)
 }

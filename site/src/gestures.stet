@@ -1,15 +1,41 @@
 // A finger moves a slider, the clip or the arrow before anyone can tell that it came down to scroll
-// or to pinch. Once that's plain, the plane and the aim go back to what the touch found.
+// or to pinch. So this notes what each touch found, and goes back to that once it's plain. Every
+// change to the aim, and every change to the plane by hand, comes through here.
 import browser
+import ./playback
 import ./rules/flight { Throw }
 import ./stance
-import ./workbench
+import ./workbench { HandChange }
+
+// What a touch found as it came down. A part is none when there's nothing to go back to.
+data Found { throw: Throw? = none, bench: workbench.Snapshot? = none, step: Int? = none }
+
+var found = Found {}
 
 // Whether the touch has turned out to be a scroll or a pinch. From then until the last finger
 // lifts, the plane and the aim take no changes.
-pub var is_taken_over = false
+var is_taken_over = false
 
-var throw_before: Throw? = none
+pub fn aim(next: Throw) {
+  if not @is_taken_over { stance.aim(next) }
+}
+
+pub fn change_plane(change: HandChange) {
+  if not @is_taken_over { workbench.make(change) }
+}
+
+// Keeps the page from scrolling under a finger that drags, but lets a pinch zoom it.
+pub fn hold_page_still(event: BasicEvent) {
+  if not @is_taken_over { event.prevent_default() }
+}
+
+// A replay moves the time by itself, and a scroll mustn't stop that or wind it back. So the time is
+// only noted and put back for a finger on the Time slider, which calls these two.
+pub fn begin_scrub(step: Int) { @found.step = step }
+
+pub fn cancel_scrub() {
+  if @found.step.take() is some(step) { playback.scrub_to(step) }
+}
 
 task listen {
   document.on_pointerdown(event => if event.is_primary { begin() })
@@ -28,18 +54,18 @@ task listen {
 
 fn begin() {
   @is_taken_over = false
-  @throw_before = stance.throw
-  workbench.begin_gesture()
+  @found.throw = stance.throw
+  @found.bench = workbench.snapshot()
 }
 
 fn end() {
-  @throw_before = none
-  workbench.end_gesture()
+  @found.throw = none
+  @found.bench = none
 }
 
 fn take_over() {
-  if @throw_before.take() is some(throw) and throw != stance.throw { stance.aim(throw) }
-  workbench.cancel_gesture()
+  if @found.throw.take() is some(throw) and throw != stance.throw { stance.aim(throw) }
+  if @found.bench.take() is some(snapshot) { workbench.restore(snapshot) }
   @is_taken_over = true
 }
 

@@ -1,6 +1,5 @@
 // The challenge that's open, and the aim.
 import json { Json }
-import ./gestures
 import ./other_tabs { shared_value }
 import ./playback
 import ./rules/challenges { Challenge }
@@ -20,9 +19,7 @@ pub fn open(next: Challenge) {
   playback.show_latest()
 }
 
-pub fn aim(next: Throw) {
-  if not gestures.is_taken_over { save(Stance { challenge: @challenge, throw: next }) }
-}
+pub fn aim(next: Throw) { save(Stance { challenge: @challenge, throw: next }) }
 
 // app.stet's claim on who may save excuses all that a listed function calls. So it lists this,
 // which calls nothing else, and not `open` and `aim`.

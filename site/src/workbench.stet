@@ -1,6 +1,5 @@
 // The plane that's being folded. Nothing here knows about launches, so refolding is always free.
 import json { Json }
-import ./gestures
 import ./other_tabs { shared_value }
 import ./rules/airframe { Airframe }
 import ./rules/paper { Fold, Paper }
@@ -22,9 +21,8 @@ pub live airframe = Airframe.of(@shape)
 var set_aside: Design? = none
 pub live can_put_back = @set_aside is some(kept) and kept != @design
 
-// While a pointer is down, this is the plane that it found on the bench, and any that was set
-// aside.
-var before_gesture: (Design, Design?)? = none
+// How many times another tab has changed the plane.
+var outside_changes = 0
 
 // For a moment after a fold, this is the paper as it was and the crease, so that the flap can be
 // seen to turn.
@@ -41,7 +39,7 @@ action show_turning(before: Paper, crease: Line) {
 // Going back to an earlier plane would erase another tab's work, so a change from there ends that.
 fn let_go() {
   @set_aside = none
-  end_gesture()
+  @outside_changes += 1
 }
 
 fn put(next: Design) {
@@ -63,32 +61,41 @@ pub fn put_back() {
 }
 
 fn change_by_hand(next: Design) {
-  if gestures.is_taken_over { return }
   if next != @design { @set_aside = none }
   put(next)
 }
 
-pub fn begin_gesture() { @before_gesture = (@design, @set_aside) }
-pub fn end_gesture() { @before_gesture = none }
+pub type HandChange = fold(Fold) | unfold | keel(Keel) | bend(Bend) | clip(ClipPlace)
 
-// A gesture that's undone is no change by hand, so the offer stands.
-pub fn cancel_gesture() {
-  (found, kept) = @before_gesture.take() else return
-  if found != @design { change_by_hand(found) }
-  @set_aside = kept
+pub fn make(change: HandChange) {
+  match change {
+    :fold(fold) => add_fold(fold)
+    :unfold => {
+      change_by_hand(Design { ..@design, folds: @design.folds[..max(@design.folds.size - 1, 0)] })
+    }
+    :keel(keel) => change_by_hand(Design { ..@design, keel })
+    :bend(bend) => change_by_hand(Design { ..@design, bend })
+    :clip(clip) => change_by_hand(Design { ..@design, clip })
+  }
 }
 
-pub fn add_fold(fold: Fold) {
+fn add_fold(fold: Fold) {
   if not @design.can_add(fold) { return }
   before = copy @shape.paper
   change_by_hand(Design { ..@design, folds: @design.folds + [fold] })
   show_turning(before, before.crease(fold))
 }
 
-pub fn unfold() {
-  change_by_hand(Design { ..@design, folds: @design.folds[..max(@design.folds.size - 1, 0)] })
+// The bench at one moment, with its offer to put a plane back.
+pub type Snapshot { design: Design, set_aside: Design?, outside_changes: Int }
+
+pub fn snapshot() -> Snapshot {
+  Snapshot { design: @design, set_aside: @set_aside, outside_changes: @outside_changes }
 }
 
-pub fn set_keel(keel: Keel) { change_by_hand(Design { ..@design, keel }) }
-pub fn set_bend(bend: Bend) { change_by_hand(Design { ..@design, bend }) }
-pub fn set_clip(clip: ClipPlace) { change_by_hand(Design { ..@design, clip }) }
+// Undoes every change since the snapshot, unless one of them was another tab's.
+pub fn restore(earlier: Snapshot) {
+  if earlier.outside_changes != @outside_changes { return }
+  if earlier.design != @design { change_by_hand(earlier.design) }
+  @set_aside = earlier.set_aside
+}

@@ -48,7 +48,6 @@ test "Put back after Reuse leaves the aim alone, and a change by hand ends the o
   expect not tab.is_visible("Put back")
 }
 
-type HandChange = fold(Fold) | unfold | keel(Keel) | tail(Bend) | clip(ClipPlace)
 type Step = pattern(Pattern) | reuse | by_hand(HandChange) | put_back | launch | go_away | reload
 
 // A page is slow to open, so a few long sessions are drawn in place of many short ones.
@@ -60,7 +59,7 @@ fn draw_steps(seed: Int) -> List<Step> {
     6 => :by_hand(:fold(Fold.all[rng.below(4)]))
     7 => :by_hand(:unfold)
     8 => :by_hand(:keel(10 + rng.below(41)))
-    9 => :by_hand(:tail(rng.below(51) - 10))
+    9 => :by_hand(:bend(rng.below(51) - 10))
     10 => :by_hand(:clip(rng.below(51)))
     11 | 12 => :put_back
     13 => :launch
@@ -85,7 +84,7 @@ fn change_on(tab: BrowserTab, plane: Design, change: HandChange) -> Design {
       tab.type("Keel", "{keel}")
       Design { ..plane, keel }
     }
-    :tail(bend) => {
+    :bend(bend) => {
       tab.type("Tail", "{bend}")
       Design { ..plane, bend }
     }

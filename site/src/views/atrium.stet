@@ -37,7 +37,7 @@ pub view Atrium() {
   }
 
   fn drag(event: PointerEvent) {
-    if @is_held and game.can_launch { stance.aim(throw_toward(@hand, pointed_at(event))) }
+    if @is_held and game.can_launch { gestures.aim(throw_toward(@hand, pointed_at(event))) }
   }
 
   // A finger that holds the arrow mustn't scroll. A `touch-action` on the handle wouldn't do, since
@@ -51,7 +51,7 @@ pub view Atrium() {
     aria-label="The atrium"
     on.pointerdown={grab(event)}
     on.pointermove={drag(event)}
-    on.touchmove={if @is_held and not gestures.is_taken_over { event.prevent_default() }}
+    on.touchmove={if @is_held { gestures.hold_page_still(event) }}
     on.pointerup={@is_held = false}
     on.pointercancel={@is_held = false}
   >

@@ -1,5 +1,6 @@
 // The controls for folding and trimming, and what the page works out from them.
 import icons { Icon }
+import ../gestures
 import ../rules/airframe { Airframe }
 import ../rules/forecast { forecast }
 import ../rules/paper { Fold, Paper }
@@ -18,7 +19,7 @@ pub view Bench() {
       <Mat
         shape={workbench.shape}
         turning={workbench.turning}
-        on.slide_clip={workbench.set_clip(value)}
+        on.slide_clip={gestures.change_plane(:clip(value))}
       />
       if workbench.can_put_back { <PutBack/> }
     </div>
@@ -63,7 +64,7 @@ view Folds() {
       <b>"{folds.size} of {most_folds} folds "</b>
       {fold_words(workbench.design)}
     </p>
-    <button class="small" disabled={folds.is_empty()} on.click={workbench.unfold()}>
+    <button class="small" disabled={folds.is_empty()} on.click={gestures.change_plane(:unfold)}>
       <Icon name={icons.undo_2}/>"Unfold"
     </button>
   </div>
@@ -73,7 +74,7 @@ view Folds() {
       <button
         data-tip={fold.description}
         disabled={not can_add}
-        on.click={workbench.add_fold(fold)}
+        on.click={gestures.change_plane(:fold(fold))}
       >
         <FoldDiagram paper={workbench.shape.paper} fold={if can_add { some(fold) } else { none }}/>
         {fold.label}
@@ -108,7 +109,7 @@ view Trim() {
       least={10}
       most={50}
       amount={design.keel}
-      on.slide={workbench.set_keel(value)}
+      on.slide={gestures.change_plane(:keel(value))}
     />
     <Slider
       label="Tail"
@@ -116,7 +117,7 @@ view Trim() {
       least={-10}
       most={40}
       amount={design.bend}
-      on.slide={workbench.set_bend(value)}
+      on.slide={gestures.change_plane(:bend(value))}
     />
     // The slider runs backward, so that it moves the same way as the clip in the drawing.
     <Slider
@@ -125,7 +126,7 @@ view Trim() {
       least={-50}
       most={0}
       amount={-design.clip}
-      on.slide={workbench.set_clip(-value)}
+      on.slide={gestures.change_plane(:clip(-value))}
     />
   </div>
 }

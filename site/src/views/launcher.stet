@@ -2,6 +2,7 @@
 import icons { Icon }
 import widgets/dialog
 import ../game
+import ../gestures
 import ../hints
 import ../on_show
 import ../playback
@@ -51,7 +52,7 @@ pub view Launcher() {
       least={-30}
       most={80}
       amount={throw.angle}
-      on.slide={stance.aim(Throw { ..stance.throw, angle: value })}
+      on.slide={gestures.aim(Throw { ..stance.throw, angle: value })}
     />
     <Slider
       label="Speed"
@@ -59,7 +60,7 @@ pub view Launcher() {
       least={20}
       most={80}
       amount={throw.speed}
-      on.slide={stance.aim(Throw { ..stance.throw, speed: value })}
+      on.slide={gestures.aim(Throw { ..stance.throw, speed: value })}
     />
     <LaunchButton/>
   </div>

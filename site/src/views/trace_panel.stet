@@ -1,5 +1,6 @@
 // Explains the flight that's on show.
 import icons { Icon }
+import ../gestures
 import ../on_show
 import ../playback
 import ../rules/flight { Flight, seconds_at }
@@ -49,6 +50,8 @@ view Scrubber(flight: Flight) {
       most={on_show.last_step}
       amount={on_show.step}
       on.slide={playback.scrub_to(value)}
+      on.pointerdown={gestures.begin_scrub(on_show.step)}
+      on.pointercancel={gestures.cancel_scrub()}
     />
   </fieldset>
   <p class="readout">
