@@ -1,177 +1,216 @@
 # Paper Planes in the Atrium
 
-Fold a sheet of A4, trim it, and throw it across an empty library. Each of seven challenges names a
-shelf to land on, and the only rising air comes from radiators and open doors.
+This is a game in which you fold a sheet of A4, trim it, and throw it across an empty library. Each
+of seven challenges names a shelf to land on, and gives you five launches. The only rising air comes
+from radiators and open doors.
 
-1. **Fold.** Start from a pattern, or make up to four folds of your own. Set the keel, bend the tail
-   and slide the clip. The bench gives the wing area and the balance, and says whether the plane
-   will glide, swoop, dive or stall. If a pattern, Reuse or a hint replaces your plane, Put back
-   restores it.
-2. **Aim and launch.** Drag the arrow or use the sliders, and press Launch or L. A landing on the
-   shelf wins a star, two within 60 cm of the ribbon, and three within 20 cm.
-3. **Read the trace.** Purple is where the plane slowed, and red is where it stalled. The notes
-   divide each loss of speed among climbing, drag, stalled drag and moving air.
-4. **Get a hint** if you're stuck. Whatever it suggests has been flown, and wins one or two stars.
-   The third is left to you.
-
-It's written in Stet, whose web pages are experimental. It has only been tried in Chromium. To run
-it you need Node 22.15 or later.
+It's a web page written in Stet. To start it you need Node 22.15 or later.
 
     stet run --watch    # serves it at http://127.0.0.1:8080
     stet prove          # proves the claims
     stet test           # runs the tests, some of them in Chromium
     stet release        # writes the site to site/dist
 
-## What the owner has decided
+## Your first shelf
 
-- After the fifth launch, Start over gives five more, and asks first only if there are stars to
-  lose. It erases the old launches and their stars, so a score comes from one set of five.
-- With full storage the page warns and plays on, and a reload gives the unsaved launches back. Two
-  tabs that launch at once may lose a launch.
-- When another tab saves a launch, a request for a hint or a Start over, every tab shows what's saved
-  and goes on saving. Launches and requests that couldn't be saved before then are dropped, as at a
-  reload. Otherwise they're saved with the next launch that can be.
-- Radiators stand behind the flight, like the ladder and the doors, and aren't solid.
-- A flight ends at its first touch, partway through its last move. The plane is drawn there, and
-  distances go by it, also for saved launches. The last speed and wing angle come from that move's
-  end, up to 5 ms later, so a stall that begins in that move is marked.
-- Tracing a hint's own launch, or replaying it, keeps the hint. One that has gone doesn't come back
-  with its launch, and has to be asked for again.
-- A hint's line whose only landings win three stars reads "Only a three-star change to the throw lands
-  it, and that's yours to find", or its like for the trim and the folds. It has no button or path, and
-  doesn't keep the fresh start away.
-- If another tab has just changed a challenge's launches, "Get a hint" shows those, gives no hint and
-  marks nothing. With full storage it still gives a hint, and the request is kept like an unsaved
-  launch.
+1. A new game opens at Poetry, with the Glider on the bench. The bench gives its wing area and its
+   balance, and says that it glides. Leave it as it is.
+2. Set Angle to 15° and Speed to 6.0 m/s, with the sliders or by dragging the arrow.
+3. Press Launch, or L. The page says "Landed on Poetry, 43 cm past the ribbon", and you win two stars.
+4. Read the trace. Purple is where the plane slowed, and red is where it stalled. The first note
+   says "6.0 → 1.2 m/s, mainly from climbing".
+5. Throw again at 26° and 6.7 m/s. It lands right on the ribbon, for three stars.
+6. Press Next shelf. From here on, try another pattern, change the folds, bend the tail or slide the
+   clip. If you miss three times, you can get a hint.
 
-## Hints
+## What's proved, and what's only tested
 
-- "Get a hint" is offered when three or four of a challenge's launches are down, none has landed on
-  its shelf, and none is in the air. Asking is free, and can be repeated. The slowest hint that was
-  found took 0.4 to 0.7 seconds in Chromium.
-- The hint is about the launch on show, whatever is on the bench. Each of its lines gives the
-  smallest change of its kind that wins one or two stars, with everything else kept. It passes over
-  any that would win three, counted as for a real launch. With nothing to suggest, it says that no
-  change lands, or that only a three-star one does, whichever is true.
-  - **Throw:** the fewest steps of the angle or the speed. Ties go to the angle, then the lower value.
-  - **Trim:** the fewest steps of the keel, the tail or the clip. Ties go in that order, then to the
-    lower value, which for the clip is nearer the nose.
-  - **Folds:** the fewest presses of Unfold and the fold buttons. Ties go to the shorter list, then
-    by the buttons' order at the first difference.
-- If no line has a suggestion, "A fresh start" gives that shelf's own plane and throw, which win one
-  star.
-- The hint goes when another launch is shown or flown, at a change of challenge, at a reload, or if
-  its request is dropped unsaved.
-- Pressing a suggestion sets up its whole plane and throw, and Put back works as it does after Reuse.
-  The hall draws a suggestion's path, dashed, just while the bench and the aim match it.
-- A change that was passed over isn't a suggestion, so it has no dashed path. Set up by hand, it
-  still wins its three stars, with help.
-- Every launch after the first request says "with help" in the logbook, in every tab, until Start
-  over. Stars count as before, and the finale says how many shelves were won without help. Games
-  that were saved before there were hints count as played without help.
+A proof holds for every plane and throw, and a test only for those that it tries.
 
-## What's drawn
+- **Weight.** It's proved that folding never changes the paper's 4.9896 g, and that every plane flies
+  with that and the clip's 1.2 g. That each piece's weight fits its area is only tested.
+- **Flight.** It's proved that a plane leaves the hand as thrown, flies by its own shape's
+  measurements, and feels no wind but a radiator's or a door's. The measurements, the forces, the
+  currents, and that the bench's plane is the one launched are only tested.
+- **Contact.** It's proved that a flight goes on until its first touch or for 20 seconds, and passes
+  through nothing. That allows a nanometer for rounding, and holds within 100 m of the hall. That
+  flights stay so near, and just where a miss ends, are only tested.
+- **Stars.** It's proved that just a landing on the named shelf scores, and wins the stars given
+  below. The verdict's distances, and that every shelf can be won with three, are only tested.
+- **Five launches.** It's proved that the logbook takes five for each challenge, refuses a sixth, and
+  clears only a finished five that were given up. Only Launch and its key add to it, only Start over
+  clears it, and no plane takes off unlogged. Counting across reloads, tabs and failed saves is only
+  tested.
+- **Saving.** It's proved that the page saves only for a launch, Start over, a hint, the bench, the
+  aim or the open challenge, or to write back text that it has read from storage. That each value
+  keeps to its own key, and that old games open, are only tested.
+- **The trace.** It's proved that the notes cover just the steps where the wing passed its limit,
+  and just the slowdowns defined below. The causes of a slowdown are only tested.
+- **The forecast.** It's proved that "Glides" and "Swoops" follow the trial below, which changes no
+  figure. Finding where the wing balances, the figures and the bench's advice are only tested.
+- **Advice.** It's proved that the advice for going over backward is only given if the nose tipped
+  back past straight up, and that for nosing over never is. Its words, and which flights get which
+  advice, are only tested.
+- **Hints.** It's proved that each line gives the best-ranked change that wins one or two stars, or
+  says truly why it has none, and that every hint suggests something. The ranking, that a change
+  keeps the other settings, that a fresh start wins one star, and when a hint shows are only tested.
+- **Help.** It's proved that no hint is given until its request is logged, that a request marks just
+  the rest of its five, and that a shelf counts as unaided just if an unmarked launch scored there.
+  That the marks are saved is only tested.
+- **Put back.** It's proved that the plane kept is the one from before the first replacement, and that
+  the bench changes only by a replacement, Put back, a change by hand, its undoing or another tab.
+  When the offer stands is only tested.
+- **Touch.** It's proved that aiming and changes by hand all go through the code that watches for
+  scrolls and pinches. That it undoes them is only tested, with emulated fingers.
+- **Labels.** It's proved that a label that's placed is inside the hall, and clear of the others and
+  of what it was told to avoid. That each finds a place, and what it's told to avoid, are only tested.
 
-- The hall numbers the flights that aren't on show. Its labels and numbers keep clear of the aim's
-  handle, of stall lines and of each other, and can be read on an upright phone.
-- The trace lists all of its notes, and the chart fits the flight's top speed.
-- With the tail down, "Dives." and "Stalls." are followed by "It can't glide with its tail down. Bend
-  the tail up."
-- A plane that falls short and ends up going backward is told "It went over backward. Throw lower."
-  if its nose tipped back past straight up at some time, and otherwise "It nosed over. Bend the tail up."
-- A plane that swoops is told to flatten its tail, or if that's flat or down, to slide the clip forward.
+Everything else is only tested, including all that's drawn. The claims take these on trust, so only
+a test would find a slip in them: `Throw.velocity`, `at_launch`, `after_step`, `Vector.toward`,
+`Sample.wing_angle`, `Flight.speeds`, the halls, `Current.reaches`, `Change.made_to`, `Change.rank`
+and `takes`. The claims on handlers rely on Stet's experimental model of a page. The limits on each
+setting, and on a saved logbook's launches, are checked as the page runs.
 
-## The rules, and how they're checked
+## The rules
 
-| Rule | Proved | Only tested |
-|-|-|-|
-| Folding never changes the paper's weight. | After any folds, the pieces' weights add up to the flat sheet's 4.9896 g. Every plane is flown with a mass of 6.1896 g, which is that and the clip. | Each piece's weight matches its area, for every list of up to four folds. The air's forces are divided by that mass. |
-| Flight comes from the shape shown. | A launch is flown with the measurements of its own design's shape, and keeps them for every step. It starts at the hand, with the throw's velocity. | The measurements themselves, the forces, and turning an angle and a speed into a velocity. That the page launches the plane on the bench, and that the drawings match it. |
-| A stall is marked only where the wing passed its limiting angle. | The stalls found in a flight, and the notes on them, cover just the steps at which the angle was past the limit. | Working out that angle, drawing the marks, and that the forces change at those same steps. |
-| The bench says "Glides" only after a trial. | A plane whose wing balances in a glide is thrown level at 5.0 m/s in still air, with nothing in its way, for 20 seconds. It "Swoops" if it stalls at any time in the last 10 seconds, and otherwise it "Glides". The trial changes no figure, and "Dives" and "Stalls" are said without one. | Finding where the wing balances, and the glide's figures. That the bench shows the forecast, in green and with figures only for a glide. Its advice, and that no plane glides with its tail down. |
-| Each challenge allows exactly five launches. | The logbook takes each of the first five, whatever the plane, refuses a sixth, and leaves other challenges alone. It only clears a challenge that has had all five, and only if those are the five that were given up. A plane takes off only if the logbook took a launch, and a launch that the page allows is always offered to it. | The page allows each of the five, and logs it once and under the open challenge, through reloads, second tabs and failed saves. With full storage it counts them until a reload or another tab's save. Start over gives up the launches that were on show, and asks first if they won stars. |
-| A replaced plane can be put back. | After replacements in a row, the plane that's kept is the one from before the first. Apart from catching up with another tab, the page saves the bench only for a replacement, Put back, or a change by hand or its undoing. | That patterns, Reuse and suggestions count as replacements. Put back restores the folds, keel, tail and clip, and not the aim. The offer outlasts launches, scrolls, pinches and a change of challenge, and is hidden while it would change nothing. It ends when it's used, at a change by hand, or at a reload. |
-| Refolding between launches is free, and so are the trial, Put back and hints. | Only the Launch button and the keyboard's launch command can add to the logbook, and only the Start over button can clear it. A request for a hint leaves every challenge's launches as they were. Besides those, the page saves only the bench and the stance, which is the aim and the open challenge, and what it writes back to catch up with another tab. | That saving those two leaves the logbook alone, that what's written back is just what the other tab saved, and that only L gives the launch command. |
-| Every suggestion wins one or two stars, and no line denies a change that would land. | If any change of a line's kind wins one or two stars, the line suggests the one of those that's ranked smallest. Otherwise it says, truly, that nothing lands or that only a three-star change does. There's a fresh start just when no line has a suggestion, so every hint suggests something. | That changes are ranked as "Hints" says above, and that a change keeps the other settings, both against a slow model. That each of the seven fresh starts wins one star. When a hint is offered and when it goes, which launch it's about, the words for each answer, what pressing it sets up, and the dashed path, which a change that was passed over doesn't get. |
-| Launches after a hint say "with help", and no others do. | A request marks every launch that's still to come in its set, and changes no other mark. Making a launch changes no mark, and Start over clears only its own challenge's. Only "Get a hint" makes a request, and no hint is given until the logbook has noted the request. A shelf counts as won without help just if an unmarked launch scored there. | That the marks outlast reloads and hold in other tabs, that new games and those from before hints have none, and that the logbook and the finale show them. |
-| The hall's labels keep clear. | A label that's given a place has the room that it asked for, inside the hall, and overlaps no other label and nothing that it was told to avoid. | That every label finds a place, and that it's told to avoid the handle, the stall lines and the shelves. That the drawn labels fit their places, and their size on a phone. |
-| Radiators and open doors give the only lift. | The wind at each step of a flight is the hall's wind at that place, and there's no wind outside the currents from radiators and doors. | The currents reach just where they're drawn, and how hard they blow. A plane never gains energy in still air. |
-| A plane stops at the first thing that it touches. | No move before a flight's last cuts into a shelf or a banner, even at a corner, or leaves the hall. The last move meets the kind of thing that the flight says it ended on. A flight ends in the air only after 20 seconds. | A move is under 10 cm, which is too short to land on a shelf and meet something else as well. A flight that doesn't land ends on the surface that it met. |
-| Only a landing on the named shelf scores. | A launch scores if one of its moves comes down through the top of the challenge's shelf, and not otherwise. That move is its last. No other shelf in the hall has that shelf's name. It gets two stars if it touched down within 60 cm of the shelf's middle, to the nearest centimeter, and three within 20. | The page names that shelf, draws it where it is, and scores each flight against its own challenge. The distance that the verdict gives, and that every challenge can be won with three stars. |
-| A dive isn't taken for a loop. | "It went over backward" is only said of a flight whose nose tipped back past straight up, and "It nosed over" never is. | Which flights get one of the two, and all other advice. That the nose's angle runs on through a loop without wrapping. |
-| The trace explains where speed was lost. | A slowdown runs from a high in speed to a low at least 0.3 m/s beneath it. No speed between them is above the first or below the last, and none is 0.1 m/s or more above an earlier one. Every such fall is noted, at its full length, and nothing else is called a slowdown. So smaller dips get no note, even if they add up to more. | Which causes a slowdown is put down to, and that they add up to the speed lost. The page lists and draws each slowdown. The page says that there's nothing to explain only of a flight with no notes. |
+### The bench
 
-Where the proofs stop:
+- A plane has up to four folds, which never change its weight. A fold is refused if its flap would be
+  tiny, or would hang over the paper's edge. Refolding between launches is free.
+- A plane whose wing balances in a glide gets a trial, thrown level at 5.0 m/s through still, empty
+  air for 20 seconds. It "Swoops" if it stalls in the last 10, and otherwise it "Glides", in green and
+  with figures. It may still stall while settling, after another throw, or in moving air. "Dives" and
+  "Stalls" are said without a trial.
+- A plane that swoops is told to flatten its tail, or if that's flat or down, to slide the clip
+  forward. One that dives or stalls with its tail down is told "It can't glide with its tail down.
+  Bend the tail up."
+- When patterns, Reuse or suggestions replace your plane, Put back restores the folds, keel, tail and
+  clip from before the first of them, and not the aim. It's hidden while it would change nothing.
+- That offer outlasts launches and a change of challenge. It ends when it's used, at a change by hand,
+  at a reload, or when another tab changes the plane.
 
-- What's proved of the five launches and of "with help" is about the logbook as one tab holds it.
-  Saving it, and keeping it the same in every tab, are only tested, against a model of two tabs
-  whose storage fills and empties at random.
-- A plane goes in a straight line from each step to the next, 200 times a second. What's proved of
-  cutting into things allows a nanometer for rounding, and covers places within 100 m of the hall's
-  corner. That flights stay so near is only tested.
-- The claims use these parts of the code as they are, so only the tests would find a slip in them:
-  - the physics (`Throw.velocity`, `at_launch`, `after_step` and `Vector.toward`);
-  - the wing's angle and the plane's speed (`Sample.wing_angle` and `Flight.speeds`);
-  - the halls, and where their currents reach (`Current.reaches`);
-  - how a hint makes and ranks a change, and which folds it may use (`Change.made_to`,
-    `Change.rank` and `takes`).
-- The claims on handlers are at the top of site/src/app.stet, and cover any that are added later.
-  The compiler checks who may call what, and the rest rely on Stet's experimental model of a page.
-- Anyone can clear or edit what their browser has saved.
-- No claim says what's drawn. The flight is a side view, by textbook formulas whose constants were
-  chosen by eye, and hasn't been compared with real planes.
+### Flight
 
-These are checked at run time: a design's and a throw's settings are within their limits, and a
-saved logbook has at most five launches for each challenge. One that can't be read gives a new game.
-A notice then says so at the top of the window until the next launch, and the text is kept, under
-"logbook.unread" once a launch has been saved. That's only tested.
+- A plane flies by the shape shown, as a point that moves straight between 200 steps a second. It's
+  drawn at about three times its size, and never gains energy in still air.
+- A wing stalls when the air meets it past its limiting angle, from either side. The bench and the
+  trace both go by that.
+- A flight ends at its first touch, however fast, or after 20 seconds. Only shelves, the banner, the
+  walls, the roof and the floor are solid. Radiators, doors and the ladder stand behind the flight.
+- The plane is drawn where it touched, partway through its last move, and distances go by that place.
+  Its last speed and wing angle come from that move's end, so a stall that begins in it is marked.
+- Coming down through a shelf's top is a landing, even at its corner. Going in by its side is a hit.
 
-## Where the brief was silent
+### Launches and stars
 
-- A landing doesn't end a challenge. All five launches can be used, and the best one counts.
-- If another tab has played a new five meanwhile, Start over shows those, and erases nothing.
-- A launch is spent as it leaves the hand. Launches are kept in the browser, and are flown again
-  from their settings when they're shown, so a change to the physics would change old results.
-- If another tab has just used the last launch, Launch shows that tab's result, and flies nothing.
-- A wing stalls when the air meets it too steeply from either side, and the bench goes by that too.
-- A nose has tipped back past straight up if it rose there from the throw. A plane that tumbles
-  forward has nosed over, even if its nose comes round to straight up that way, and rocks back.
-- "Glides" speaks for the trial's throw alone. Such a plane may still stall on its way to settling,
-  after another throw, or in moving air.
-- A touch that turns into a scroll or a pinch, or is interrupted, puts the plane and the aim back. It's
-  no change by hand, so Put back is still on offer afterward.
-- A second finger anywhere makes a pinch, even partway through a drag. Once a pinch or a scroll has
-  begun, the plane and the aim take no changes until the last finger lifts. A pinch zooms the page,
-  unless a finger is on a slider, where Chromium doesn't.
+- Challenges can be played in any order. Each allows exactly five launches, even after a landing, and
+  the best one counts. A launch is spent as it leaves the hand.
+- A landing on the named shelf wins a star. Within 60 cm of the ribbon it wins two, and within 20 cm
+  three, to the nearest centimeter.
+- After the fifth launch, Start over erases those five and their stars, and gives five more. It asks
+  first only if there are stars to lose.
+- A plane that falls short and ends up going backward is told "It went over backward. Throw lower." if
+  its nose rose from the throw to past straight up. Otherwise it's told "It nosed over. Bend the tail
+  up.", even if it tumbled forward until its nose pointed up.
+
+### The trace and the hall
+
+- A slowdown runs from a high in speed to a low at least 0.3 m/s beneath it, stays between the two,
+  and never regains 0.1 m/s. Each is noted at its full length, and its loss is divided among climbing,
+  drag, stalled drag and moving air.
+- The trace lists all of its notes, and says that there's nothing to explain only if there are none.
+  The chart fits the flight's top speed.
+- The hall numbers the flights that aren't on show. Its labels keep clear of the aim's handle, stall
+  lines, shelves and each other, and can be read on an upright phone. One that has to stand off is
+  tied to its place by a thin line, and one with no room at all is left out.
+
+### Hints
+
+- "Get a hint" is offered when three or four launches are down, none has landed on the shelf, and
+  none is in the air. Asking is free, and can be repeated.
+- A hint is about the launch on show, whatever is on the bench. Each line gives the smallest change
+  of its kind that wins one or two stars, with everything else kept.
+  - The throw's is the fewest steps of angle or speed. Ties go to the angle, then the lower value.
+  - The trim's is the fewest steps of keel, tail or clip. Ties go in that order, then to the lower
+    value, which for the clip is nearer the nose.
+  - The folds' is the fewest presses of Unfold and the fold buttons. Ties go to the shorter list, then
+    by the buttons' order at the first difference. The clip keeps its share of the plane's length, as
+    it does when you refold by hand.
+- A change that would win three stars is passed over, and has no button or path, though it still wins
+  them if you set it up by hand. A line with nothing to suggest says that no change lands, or else
+  "Only a three-star change to the throw lands it, and that's yours to find", or its like.
+- If no line has a suggestion, "A fresh start" gives the shelf's own plane and throw, for one star.
+- Pressing a suggestion sets up its whole plane and throw. Its path is drawn, dashed, just while the
+  bench and the aim match it.
+- A hint outlasts tracing or replaying its own launch. It goes when another launch is shown or flown,
+  at a change of challenge, at a reload, or if its request is dropped unsaved. It then has to be asked
+  for again.
+- Every launch after the first request says "with help", in every tab, until Start over. Its stars
+  still count, and the finale says how many shelves were won without help. Games from before there
+  were hints count as unaided.
+
+### Touch
+
+- A touch that turns into a scroll or a pinch, or is interrupted, puts the plane and the aim back, and
+  leaves Put back on offer. A scroll that begins on the Time slider puts that back too.
+- A second finger anywhere makes a pinch, even partway through a drag, and a pinch zooms the page.
+  Once a pinch or a scroll has begun, the plane and the aim take no changes until the last finger
+  lifts or a key is pressed.
 - A drag that begins within 32 pixels of the arrow's tip aims, and never scrolls. In a short window,
   such as a sideways phone's, a swipe elsewhere in the hall scrolls.
-- Tabs share one bench, but each has its own Put back. Any change to the plane in another tab ends
-  the offer, since taking it would erase that tab's work.
-- A plane or an aim that couldn't be saved stays until a reload, or until another tab saves its own.
+
+### Saving, and other tabs
+
+- The browser keeps the logbook, the plane, the aim and the open challenge, and all tabs share them.
+  Each tab has its own Put back. Launches are flown again from their settings when they're shown, so
+  a change to the physics would change old results.
+- If a save fails, the page warns and plays on, and still counts launches and gives hints. What wasn't
+  saved goes in with the next save of the same thing. It's dropped at a reload, or once another tab
+  saves that thing, and then every tab shows what's saved and goes on saving.
 - Clearing or spoiling the saved text isn't another tab's save. A tab with unsaved launches keeps its
   whole logbook, and saves it with its next launch.
-- A suggestion's folds keep the clip's share of the plane's length, as refolding by hand does.
-- A label that has to stand off from what it names is tied to it by a thin line. One with no room
-  anywhere in the hall would be left out, though no flight that was tried needed that.
-- A fold is refused if its flap would be tiny, or would hang over the paper's edge.
-- A plane stops at the first thing that it touches, however fast it's going, or after 20 seconds.
-  It's flown as a point, and drawn at about three times its size. Only shelves, the banner, the walls,
-  the roof and the floor are in its way.
-- Coming down through a shelf's top is a landing, even at its very corner. Going in by its side is a
-  hit, however near the top.
-- The challenges can be played in any order.
+- If another tab has just used the last launch, Launch flies nothing. If it has just changed the
+  launches, "Get a hint" gives no hint or mark, and Start over erases nothing. Each shows that tab's
+  launches instead.
+- A logbook that can't be read gives a new game, and a notice at the top of the window until the next
+  launch. Its text is kept, under "logbook.unread" once a launch has been saved.
+
+## Known limits
+
+- The game has only been tried in Chromium, and never on a real phone. Its flight is a side view, by
+  textbook formulas whose constants were chosen by eye.
+- Two tabs that launch at once may lose a launch, and anyone can edit what their browser has saved.
+- A dismissed storage warning doesn't come back while saves keep failing.
+- With full storage, a reload gives back unsaved launches, and frees a hint of its "with help" mark.
+- Aiming in one tab sends another back to its latest launch, which ends a hint about an earlier one.
+  Opening a shelf in one opens it in both.
+- A distance can read "0 cm short of Poetry" (the Glider at 67° and 2.4 m/s), or "-0.0 m along the hall".
+- A few planes that are said to stall would pass the trial.
+- Dips in speed of under 0.3 m/s get no note, even if they add up to more.
+- Advice can ask for a lower throw at the lowest angle, or to flatten a flat tail. At Returns it
+  nearly always repeats the briefing.
+- On a plane under 100 mm long, two places for the clip can read the same, so a hint can seem to
+  suggest the setting that has just missed. The slowest hint found takes about 0.7 seconds.
+- A double click on Put back that slips can move a long plane's clip.
+- A slow second press of Replay can fall on Launch, and one of Next shelf on "Get a hint".
+- A pinch with a finger on a slider doesn't zoom in Chromium.
+- In dark high contrast, the chart's titles and lines can hardly be seen.
 
 ## The code
 
-- site/src/rules has the folding, the flight, the forecast, the trace, the logbook, the hints and the
-  labels' layout, with no vars or views.
-- site/src/workbench.stet, game.stet, hints.stet and saved_logbook.stet have the state, and
-  site/src/views draws it. other_tabs.stet keeps each saved value the same in every tab, and gestures.stet
-  undoes what a scroll or a pinch did to a control.
-- Match a `Contact?` with `is`. In this version of Stet's browser build, `contact == some(:roof)` is
-  true of any contact.
+The code is in site/src. Its rules/ folder has the folding, flight, trace, logbook and hints, with no
+vars or views, and views/ draws the page. The claims on handlers are at the top of app.stet.
+
+- workbench.stet, stance.stet and saved_logbook.stet each hold one saved value, which other_tabs.stet
+  keeps the same in every tab.
+- game.stet launches, playback.stet plays a flight, on_show.stet says which launch is on show,
+  scores.stet counts the stars, and hints.stet offers and keeps a hint.
+- gestures.stet undoes what a scroll or a pinch did.
+- The tests share helpers.tests for working the page, and rules/examples.tests for launches.
+
+Match a `Contact?` with `is`, since in this version of Stet's browser build `contact == some(:roof)`
+is true of any contact.
 
 The page uses Stet's look, tabs, dialog, tooltips, shortcuts, icons and data table. It leaves out
-extra/zoomable, since a drag in the hall aims the throw and the whole flight should stay in view,
-and toasts, since a flight's result, a hint, Put back and the notice of a new game each have to stay
-until the player does something that ends them.
+extra/zoomable, since a drag in the hall aims the throw and the whole flight should stay in view. It
+leaves out toasts, since each of its messages has to stay until the player does something that ends it.

@@ -1,13 +1,27 @@
 import test_tabs { css, open_tab, role, wait }
 import ./helpers {
   aim_on, aim_plane, drawn_points, launches_left_on, open_challenge, open_game, plane_on,
-  reload_game, store_logbook, throw_plane, trim_plane, verdict_on,
+  reload_game, stars_on, store_logbook, throw_plane, trim_plane, verdict_on,
 }
 import ./rules/examples { logbook_at, logbook_of, thrown, winning_launch }
 import ./rules/vector { Vector }
 import ./views/drawing { moved_to }
 
 with test_tabs
+
+test "the README's first shelf goes as shown" {
+  tab = open_game()
+  expect tab.attribute("Glider", "aria-pressed") == "true" and tab.is_visible("Glides")
+  throw_plane(tab, 15, 60)
+  expect verdict_on(tab) == "Launch 1: Landed on Poetry, 43 cm past the ribbon."
+  expect stars_on(tab) == "2 of 3 stars"
+  expect tab.texts(css(".notes b"))[0] == "6.0 → 1.2 m/s, mainly from climbing"
+  throw_plane(tab, 26, 67)
+  expect verdict_on(tab) == "Launch 2: Landed on Poetry, right on the ribbon."
+  expect stars_on(tab) == "3 of 3 stars"
+  tab.click("Next shelf")
+  expect tab.has_text(css(".briefing h2"), "Land on Atlases")
+}
 
 test "each challenge names its shelf, and draws it where the flight will find it" {
   tab = open_tab("/")
