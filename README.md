@@ -161,12 +161,13 @@ setting, and on a saved logbook's launches, are checked as the page runs.
 
 ### Saving, and other tabs
 
-- The browser keeps the logbook, the plane, the aim and the open challenge, and all tabs share them.
-  Each tab has its own Put back. Launches are flown again from their settings when they're shown, so
-  a change to the physics would change old results.
+- The browser keeps three values, which all tabs share: the logbook of launches and requests for
+  hints, the plane on the bench, and the aim with the open challenge. Each tab has its own Put back.
+- Launches are flown again from their settings when they're shown, so a change to the physics would
+  change old results.
 - If a save fails, the page warns and plays on, and still counts launches and gives hints. What wasn't
-  saved goes in with the next save of the same thing. It's dropped at a reload, or once another tab
-  saves that thing, and then every tab shows what's saved and goes on saving.
+  saved goes in with that value's next save. It's dropped at a reload, or once another tab saves that
+  value, and then every tab shows what's saved and goes on saving.
 - Clearing or spoiling the saved text isn't another tab's save. A tab with unsaved launches keeps its
   whole logbook, and saves it with its next launch.
 - If another tab has just used the last launch, Launch flies nothing. If it has just changed the
@@ -187,10 +188,11 @@ setting, and on a saved logbook's launches, are checked as the page runs.
 - A distance can read "0 cm short of Poetry" (the Glider at 67° and 2.4 m/s), or "-0.0 m along the hall".
 - A few planes that are said to stall would pass the trial.
 - Dips in speed of under 0.3 m/s get no note, even if they add up to more.
-- Advice can ask for a lower throw at the lowest angle, or to flatten a flat tail. At Returns it
-  nearly always repeats the briefing.
+- Advice can ask for a lower throw at the lowest angle, or to flatten a flat tail. After a miss at
+  Returns it only repeats the briefing.
 - On a plane under 100 mm long, two places for the clip can read the same, so a hint can seem to
-  suggest the setting that has just missed. The slowest hint found takes about 0.7 seconds.
+  suggest the setting that has just missed.
+- A hint can take 0.7 seconds to work out.
 - A double click on Put back that slips can move a long plane's clip.
 - A slow second press of Replay can fall on Launch, and one of Next shelf on "Get a hint".
 - A pinch with a finger on a slider doesn't zoom in Chromium.

@@ -57,6 +57,7 @@ claim never uses workbench.put except [
 ]
 
 // No control can aim, or change the plane by hand, without asking whether its finger is scrolling.
+claim never uses stance.save except [stance.open, stance.aim]
 claim never uses stance.aim except [gestures.aim, gestures.take_over]
 claim never uses workbench.change_by_hand except [gestures.change_plane, gestures.take_over]
 
